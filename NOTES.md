@@ -1,0 +1,16 @@
+# Notes
+
+## Open questions about the spec
+- **Who may use a reserve?** We let in any request that lists the skill, as required or as preferred, even after the preference has been dropped. Otherwise waiting longer could shrink the group of agents that a request may go to. The cost is that a request that only prefers the skill can take the last reserved place.
+- **What if one agent holds up two reserves?** A request for one of the skills would break the other's reserve, so we follow the spec and make it wait for its overflow time. If it has none, it can wait for good beside an idle agent. Give requests an overflow time wherever reserves overlap.
+- **Whose overflow time is it?** We read it as the request's, counted from when it began to wait, and not the reserve's.
+- **What is a rest period?** We read it as a time after each finished request in which the agent gets nothing new, even if it has other places free. Breaks and shifts are the caller's to signal, by pausing the agent.
+
+## Rules that must always hold
+1. A request never goes to an agent who lacks a skill that it requires.
+2. A request never goes to an agent who has no room, is resting or is paused.
+3. A preferred skill is given up only after its stated wait.
+4. A reserve is broken only by a request that is past its overflow time.
+5. Nobody is served ahead of a request that has waited longer and could be served, and each request goes to the least versatile agent that suits it.
+6. No request is lost, given to two agents at once, or left waiting while an agent suits it.
+7. The reason given for a wait is true.
