@@ -1,0 +1,2 @@
+# waitingroom
+Matches waiting requests to free agents by skill.

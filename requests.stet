@@ -1,0 +1,11 @@
+// What a request asks for.
+
+part of waitingroom
+
+pub data Request { id: Text, required: List<Skill> = [] }
+
+// A request in a room.
+pub type Ticket { pub readonly request: Request, pub readonly since: Moment, turn: Int }
+
+// Lower goes first. Requests that began to wait together keep the order in which they were added.
+fn Ticket.place_in_line(self) -> (Moment, Int) { (@since, @turn) }
