@@ -14,3 +14,9 @@
 5. Nobody is served ahead of a request that has waited longer and could be served, and each request goes to the least versatile agent that suits it.
 6. No request is lost, given to two agents at once, or left waiting while an agent suits it.
 7. The reason given for a wait is true.
+
+## Other rules
+- An agent's versatility is its number of different skills. Among equally versatile agents, a request goes to the one that carries the fewest requests, and then to the one that has gone longest without being given one.
+- Requests that began to wait at the same moment are served in the order that they were added.
+- Ids and skills are compared exactly, so "French" isn't "french". An id can be used again once its request has left.
+- An agent whose skills or capacity are changed keeps what it's carrying. It gets nothing new until its load is below its capacity.

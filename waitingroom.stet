@@ -5,11 +5,11 @@
 
 pub module
 
-part requests
+part agents, matching, requests
 
 pub type Skill = Text
 
-pub type Room { tickets: Map<Text, Ticket>, next_turn: Int }
+pub type Room { seats: Map<Text, Seat>, tickets: Map<Text, Ticket>, next_turn: Int }
 
 // A call that fails with one of these has changed nothing. Each holds the id that it was given.
 pub type Refusal = duplicate_request(Text) | unknown_request(Text)
@@ -23,7 +23,18 @@ Refusal is Shown {
   }
 }
 
-pub fn Room.new() -> Room { Room { tickets: Map(), next_turn: 0 } }
+pub fn Room.new() -> Room { Room { seats: Map(), tickets: Map(), next_turn: 0 } }
+
+// Adds an agent, or updates the one that has this id. An agent that is updated keeps the requests
+// that it's carrying, even if it would no longer be given them.
+pub fn Room.set_agent(edit self, take agent: Agent) {
+  id = agent.id
+  if edit @seats.get(id) is some(seat) {
+    seat.agent = agent
+  } else {
+    @seats[id] = Seat { agent, last_turn: @take_turn() }
+  }
+}
 
 // Adds a request that began to wait at the given time. That's usually now, but a request that was
 // transferred from another queue can keep its earlier time, and with it its place in line.
@@ -33,17 +44,25 @@ pub fn Room.add_request(edit self, take request: Request, since: Moment) fails R
   @tickets[id] = Ticket { request, since, turn: @take_turn() }
 }
 
-// Removes a request, and returns its ticket.
+// Removes a request, whether it's waiting or with an agent, and returns its ticket.
 pub fn Room.cancel(edit self, request_id: Str) -> Ticket fails Refusal {
-  @tickets.swap_remove(request_id) else fail Refusal.unknown_request(request_id)
+  ticket = @tickets.swap_remove(request_id) else fail Refusal.unknown_request(request_id)
+  if ticket.agent is some(agent_id) { @seats[agent_id].load -= 1 }
+  ticket
 }
+
+// Returns the state of an agent that is in the room.
+pub fn Room.seat(self, agent_id: Str) -> read Seat? { @seats.get(agent_id) }
 
 // Returns the ticket of a request that is in the room.
 pub fn Room.ticket(self, request_id: Str) -> read Ticket? { @tickets.get(request_id) }
 
 // Returns the ids of the requests that are waiting, starting with the one that has waited longest.
 pub fn Room.waiting(self) -> List<Text> {
-  var line = @tickets.map((id, ticket) => (ticket.place_in_line(), id))
+  var line = @tickets.filter_map((id, ticket) => {
+    if ticket.agent is none { (ticket.place_in_line(), id) } else { none }
+  })
+
   line.sort_by(((place, _)) => place)
   line.map(((_, id)) => id)
 }

@@ -1,4 +1,5 @@
-fn at(seconds: Int) -> Moment { Moment.from_seconds(seconds) }
+import waitingroom { Request, Room }
+import ./helpers { at }
 
 test "the line is ordered by waiting time, and then by the order of adding" {
   var room = Room.new()

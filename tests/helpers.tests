@@ -1,0 +1,19 @@
+import waitingroom { Agent, Room }
+
+pub fn at(seconds: Int) -> Moment { Moment.from_seconds(seconds) }
+
+// The skills are separated by spaces.
+pub fn agent(id: Str, skills: Str, capacity: Size = 1) -> Agent {
+  Agent { id, skills: Set.of(skills.words().map(skill => Text(skill))), capacity }
+}
+
+pub fn room_of(agents: [Agent]) -> Room {
+  var room = Room.new()
+  for each_agent in agents { room.set_agent(each_agent) }
+  room
+}
+
+// Assigns what it can, and describes the result as in "r1:ann r2:bo".
+pub fn assigned(edit room: Room) -> Text {
+  room.assign().map(made => "{made.request}:{made.agent}").join(" ")
+}
