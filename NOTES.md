@@ -16,7 +16,9 @@
 7. The reason given for a wait is true.
 
 ## Other rules
-- An agent's versatility is its number of different skills. Among equally versatile agents, a request goes to the one that carries the fewest requests, and then to the one that has gone longest without being given one.
+- An agent's versatility is its number of different skills. Among equally versatile agents, a request goes to the one that meets most of its preferences (even dropped ones), then to the one that carries the fewest requests, and then to the one that has gone longest without being given one.
 - Requests that began to wait at the same moment are served in the order that they were added.
 - Ids and skills are compared exactly, so "French" isn't "french". An id can be used again once its request has left.
 - An agent whose skills or capacity are changed keeps what it's carrying. It gets nothing new until its load is below its capacity.
+- A wait is over at the very moment that it ends, so a preference with a wait of zero only settles ties.
+- A skill that is both required and preferred is required. One that is preferred twice is kept for the longer wait.

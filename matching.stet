@@ -7,12 +7,12 @@ pub data Assignment { request: Text, agent: Text }
 
 // Gives out every request that can be served, starting with the one that has waited longest, and
 // returns the assignments in that order. A request that can't be served holds up nobody behind it.
-pub fn Room.assign(edit self) -> List<Assignment> {
+pub fn Room.assign(edit self, now: Moment) -> List<Assignment> {
   line = @waiting()
   var assignments = List<Assignment>(), start = 0
 
   // An assignment only uses up places, so the requests that were passed over need no second look.
-  while @next_match(line, start) is some((position, agent_id)) {
+  while @next_match(line, start, now) is some((position, agent_id)) {
     @hand_over(line[position], agent_id)
     assignments.push(Assignment { request: line[position], agent: agent_id })
     start = position + 1
@@ -22,11 +22,11 @@ pub fn Room.assign(edit self) -> List<Assignment> {
 }
 
 // Finds the first request from start on that can be served. Returns its position and its agent.
-fn Room.next_match(self, line: [Text], start: Int) -> (Int, Text)? {
+fn Room.next_match(self, line: [Text], start: Int, now: Moment) -> (Int, Text)? {
   free_seats = @free_seats()
   if free_seats.is_empty() { return none }
   for position in start..line.size {
-    if best_seat(free_seats, @tickets[line[position]]) is some(seat) {
+    if best_seat(free_seats, @tickets[line[position]], now) is some(seat) {
       return (position, seat.agent.id)
     }
   }
@@ -43,18 +43,23 @@ fn Room.free_seats(self) -> List<read Seat> {
   free_seats
 }
 
-fn best_seat(free_seats: [read Seat], ticket: Ticket) -> read Seat? {
+fn best_seat(free_seats: [read Seat], ticket: Ticket, now: Moment) -> read Seat? {
   var best: read Seat? = none
   for seat in free_seats {
-    if best is some(rival) and rank(rival) <= rank(seat) { continue }
-    if ticket.request.required.all(skill => seat.agent.skills.has(skill)) { best = seat }
+    if not ticket.accepts(seat.agent.skills, now) { continue }
+    if best is some(rival) and rank(rival, ticket) <= rank(seat, ticket) { continue }
+    best = seat
   }
 
   best
 }
 
-// Lower is better. The least versatile agent comes first, and the rest spreads the work evenly.
-fn rank(seat: Seat) -> (Int, Int, Int) { (seat.agent.skills.size, seat.load, seat.last_turn) }
+// Lower is better. The least versatile agent comes first. A preference that has been dropped still
+// settles a tie, and the last two parts spread the work evenly.
+fn rank(seat: Seat, ticket: Ticket) -> (Int, Int, Int, Int) {
+  unmet = ticket.request.preferred.count(wish => not seat.agent.skills.has(wish.skill))
+  (seat.agent.skills.size, unmet, seat.load, seat.last_turn)
+}
 
 fn Room.hand_over(edit self, request_id: Str, agent_id: Str) {
   turn = @take_turn()

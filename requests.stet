@@ -2,7 +2,10 @@
 
 part of waitingroom
 
-pub data Request { id: Text, required: List<Skill> = [] }
+pub data Request { id: Text, required: List<Skill> = [], preferred: List<Preference> = [] }
+
+// A skill that is as good as required until the request has waited for the given time.
+pub data Preference { skill: Skill, drop_after: Wait }
 
 // A request in a room.
 pub type Ticket {
@@ -14,3 +17,12 @@ pub type Ticket {
 
 // Lower goes first. Requests that began to wait together keep the order in which they were added.
 fn Ticket.place_in_line(self) -> (Moment, Int) { (@since, @turn) }
+
+// This subtracts the times, which is exact. Adding the wait to a time would be clamped.
+fn Ticket.has_waited(self, wait: Wait, now: Moment) -> Bool { now - @since >= wait }
+
+// Whether these skills include all that the request still insists on.
+fn Ticket.accepts(self, skills: Set<Skill>, now: Moment) -> Bool {
+  @request.required.all(skill => skills.has(skill))
+    and @request.preferred.all(wish => @has_waited(wish.drop_after, now) or skills.has(wish.skill))
+}

@@ -8,6 +8,7 @@ pub module
 part agents, matching, requests
 
 pub type Skill = Text
+pub type Wait = Duration where it >= 0s
 
 pub type Room { seats: Map<Text, Seat>, tickets: Map<Text, Ticket>, next_turn: Int }
 

@@ -17,7 +17,7 @@ test "the longest waiting request that can be served goes first" {
   room.add_request(Request { id: "late" }, at(3))
   room.add_request(Request { id: "second" }, at(2))
   room.add_request(Request { id: "first" }, at(1))
-  expect assigned(edit room) == "first:ann second:ann"
+  expect assigned(edit room, at(3)) == "first:ann second:ann"
   expect room.waiting() == ["stuck", "late"]
 }
 
