@@ -2,15 +2,33 @@
 
 part of waitingroom
 
-// The capacity is how many requests the agent can carry at once.
-pub data Agent { id: Text, skills: Set<Skill>, capacity: Size = 1 }
+pub data Agent {
+  id: Text,
+  skills: Set<Skill>,
+  capacity: Size = 1,  // How many requests it can carry at once.
+  rest: Wait = 0s,     // How long it gets nothing new after it finishes a request.
+}
 
 // An agent in a room.
 pub type Seat {
   pub readonly agent: Agent,
   pub readonly load: Size = 0,  // How many requests it's carrying.
-  last_turn: Int,               // When it joined, or was last given a request.
+  pub readonly is_paused: Bool = false,
+  pub readonly rests_until: Moment? = none,  // When its latest rest ends, which may be in the past.
+  last_turn: Int,                            // When it joined, or was last given a request.
 }
 
-// How many more requests the agent can take. Its capacity may have been lowered below its load.
-fn Seat.free_places(self) -> Size { max(@agent.capacity - @load, 0) }
+fn Seat.is_resting(self, now: Moment) -> Bool { @rests_until is some(end) and now < end }
+
+// How many more requests the agent could be given now. Its capacity may have been lowered below its
+// load.
+fn Seat.free_places(self, now: Moment) -> Size {
+  if @is_paused or @is_resting(now) { 0 } else { max(@agent.capacity - @load, 0) }
+}
+
+// A rest that is under way is never cut short, even if the agent's rest period has been shortened.
+fn Seat.start_rest(edit self, now: Moment) {
+  if @agent.rest == 0s { return }
+  end = now + @agent.rest
+  if not @is_resting(end) { @rests_until = end }
+}

@@ -23,7 +23,7 @@ pub fn Room.assign(edit self, now: Moment) -> List<Assignment> {
 
 // Finds the first request from start on that can be served. Returns its position and its agent.
 fn Room.next_match(self, line: [Text], start: Int, now: Moment) -> (Int, Text)? {
-  free_seats = @free_seats()
+  free_seats = @free_seats(now)
   if free_seats.is_empty() { return none }
   for position in start..line.size {
     if best_seat(free_seats, @tickets[line[position]], now) is some(seat) {
@@ -34,10 +34,10 @@ fn Room.next_match(self, line: [Text], start: Int, now: Moment) -> (Int, Text)? 
   none
 }
 
-fn Room.free_seats(self) -> List<read Seat> {
+fn Room.free_seats(self, now: Moment) -> List<read Seat> {
   var free_seats = List<read Seat>()
   for _, seat in @seats {
-    if seat.free_places() > 0 { free_seats.push(seat) }
+    if seat.free_places(now) > 0 { free_seats.push(seat) }
   }
 
   free_seats

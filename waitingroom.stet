@@ -13,13 +13,19 @@ pub type Wait = Duration where it >= 0s
 pub type Room { seats: Map<Text, Seat>, tickets: Map<Text, Ticket>, next_turn: Int }
 
 // A call that fails with one of these has changed nothing. Each holds the id that it was given.
-pub type Refusal = duplicate_request(Text) | unknown_request(Text)
+pub type Refusal =
+  | duplicate_request(Text)
+  | unknown_request(Text)
+  | still_waiting(Text)
+  | unknown_agent(Text)
 
 Refusal is Shown {
   fn text(self) -> Text {
     match self {
       :duplicate_request(id) => "request {id} is already in the room"
       :unknown_request(id) => "there is no request {id}"
+      :still_waiting(id) => "request {id} hasn't been given to an agent"
+      :unknown_agent(id) => "there is no agent {id}"
     }
   }
 }
@@ -37,6 +43,18 @@ pub fn Room.set_agent(edit self, take agent: Agent) {
   }
 }
 
+// Gives an agent nothing new until it's resumed. It keeps the requests that it's carrying.
+pub fn Room.pause(edit self, agent_id: Str) fails Refusal {
+  edit seat = @seats.get(agent_id) else fail Refusal.unknown_agent(agent_id)
+  seat.is_paused = true
+}
+
+// Ends a pause, but not a rest.
+pub fn Room.resume(edit self, agent_id: Str) fails Refusal {
+  edit seat = @seats.get(agent_id) else fail Refusal.unknown_agent(agent_id)
+  seat.is_paused = false
+}
+
 // Adds a request that began to wait at the given time. That's usually now, but a request that was
 // transferred from another queue can keep its earlier time, and with it its place in line.
 pub fn Room.add_request(edit self, take request: Request, since: Moment) fails Refusal {
@@ -45,7 +63,16 @@ pub fn Room.add_request(edit self, take request: Request, since: Moment) fails R
   @tickets[id] = Ticket { request, since, turn: @take_turn() }
 }
 
-// Removes a request, whether it's waiting or with an agent, and returns its ticket.
+// Removes a request that its agent has finished, starts that agent's rest, and returns the ticket.
+pub fn Room.finish(edit self, request_id: Str, now: Moment) -> Ticket fails Refusal {
+  ticket = @tickets.get(request_id) else fail Refusal.unknown_request(request_id)
+  agent_id = ticket.agent else fail Refusal.still_waiting(request_id)
+  @seats[agent_id].start_rest(now)
+  @cancel(request_id)
+}
+
+// Removes a request, whether it's waiting or with an agent, and returns its ticket. It starts no
+// rest.
 pub fn Room.cancel(edit self, request_id: Str) -> Ticket fails Refusal {
   ticket = @tickets.swap_remove(request_id) else fail Refusal.unknown_request(request_id)
   if ticket.agent is some(agent_id) { @seats[agent_id].load -= 1 }
