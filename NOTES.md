@@ -24,3 +24,5 @@
 - A skill that is both required and preferred is required. One that is preferred twice is kept for the longer wait.
 - Canceling a request that is with an agent frees its place and starts no rest. Updating or resuming an agent doesn't end a rest, and updating one doesn't end a pause.
 - The room takes each call's time as given. If the clock is set back, waits and rests last that much longer.
+- A reserve counts free places and not agents. The places of an agent who is resting or paused don't count, and a reserve that is already short takes no request back.
+- A request that is past its overflow time goes to the least versatile agent, even if that breaks a reserve and a more versatile agent is free.

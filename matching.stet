@@ -25,8 +25,9 @@ pub fn Room.assign(edit self, now: Moment) -> List<Assignment> {
 fn Room.next_match(self, line: [Text], start: Int, now: Moment) -> (Int, Text)? {
   free_seats = @free_seats(now)
   if free_seats.is_empty() { return none }
+  held = @held_skills(now)
   for position in start..line.size {
-    if best_seat(free_seats, @tickets[line[position]], now) is some(seat) {
+    if best_seat(free_seats, held, @tickets[line[position]], now) is some(seat) {
       return (position, seat.agent.id)
     }
   }
@@ -43,10 +44,15 @@ fn Room.free_seats(self, now: Moment) -> List<read Seat> {
   free_seats
 }
 
-fn best_seat(free_seats: [read Seat], ticket: Ticket, now: Moment) -> read Seat? {
+fn best_seat(free_seats: [read Seat], held: [Skill], ticket: Ticket, now: Moment) -> read Seat? {
   var best: read Seat? = none
   for seat in free_seats {
-    if not ticket.accepts(seat.agent.skills, now) { continue }
+    skills = seat.agent.skills
+    if not ticket.accepts(skills, now) { continue }
+    if held.any(skill => skills.has(skill) and not ticket.may_take_reserved(skill, now)) {
+      continue
+    }
+
     if best is some(rival) and rank(rival, ticket) <= rank(seat, ticket) { continue }
     best = seat
   }

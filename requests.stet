@@ -2,7 +2,12 @@
 
 part of waitingroom
 
-pub data Request { id: Text, required: List<Skill> = [], preferred: List<Preference> = [] }
+pub data Request {
+  id: Text,
+  required: List<Skill> = [],
+  preferred: List<Preference> = [],
+  overflow_after: Wait? = none,  // How long it waits before it may break a reserve, if it ever may.
+}
 
 // A skill that is as good as required until the request has waited for the given time.
 pub data Preference { skill: Skill, drop_after: Wait }
@@ -25,4 +30,12 @@ fn Ticket.has_waited(self, wait: Wait, now: Moment) -> Bool { now - @since >= wa
 fn Ticket.accepts(self, skills: Set<Skill>, now: Moment) -> Bool {
   @request.required.all(skill => skills.has(skill))
     and @request.preferred.all(wish => @has_waited(wish.drop_after, now) or skills.has(wish.skill))
+}
+
+// Whether the request may take a place that is reserved for a skill. A dropped preference still
+// counts as asking for its skill, or else waiting longer could narrow the group of agents.
+fn Ticket.may_take_reserved(self, skill: Skill, now: Moment) -> Bool {
+  @request.required.has(skill)
+    or @request.preferred.any(wish => wish.skill == skill)
+    or (@request.overflow_after is some(wait) and @has_waited(wait, now))
 }

@@ -5,12 +5,17 @@
 
 pub module
 
-part agents, matching, requests
+part agents, matching, requests, reserves
 
 pub type Skill = Text
 pub type Wait = Duration where it >= 0s
 
-pub type Room { seats: Map<Text, Seat>, tickets: Map<Text, Ticket>, next_turn: Int }
+pub type Room {
+  seats: Map<Text, Seat>,
+  tickets: Map<Text, Ticket>,
+  reserves: Map<Skill, Size>,
+  next_turn: Int,
+}
 
 // A call that fails with one of these has changed nothing. Each holds the id that it was given.
 pub type Refusal =
@@ -30,7 +35,9 @@ Refusal is Shown {
   }
 }
 
-pub fn Room.new() -> Room { Room { seats: Map(), tickets: Map(), next_turn: 0 } }
+pub fn Room.new() -> Room {
+  Room { seats: Map(), tickets: Map(), reserves: Map(), next_turn: 0 }
+}
 
 // Adds an agent, or updates the one that has this id. An agent that is updated keeps the requests
 // that it's carrying, even if it would no longer be given them.

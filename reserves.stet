@@ -1,0 +1,27 @@
+// Keeps places free for requests that ask for a scarce skill.
+
+part of waitingroom
+
+// Keeps this many places free among the agents that have a skill. Only a request that lists the
+// skill, or is past its overflow time, can take one of them. Zero removes the reserve.
+pub fn Room.set_reserve(edit self, skill: Str, places: Size) {
+  if places == 0 { @reserves.swap_remove(skill) } else { @reserves[skill] = places }
+}
+
+// The skills that have no free places beyond their reserves.
+fn Room.held_skills(self, now: Moment) -> List<Skill> {
+  @reserves.filter_map((skill, places) => {
+    if @free_places_for(skill, now) <= places { skill } else { none }
+  })
+}
+
+// The total is wide because a caller may give agents a huge capacity to mean no limit.
+fn Room.free_places_for(self, skill: Str, now: Moment) -> i128 {
+  var total: i128 = 0
+  for _, seat in @seats {
+    places = seat.free_places(now)
+    if places > 0 and seat.agent.skills.has(skill) { total += places }
+  }
+
+  total
+}
