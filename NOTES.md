@@ -26,3 +26,4 @@
 - The room takes each call's time as given. If the clock is set back, waits and rests last that much longer.
 - A reserve counts free places and not agents. The places of an agent who is resting or paused don't count, and a reserve that is already short takes no request back.
 - A request that is past its overflow time goes to the least versatile agent, even if that breaks a reserve and a more versatile agent is free.
+- An agent that is removed and added again starts afresh, with no rest or pause.

@@ -50,6 +50,15 @@ pub fn Room.set_agent(edit self, take agent: Agent) {
   }
 }
 
+// Removes an agent at once. The requests that it was carrying go back to their old places in line,
+// and their ids are returned. To let an agent finish its work first, pause it.
+pub fn Room.remove_agent(edit self, agent_id: Str) -> List<Text> fails Refusal {
+  if @seats.swap_remove(agent_id) is none { fail Refusal.unknown_agent(agent_id) }
+  carried = @carried_by(agent_id)
+  for id in carried { @tickets[id].agent = none }
+  carried
+}
+
 // Gives an agent nothing new until it's resumed. It keeps the requests that it's carrying.
 pub fn Room.pause(edit self, agent_id: Str) fails Refusal {
   edit seat = @seats.get(agent_id) else fail Refusal.unknown_agent(agent_id)
@@ -93,9 +102,14 @@ pub fn Room.seat(self, agent_id: Str) -> read Seat? { @seats.get(agent_id) }
 pub fn Room.ticket(self, request_id: Str) -> read Ticket? { @tickets.get(request_id) }
 
 // Returns the ids of the requests that are waiting, starting with the one that has waited longest.
-pub fn Room.waiting(self) -> List<Text> {
+pub fn Room.waiting(self) -> List<Text> { @requests_with(none) }
+
+// Returns the ids of the requests that an agent is carrying, in the order that they began to wait.
+pub fn Room.carried_by(self, agent_id: Str) -> List<Text> { @requests_with(agent_id) }
+
+fn Room.requests_with(self, agent_id: Str?) -> List<Text> {
   var line = @tickets.filter_map((id, ticket) => {
-    if ticket.agent is none { (ticket.place_in_line(), id) } else { none }
+    if ticket.agent == agent_id { (ticket.place_in_line(), id) } else { none }
   })
 
   line.sort_by(((place, _)) => place)

@@ -1,5 +1,5 @@
 import waitingroom { Request, Room }
-import ./helpers { at }
+import ./helpers { agent, assigned, at, room_of }
 
 test "the line is ordered by waiting time, and then by the order of adding" {
   var room = Room.new()
@@ -22,4 +22,18 @@ test "an id can't be used twice until its request has left" {
   expect room.cancel("r") fails :unknown_request("r")
   room.add_request(Request { id: "r" }, at(9))
   expect room.ticket("r")?.since == at(9)
+}
+
+test "the requests of an agent who leaves go back to their old places in line" {
+  var room = room_of([agent("ann", "", 2), agent("bo", "")])
+  for second, id in ["a", "b", "c", "d"] { room.add_request(Request { id }, at(second)) }
+  expect assigned(edit room, at(9)) == "a:ann b:bo c:ann"
+
+  expect room.remove_agent("ann") == ["a", "c"]
+  expect room.waiting() == ["a", "c", "d"] and room.carried_by("bo") == ["b"]
+  expect room.remove_agent("ann") fails :unknown_agent("ann")
+  expect room.finish("a", at(9)) fails :still_waiting("a")
+
+  room.set_agent(agent("ann", ""))
+  expect assigned(edit room, at(9)) == "a:ann"
 }
