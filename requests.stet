@@ -26,9 +26,16 @@ fn Ticket.place_in_line(self) -> (Moment, Int) { (@since, @turn) }
 // This subtracts the times, which is exact. Adding the wait to a time would be clamped.
 fn Ticket.has_waited(self, wait: Wait, now: Moment) -> Bool { now - @since >= wait }
 
+fn Ticket.overflows_at(self) -> Moment? { @since + try @request.overflow_after }
+
+// Whether these skills include all that the request requires.
+fn Ticket.is_qualified(self, skills: Set<Skill>) -> Bool {
+  @request.required.all(skill => skills.has(skill))
+}
+
 // Whether these skills include all that the request still insists on.
 fn Ticket.accepts(self, skills: Set<Skill>, now: Moment) -> Bool {
-  @request.required.all(skill => skills.has(skill))
+  @is_qualified(skills)
     and @request.preferred.all(wish => @has_waited(wish.drop_after, now) or skills.has(wish.skill))
 }
 

@@ -1,0 +1,101 @@
+// Says why a request is still waiting.
+
+part of waitingroom
+
+pub type Explanation =
+  // An agent suits it now. The next call of assign serves it, unless requests that have waited
+  // longer use up the places first.
+  | ready
+  // No agent has all the required skills. This lists those that nobody has at all, and is empty if
+  // only the combination is missing.
+  | nobody_qualifies(List<Skill>)
+  // Some agents have the required skills, and this lists each of them, in order of id.
+  | held_up(List<Holdup>)
+
+// Everything that keeps one qualified agent from taking a request.
+pub data Holdup { agent: Text, obstacles: List<Obstacle> }
+
+pub type Obstacle =
+  | paused
+  | full
+  | resting(Moment)  // With the end of the rest.
+  | lacks_preferred(Skill, Moment)  // With the time at which the preference is dropped.
+  | reserved(Skill, Moment?)  // With the time at which the request overflows, if it ever does.
+
+// Says why a request is waiting. Returns none if no waiting request has this id.
+pub fn Room.explain(self, request_id: Str, now: Moment) -> Explanation? {
+  ticket = try @tickets.get(request_id)
+  if ticket.agent is not none { return none }
+
+  held = @held_skills(now)
+  var holdups = List<Holdup>()
+  for id, seat in @seats {
+    if not ticket.is_qualified(seat.agent.skills) { continue }
+    obstacles = obstacles_for(ticket, seat, held, now)
+    if obstacles.is_empty() { return :ready }
+    holdups.push(Holdup { agent: id, obstacles })
+  }
+
+  if holdups.is_empty() {
+    return :nobody_qualifies(ticket.request.required.filter(skill => @nobody_has(skill)))
+  }
+
+  holdups.sort_by(holdup => holdup.agent[..])
+  :held_up(holdups)
+}
+
+fn Room.nobody_has(self, skill: Str) -> Bool {
+  not @seats.any((_, seat) => seat.agent.skills.has(skill))
+}
+
+fn obstacles_for(ticket: Ticket, seat: Seat, held: [Skill], now: Moment) -> List<Obstacle> {
+  var obstacles = List<Obstacle>()
+  if seat.is_paused { obstacles.push(:paused) }
+  if seat.load >= seat.agent.capacity { obstacles.push(:full) }
+  if seat.rests_until is some(end) and now < end { obstacles.push(:resting(end)) }
+  for wish in ticket.request.preferred {
+    if not seat.agent.skills.has(wish.skill) and not ticket.has_waited(wish.drop_after, now) {
+      obstacles.push(:lacks_preferred(wish.skill, ticket.since + wish.drop_after))
+    }
+  }
+
+  // An agent with no free place has none that a reserve could be holding.
+  if seat.free_places(now) == 0 { return obstacles }
+  for skill in held {
+    if seat.agent.skills.has(skill) and not ticket.may_take_reserved(skill, now) {
+      obstacles.push(:reserved(skill, ticket.overflows_at()))
+    }
+  }
+
+  obstacles
+}
+
+Explanation is Shown {
+  fn text(self) -> Text {
+    match self {
+      :ready => "an agent can take it now"
+      :nobody_qualifies(missing) if missing.is_empty() => "no agent has all that it requires"
+      :nobody_qualifies(missing) => "no agent has {missing.join(" or ")}"
+      :held_up(holdups) => holdups.map(holdup => "{holdup}").join("; ")
+    }
+  }
+}
+
+Holdup is Shown {
+  fn text(self) -> Text {
+    "{@agent} {@obstacles.map(obstacle => "{obstacle}").join(" and ")}"
+  }
+}
+
+Obstacle is Shown {
+  fn text(self) -> Text {
+    match self {
+      :paused => "is paused"
+      :full => "is full"
+      :resting(end) => "is resting until {end}"
+      :lacks_preferred(skill, end) => "lacks {skill} (preferred until {end})"
+      :reserved(skill, some(end)) => "is reserved for {skill} until {end}"
+      :reserved(skill, none) => "is reserved for {skill}"
+    }
+  }
+}

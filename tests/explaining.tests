@@ -1,0 +1,57 @@
+import waitingroom { Agent, Holdup, Request, Room }
+import ./helpers { agent, assigned, at, room_of, wish }
+
+fn why(room: Room, id: Str, now: Moment = at(0)) -> Text {
+  "{room.explain(id, now) else return "not waiting"}"
+}
+
+test "only a waiting request has an explanation" {
+  var room = room_of([agent("ann", "")])
+  expect room.explain("r", at(0)) is none
+  room.add_request(Request { id: "r" }, at(0))
+  expect why(room, "r") == "an agent can take it now"
+  expect assigned(edit room) == "r:ann"
+  expect room.explain("r", at(0)) is none
+}
+
+test "the skills that nobody has are named" {
+  var room = room_of([agent("ann", "billing"), agent("bo", "french")])
+  room.add_request(Request { id: "a", required: ["welsh", "billing", "tax"] }, at(0))
+  room.add_request(Request { id: "b", required: ["french", "billing"] }, at(0))
+  expect why(room, "a") == "no agent has welsh or tax"
+  expect why(room, "b") == "no agent has all that it requires"
+}
+
+test "every obstacle of every qualified agent is given" {
+  var room = room_of([Agent { ..agent("cy", "tax french"), rest: 60s }])
+  room.add_request(Request { id: "earlier" }, at(0))
+  expect assigned(edit room) == "earlier:cy"
+  _ = room.finish("earlier", at(0))
+  for other in [agent("bo", "tax", 0), agent("di", "sales"), agent("ann", "tax french welsh")] {
+    room.set_agent(other)
+  }
+
+  room.pause("bo")
+  room.set_reserve("welsh", 1)
+  preferred = [wish("french", 30s)]
+  room.add_request(Request { id: "r", required: ["tax"], preferred, overflow_after: 45s }, at(5))
+  expect room.explain("r", at(5)) == :held_up([
+    Holdup { agent: "ann", obstacles: [:reserved("welsh", at(50))] },
+    Holdup { agent: "bo", obstacles: [:paused, :full, :lacks_preferred("french", at(35))] },
+    Holdup { agent: "cy", obstacles: [:resting(at(60))] },
+  ])
+
+  expect why(room, "r", at(5))
+    == "ann is reserved for welsh until 1970-01-01T00:00:50.000Z; "
+      + "bo is paused and is full and lacks french (preferred until 1970-01-01T00:00:35.000Z); "
+      + "cy is resting until 1970-01-01T00:01:00.000Z"
+
+  expect room.explain("r", at(50)) == :ready
+}
+
+test "a reserve isn't blamed for an agent who has no free place" {
+  var room = room_of([agent("ann", "welsh"), agent("bo", "welsh", 0)])
+  room.set_reserve("welsh", 1)
+  room.add_request(Request { id: "r" }, at(0))
+  expect why(room, "r") == "ann is reserved for welsh; bo is full"
+}
