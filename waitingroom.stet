@@ -5,7 +5,7 @@
 
 pub module
 
-part agents, explaining, matching, requests, reserves
+part agents, explaining, matching, requests, reserves, timing
 
 pub type Skill = Text
 pub type Wait = Duration where it >= 0s

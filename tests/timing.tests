@@ -1,0 +1,26 @@
+import waitingroom { Agent, Request }
+import ./helpers { agent, assigned, at, room_of, wish }
+
+test "the deadlines come in order, and then run out" {
+  var room = room_of([Agent { ..agent("ann", ""), rest: 25s }])
+  room.add_request(Request { id: "earlier" }, at(0))
+  expect assigned(edit room) == "earlier:ann"
+  _ = room.finish("earlier", at(0))
+  preferred = [wish("french", 30s), wish("senior", 10s)]
+  room.add_request(Request { id: "r", preferred, overflow_after: 20s }, at(1))
+
+  var now = at(1)
+  for second in [11, 21, 25, 31] {
+    expect room.next_deadline(now) == at(second)
+    now = at(second)
+  }
+
+  expect room.next_deadline(now) is none
+}
+
+test "a request that has been assigned sets no deadline" {
+  var room = room_of([agent("ann", "")])
+  room.add_request(Request { id: "r", overflow_after: 20s }, at(0))
+  expect assigned(edit room) == "r:ann"
+  expect room.next_deadline(at(0)) is none
+}
