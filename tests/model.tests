@@ -1,0 +1,264 @@
+// Compares a Room with a slow model that is written from the spec and NOTES.md. The model counts
+// whole seconds, keeps no loads or totals, and starts its search afresh after each assignment.
+import random
+import waitingroom { Agent, Request, Room }
+import ./helpers { assigned, at, wish }
+
+// Few values, so that steps often name the same agent, request or skill.
+type Small = Int where 0 <= it <= 3
+type RequestId = Int where 0 <= it <= 7
+type Talent = red | green | blue
+
+data AgentPlan { id: Small, skills: List<Talent>, capacity: Small, rest: Small }
+
+data RequestPlan {
+  id: RequestId,
+  required: List<Talent>,
+  preferred: List<(Talent, Small)>,
+  overflow_after: Small?,
+}
+
+type Step =
+  | set_agent(AgentPlan)
+  | remove_agent(Small)
+  | set_paused(Small, Bool)
+  | set_reserve(Talent, Small)
+  | add_request(RequestPlan, Small)  // With how long it has already waited.
+  | finish(RequestId)
+  | cancel(RequestId)
+  | advance(Small)
+  | set_clock_back
+  | assign
+
+data Worker { plan: AgentPlan, is_paused: Bool = false, rest_ends: List<Int> = [] }
+data Job { plan: RequestPlan, since: Int, worker: Small? = none }
+
+// The jobs are in the order that they were added. A worker moves to the end when it's given a job.
+data Model {
+  now: Int = 0,
+  workers: List<Worker> = [],
+  jobs: List<Job> = [],
+  reserves: Map<Talent, Int> = Map(),
+}
+
+fn Model.load(self, worker: Worker) -> Int { @jobs.count(job => job.worker == worker.plan.id) }
+
+fn Model.places(self, worker: Worker) -> Int {
+  if worker.is_paused or worker.rest_ends.any(end => @now < end) { return 0 }
+  max(worker.plan.capacity - @load(worker), 0)
+}
+
+fn Model.suits(self, worker: Worker, job: Job) -> Bool {
+  skills = worker.plan.skills
+  waited = @now - job.since
+  needed = job.plan.required + job.plan.preferred.filter(p => waited < p.1).map(p => p.0)
+  if @places(worker) == 0 or needed.any(skill => not skills.has(skill)) { return false }
+  if job.plan.overflow_after is some(limit) and waited >= limit { return true }
+
+  listed = job.plan.required + job.plan.preferred.map(p => p.0)
+  skills.filter(skill => not listed.has(skill)).all(skill => {
+    left = @workers.filter(other => other.plan.skills.has(skill)).sum(other => @places(other)) - 1
+    left >= (@reserves.get(skill) else 0)
+  })
+}
+
+fn Model.line(self) -> List<Job> {
+  @jobs.filter(job => job.worker is none).sorted_by(j => j.since)
+}
+
+fn Model.assign(edit self) -> Text {
+  var made = List<Text>()
+  loop {
+    line = @line()
+    job = line.first_where(job => @workers.any(worker => @suits(worker, job))) else break
+    ranked = @workers.filter(worker => @suits(worker, job)).sorted_by(worker => {
+      met = job.plan.preferred.count(p => worker.plan.skills.has(p.0))
+      (Talent.all.count(skill => worker.plan.skills.has(skill)), -met, @load(worker))
+    })
+
+    chosen = ranked[0]
+    for edit other in @jobs {
+      if other.plan.id == job.plan.id { other.worker = chosen.plan.id }
+    }
+
+    @workers.retain(worker => worker.plan.id != chosen.plan.id)
+    @workers.push(chosen)
+    made.push("{job.plan.id}:{chosen.plan.id}")
+  }
+
+  made.join(" ")
+}
+
+fn Model.worker(self, id: Int) -> edit Worker? { @workers.first_where(w => w.plan.id == id) }
+fn Model.job(self, id: Int) -> edit Job? { @jobs.first_where(job => job.plan.id == id) }
+
+// Takes a step other than assigning, and returns whether it was allowed.
+fn Model.apply(edit self, step: Step) -> Bool {
+  match step {
+    :set_agent(plan) => {
+      if edit @worker(plan.id) is some(worker) {
+        worker.plan = plan
+      } else {
+        @workers.push(Worker { plan })
+      }
+    }
+    :remove_agent(id) => {
+      if @worker(id) is none { return false }
+      @workers.retain(worker => worker.plan.id != id)
+      for edit job in @jobs {
+        if job.worker == id { job.worker = none }
+      }
+    }
+    :set_paused(id, is_paused) => {
+      edit worker = @worker(id) else return false
+      worker.is_paused = is_paused
+    }
+    :set_reserve(skill, places) => @reserves[skill] = places
+    :add_request(plan, waited) => {
+      if @job(plan.id) is not none { return false }
+      @jobs.push(Job { plan, since: @now - waited })
+    }
+    :finish(id) => {
+      now = @now
+      worker_id = @job(id)?.worker else return false
+      edit worker = @worker(worker_id) else panic("a job's worker is in the model")
+      if worker.plan.rest > 0 { worker.rest_ends.push(now + worker.plan.rest) }
+      @jobs.retain(job => job.plan.id != id)
+    }
+    :cancel(id) => {
+      if @job(id) is none { return false }
+      @jobs.retain(job => job.plan.id != id)
+    }
+    :advance(seconds) => @now += seconds
+    :set_clock_back => @now -= 1
+    :assign => {}
+  }
+
+  true
+}
+
+fn names(talents: [Talent]) -> List<Text> { talents.map(talent => Text(talent.name)) }
+
+fn apply_to_room(edit room: Room, step: Step, now: Int) {
+  match step {
+    :set_agent(plan) => {
+      skills = Set.of(names(plan.skills))
+      room.set_agent(Agent {
+        id: "{plan.id}",
+        skills,
+        capacity: plan.capacity,
+        rest: plan.rest * 1s,
+      })
+    }
+    :remove_agent(id) => _ = room.remove_agent("{id}")
+    :set_paused(id, is_paused) => if is_paused { room.pause("{id}") } else { room.resume("{id}") }
+    :set_reserve(skill, places) => room.set_reserve(skill.name, places)
+    :add_request(plan, waited) => {
+      request = Request {
+        id: "{plan.id}",
+        required: names(plan.required),
+        preferred: plan.preferred.map(((skill, seconds)) => wish(skill.name, seconds * 1s)),
+        overflow_after: if plan.overflow_after is some(seconds) { seconds * 1s } else { none },
+      }
+
+      room.add_request(request, at(now - waited))
+    }
+    :finish(id) => _ = room.finish("{id}", at(now))
+    :cancel(id) => _ = room.cancel("{id}")
+    :advance(_) | :set_clock_back | :assign => {}
+  }
+}
+
+fn expect_true_explanation(room: Room, model: Model, job: Job) {
+  qualified = model.workers.filter(w => job.plan.required.all(skill => w.plan.skills.has(skill)))
+  is_ready = model.workers.any(worker => model.suits(worker, job))
+  match room.explain("{job.plan.id}", at(model.now)) else panic("it's waiting") {
+    :ready => expect is_ready
+    :nobody_qualifies(missing) => {
+      absent = job.plan.required.filter(s => not model.workers.any(w => w.plan.skills.has(s)))
+      expect qualified.is_empty() and missing == names(absent)
+    }
+    :held_up(holdups) => {
+      expect not is_ready and not qualified.is_empty()
+      expect holdups.map(holdup => holdup.agent) == qualified.map(w => "{w.plan.id}").sorted()
+    }
+  }
+}
+
+// Once all that can be served has been, nothing more can be until the next deadline.
+fn expect_quiet_until_deadline(room: Room, model: Model) {
+  var later = copy model
+  end = room.next_deadline(at(model.now))?.seconds() else model.now + 20
+  expect end > model.now
+  for now in model.now..end {
+    later.now = now
+    expect later.assign() == ""
+  }
+}
+
+fn expect_agreement(steps: [Step]) {
+  var room = Room.new(), model = Model {}
+  for step in steps {
+    var is_allowed = true
+    apply_to_room(edit room, step, model.now) catch _ { is_allowed = false }
+    expect is_allowed == model.apply(step)
+    if step is :assign {
+      expect assigned(edit room, at(model.now)) == model.assign()
+      expect_quiet_until_deadline(room, model)
+    }
+
+    expect room.waiting() == model.line().map(job => "{job.plan.id}")
+    for job in model.line() { expect_true_explanation(room, model, job) }
+    for worker in model.workers {
+      id = "{worker.plan.id}"
+      carried = model.jobs.filter(job => job.worker == worker.plan.id).sorted_by(job => job.since)
+      expect room.carried_by(id) == carried.map(job => "{job.plan.id}")
+      expect room.seat(id)?.load == carried.size
+    }
+  }
+}
+
+test "a room agrees with the model" (steps: List<Step>) { expect_agreement(steps) }
+
+fn draw_talent(edit rng: random.Rng) -> Talent { Talent.all[rng.below(3)] }
+
+fn draw_talents(edit rng: random.Rng, most: Int) -> List<Talent> {
+  List.filled_by(rng.below(most + 1), _ => draw_talent(edit rng))
+}
+
+fn draw_step(edit rng: random.Rng) -> Step {
+  small = rng.below(4)
+  id = rng.below(8)
+  match rng.below(20) {
+    0 | 1 => {
+      skills = draw_talents(edit rng, 4)
+      :set_agent(AgentPlan { id: small, skills, capacity: rng.below(4), rest: rng.below(4) })
+    }
+    2 => if rng.below(4) == 0 {
+      :remove_agent(small)
+    } else {
+      :set_paused(small, rng.below(3) == 0)
+    }
+    3 => :set_reserve(draw_talent(edit rng), small)
+    4..=8 => {
+      plan = RequestPlan {
+        id,
+        required: draw_talents(edit rng, 1),
+        preferred: draw_talents(edit rng, 2).map(skill => (skill, rng.below(4))),
+        overflow_after: if small == 0 { none } else { rng.below(4) },
+      }
+
+      :add_request(plan, if rng.below(4) == 0 { rng.below(4) } else { 0 })
+    }
+    9..=12 => :finish(id)
+    13 => :cancel(id)
+    14 | 15 => if small == 0 { :set_clock_back } else { :advance(1) }
+    else => :assign
+  }
+}
+
+// Generated lists of steps are short, and seldom fill a room.
+test "a room agrees with the model over a long, busy day" (seed: u64) {
+  var rng = random.new(seed)
+  expect_agreement(List.filled_by(300, _ => draw_step(edit rng)))
+}
