@@ -1,4 +1,4 @@
-import waitingroom { Request, Room }
+import waitingroom { Refusal, Request, Room }
 import ./helpers { agent, assigned, at, room_of }
 
 test "the line is ordered by waiting time, and then by the order of adding" {
@@ -36,4 +36,11 @@ test "the requests of an agent who leaves go back to their old places in line" {
 
   room.set_agent(agent("ann", ""))
   expect assigned(edit room, at(9)) == "a:ann"
+}
+
+test "a refusal says what was wrong" {
+  expect "{Refusal.duplicate_request("r")}" == "request r is already in the room"
+  expect "{Refusal.unknown_request("r")}" == "there is no request r"
+  expect "{Refusal.still_waiting("r")}" == "request r hasn't been given to an agent"
+  expect "{Refusal.unknown_agent("ann")}" == "there is no agent ann"
 }
