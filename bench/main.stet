@@ -1,0 +1,47 @@
+// Times a large room: 1,000 agents with 20 skills between them, and 100,000 waiting requests.
+import random
+import waitingroom { Agent, Preference, Request, Room }
+
+const agent_count = 1000
+const request_count = 100_000
+const start = Moment.epoch()
+
+fn draw_skill(edit rng: random.Rng) -> Text { "skill{rng.below(20)}" }
+
+fn crowded_room(capacity: Size, preference_wait: Int) -> Room {
+  var room = Room.new(), rng = random.new(1)
+  for n in 0..agent_count {
+    skills = Set.of(List.filled_by(1 + rng.below(5), _ => draw_skill(edit rng)))
+    room.set_agent(Agent { id: "agent{n}", skills, capacity })
+  }
+
+  for n in 0..3 { room.set_reserve("skill{n}", 10) }
+  for n in 0..request_count {
+    preferred = Preference { skill: "senior", drop_after: preference_wait * 1s }
+    request = Request { id: "request{n}", required: [draw_skill(edit rng)], preferred: [preferred] }
+    room.add_request(request, start)
+  }
+
+  room
+}
+
+fn timed(label: Str, work: fn() -> Int) {
+  began = Clock.monotonic()
+  count = work()
+  Console.print("{label}: {count} in {(Clock.monotonic() - began).ms()} ms")
+}
+
+fn main() {
+  var room = crowded_room(3, 0)
+  timed("assigned to fill every agent", () => room.assign(start).size)
+  timed("assigned with every agent full", () => room.assign(start).size)
+  _ = room.finish("request0", start)
+  timed("assigned after one finish", () => room.assign(start).size)
+  timed("explained", () => room.waiting().count(id => room.explain(id, start) is not none))
+
+  room = crowded_room(3, 60)
+  timed("assigned when no free agent suits any request", () => room.assign(start).size)
+
+  room = crowded_room(1000, 0)
+  timed("assigned to empty the line", () => room.assign(start).size)
+}
