@@ -26,10 +26,13 @@ fn Room.next_match(self, line: [Text], start: Int, now: Moment) -> (Int, Text)? 
   free_seats = @free_seats(now)
   if free_seats.is_empty() { return none }
   held = @held_skills(now)
+  offered = all_skills(free_seats)
   for position in start..line.size {
-    if best_seat(free_seats, held, @tickets[line[position]], now) is some(seat) {
-      return (position, seat.agent.id)
-    }
+    ticket = @tickets[line[position]]
+
+    // A backlog is usually for a skill that no free agent has, so this saves trying each of them.
+    if not ticket.accepts(offered, now) { continue }
+    if best_seat(free_seats, held, ticket, now) is some(seat) { return (position, seat.agent.id) }
   }
 
   none
@@ -44,10 +47,17 @@ fn Room.free_seats(self, now: Moment) -> List<read Seat> {
   free_seats
 }
 
+fn all_skills(seats: [read Seat]) -> Set<Skill> {
+  var skills = Set<Skill>()
+  for seat in seats { skills.add_all(seat.agent.skills) }
+  skills
+}
+
 fn best_seat(free_seats: [read Seat], held: [Skill], ticket: Ticket, now: Moment) -> read Seat? {
   var best: read Seat? = none
   for seat in free_seats {
     skills = seat.agent.skills
+    if best is some(rival) and rival.agent.skills.size < skills.size { continue }
     if not ticket.accepts(skills, now) { continue }
     if held.any(skill => skills.has(skill) and not ticket.may_take_reserved(skill, now)) {
       continue

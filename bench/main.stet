@@ -40,7 +40,17 @@ fn main() {
   timed("explained", () => room.waiting().count(id => room.explain(id, start) is not none))
 
   room = crowded_room(3, 60)
-  timed("assigned when no free agent suits any request", () => room.assign(start).size)
+  timed("assigned when no free agent has the skills", () => room.assign(start).size)
+
+  // This is the worst case, since each request has to be tried with each agent.
+  room = crowded_room(3, 0)
+  room.set_reserve("anything", request_count)
+  for n in 0..agent_count {
+    skills = Set.of(List.filled_by(20, i => "skill{i}") + ["anything"])
+    room.set_agent(Agent { id: "agent{n}", skills })
+  }
+
+  timed("assigned when a reserve holds every agent", () => room.assign(start).size)
 
   room = crowded_room(1000, 0)
   timed("assigned to empty the line", () => room.assign(start).size)
