@@ -78,6 +78,8 @@ fn rank(seat: Seat, ticket: Ticket) -> (Int, Int, Int, Int) {
 }
 
 fn Room.hand_over(edit self, request_id: Str, agent_id: Str) {
+  require @tickets.get(request_id) is some(ticket) and ticket.agent is none
+
   turn = @take_turn()
   edit seat = @seats[agent_id]
   seat.load += 1

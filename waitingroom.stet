@@ -16,6 +16,14 @@ pub type Room {
   reserves: Map<Skill, Size>,
   next_turn: Int,
 }
+  claim every id, seat in @seats { seat.agent.id == id }
+  claim every id, ticket in @tickets { ticket.request.id == id }
+
+  // No request is with an agent who has left, and each agent's load is what it really carries.
+  claim every _, ticket in @tickets {
+    if ticket.agent is some(id) { @seats.has(id) }
+  }
+  claim every id, seat in @seats { seat.load == @tickets.values().count(t => t.agent == id) }
 
 // A call that fails with one of these has changed nothing. Each holds the id that it was given.
 pub type Refusal =
@@ -42,6 +50,8 @@ pub fn Room.new() -> Room {
 // Adds an agent, or updates the one that has this id. An agent that is updated keeps the requests
 // that it's carrying, even if it would no longer be given them.
 pub fn Room.set_agent(edit self, take agent: Agent) {
+  claim @seats.get((old agent).id) is some(seat) and identical(seat.agent, old agent)
+
   id = agent.id
   if edit @seats.get(id) is some(seat) {
     seat.agent = agent
@@ -53,9 +63,23 @@ pub fn Room.set_agent(edit self, take agent: Agent) {
 // Removes an agent at once. The requests that it was carrying go back to their old places in line,
 // and their ids are returned. To let an agent finish its work first, pause it.
 pub fn Room.remove_agent(edit self, agent_id: Str) -> List<Text> fails Refusal {
-  if @seats.swap_remove(agent_id) is none { fail Refusal.unknown_agent(agent_id) }
+  claim fails == not (old @seats).has(agent_id)
+  claim if fails { identical(self, old self) }
+  claim if succeeds { not @seats.has(agent_id) }
+  claim every id, before in old @tickets {
+    @tickets.get(id) is some(after)
+      and after.request == before.request
+      and after.place_in_line() == before.place_in_line()
+      and if before.agent == agent_id { after.agent is none } else { after.agent == before.agent }
+  }
+
+  if not @seats.has(agent_id) { fail Refusal.unknown_agent(agent_id) }
   carried = @carried_by(agent_id)
-  for id in carried { @tickets[id].agent = none }
+  for _, edit ticket in @tickets {
+    if ticket.agent == agent_id { ticket.agent = none }
+  }
+
+  @seats.swap_remove(agent_id)
   carried
 }
 
@@ -74,6 +98,21 @@ pub fn Room.resume(edit self, agent_id: Str) fails Refusal {
 // Adds a request that began to wait at the given time. That's usually now, but a request that was
 // transferred from another queue can keep its earlier time, and with it its place in line.
 pub fn Room.add_request(edit self, take request: Request, since: Moment) fails Refusal {
+  spec new_id = (old request).id
+
+  claim fails == (old @tickets).has(new_id)
+  claim if fails { identical(self, old self) }
+  claim if succeeds {
+    @tickets.get(new_id) is some(ticket)
+      and ticket.request == old request
+      and ticket.since == since
+      and ticket.agent is none
+  }
+
+  claim every other: Text {
+    other == new_id or @tickets.get(other) == (old @tickets).get(other)
+  }
+
   id = request.id
   if @tickets.has(id) { fail Refusal.duplicate_request(id) }
   @tickets[id] = Ticket { request, since, turn: @take_turn() }
@@ -81,6 +120,16 @@ pub fn Room.add_request(edit self, take request: Request, since: Moment) fails R
 
 // Removes a request that its agent has finished, starts that agent's rest, and returns the ticket.
 pub fn Room.finish(edit self, request_id: Str, now: Moment) -> Ticket fails Refusal {
+  claim succeeds == ((old @tickets).get(request_id) is some(ticket) and ticket.agent is not none)
+  claim if fails { identical(self, old self) } else { not @tickets.has(request_id) }
+  claim every other: Text {
+    other == request_id or @tickets.get(other) == (old @tickets).get(other)
+  }
+
+  claim if succeeds and result.agent is some(id) and (old @seats)[id].agent.rest > 0s {
+    @seats[id].rests_until is some(end) and end >= now + (old @seats)[id].agent.rest
+  }
+
   ticket = @tickets.get(request_id) else fail Refusal.unknown_request(request_id)
   agent_id = ticket.agent else fail Refusal.still_waiting(request_id)
   @seats[agent_id].start_rest(now)
@@ -90,6 +139,12 @@ pub fn Room.finish(edit self, request_id: Str, now: Moment) -> Ticket fails Refu
 // Removes a request, whether it's waiting or with an agent, and returns its ticket. It starts no
 // rest.
 pub fn Room.cancel(edit self, request_id: Str) -> Ticket fails Refusal {
+  claim succeeds == (old @tickets).has(request_id)
+  claim if fails { identical(self, old self) } else { not @tickets.has(request_id) }
+  claim every other: Text {
+    other == request_id or @tickets.get(other) == (old @tickets).get(other)
+  }
+
   ticket = @tickets.swap_remove(request_id) else fail Refusal.unknown_request(request_id)
   if ticket.agent is some(agent_id) { @seats[agent_id].load -= 1 }
   ticket
@@ -108,9 +163,34 @@ pub fn Room.waiting(self) -> List<Text> { @requests_with(none) }
 pub fn Room.carried_by(self, agent_id: Str) -> List<Text> { @requests_with(agent_id) }
 
 fn Room.requests_with(self, agent_id: Str?) -> List<Text> {
-  var line = @tickets.filter_map((id, ticket) => {
-    if ticket.agent == agent_id { (ticket.place_in_line(), id) } else { none }
-  })
+  claim every id in result {
+    @tickets.get(id) is some(ticket) and ticket.agent == agent_id
+  }
+
+  claim every id, ticket in @tickets {
+    if ticket.agent == agent_id { result.has(id) }
+  }
+
+  claim every j in 0..result.size {
+    every i in 0..j {
+      result[i] != result[j] and @tickets[result[i]].since <= @tickets[result[j]].since
+    }
+  }
+
+  var line = List<((Moment, Int), Text)>()
+  for id, ticket in @tickets {
+    invariant every entry in line { not _rest.has(entry.1) }
+    invariant every entry in line { @tickets.get(entry.1) is some(t) and t.since == entry.0.0 }
+    invariant every other, t in @tickets {
+      _rest.has(other) or t.agent != agent_id or line.any(entry => entry.1 == other)
+    }
+
+    invariant every j in 0..line.size {
+      every i in 0..j { line[i].1 != line[j].1 }
+    }
+
+    if ticket.agent == agent_id { line.push((ticket.place_in_line(), id)) }
+  }
 
   line.sort_by(((place, _)) => place)
   line.map(((_, id)) => id)
