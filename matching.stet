@@ -23,6 +23,17 @@ pub fn Room.assign(edit self, now: Moment) -> List<Assignment> {
 
 // Finds the first request from start on that can be served. Returns its position and its agent.
 fn Room.next_match(self, line: [Text], start: Int, now: Moment) -> (Int, Text)? {
+  proved require 0 <= start <= line.size and every id in line { @tickets.has(id) }
+  claim if result is some((position, agent_id)) {
+    start <= position < line.size
+      and @seats.get(agent_id) is some(seat)
+      and @is_best_for(seat, @tickets[line[position]], now)
+  }
+
+  claim every i in start..(if result is some((position, _)) { position } else { line.size }) {
+    not @can_serve(@tickets[line[i]], now)
+  }
+
   free_seats = @free_seats(now)
   if free_seats.is_empty() { return none }
   held = @held_skills(now)
@@ -39,6 +50,16 @@ fn Room.next_match(self, line: [Text], start: Int, now: Moment) -> (Int, Text)? 
 }
 
 fn Room.free_seats(self, now: Moment) -> List<read Seat> {
+  claim every seat in result {
+    is_free(seat, now) and identical(@seats.get(seat.agent.id), some(seat))
+  }
+
+  claim every _, seat in @seats {
+    if is_free(seat, now) {
+      any found in result { identical(found, seat) }
+    }
+  }
+
   var free_seats = List<read Seat>()
   for _, seat in @seats {
     if seat.free_places(now) > 0 { free_seats.push(seat) }
@@ -48,12 +69,26 @@ fn Room.free_seats(self, now: Moment) -> List<read Seat> {
 }
 
 fn all_skills(seats: [read Seat]) -> Set<Skill> {
+  claim every seat in seats {
+    every skill in seat.agent.skills { result.has(skill) }
+  }
+
   var skills = Set<Skill>()
   for seat in seats { skills.add_all(seat.agent.skills) }
   skills
 }
 
 fn best_seat(free_seats: [read Seat], held: [Skill], ticket: Ticket, now: Moment) -> read Seat? {
+  claim if result is some(chosen) {
+    may_go_to(ticket, chosen, held, now) and any seat in free_seats { identical(seat, chosen) }
+  }
+
+  claim every seat in free_seats {
+    if may_go_to(ticket, seat, held, now) {
+      result is some(chosen) and chosen.agent.skills.size <= seat.agent.skills.size
+    }
+  }
+
   var best: read Seat? = none
   for seat in free_seats {
     skills = seat.agent.skills
@@ -68,6 +103,14 @@ fn best_seat(free_seats: [read Seat], held: [Skill], ticket: Ticket, now: Moment
   }
 
   best
+}
+
+spec fn may_go_to(ticket: Ticket, seat: Seat, held: [Skill], now: Moment) -> Bool {
+  has_required(seat.agent, ticket.request)
+    and has_preferred(seat.agent, ticket, now)
+    and every skill in held {
+      if seat.agent.skills.has(skill) { is_entitled(ticket, skill, now) }
+    }
 }
 
 // Lower is better. The least versatile agent comes first. A preference that has been dropped still

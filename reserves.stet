@@ -10,6 +10,14 @@ pub fn Room.set_reserve(edit self, skill: Str, places: Size) {
 
 // The skills that have no free places beyond their reserves.
 fn Room.held_skills(self, now: Moment) -> List<Skill> {
+  claim every skill in result {
+    @reserves.get(skill) is some(places) and supply(@seats, skill, now) <= places
+  }
+
+  claim every skill, places in @reserves {
+    if supply(@seats, skill, now) <= places { result.has(skill) }
+  }
+
   @reserves.filter_map((skill, places) => {
     if @free_places_for(skill, now) <= places { skill } else { none }
   })
@@ -17,6 +25,8 @@ fn Room.held_skills(self, now: Moment) -> List<Skill> {
 
 // The total is wide because a caller may give agents a huge capacity to mean no limit.
 fn Room.free_places_for(self, skill: Str, now: Moment) -> i128 {
+  claim result == supply(@seats, skill, now)
+
   var total: i128 = 0
   for _, seat in @seats {
     places = seat.free_places(now)

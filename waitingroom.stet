@@ -5,7 +5,7 @@
 
 pub module
 
-part agents, explaining, matching, requests, reserves, timing
+part agents, explaining, matching, requests, reserves, rules, timing
 
 pub type Skill = Text
 pub type Wait = Duration where it >= 0s

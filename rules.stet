@@ -1,0 +1,68 @@
+// The spec's rules, as the claims state them. Nothing here is compiled. These don't call the code's
+// helpers, so that one slip can't change both a rule and the code that it checks.
+
+part of waitingroom
+
+spec fn has_required(agent: Agent, request: Request) -> Bool {
+  every skill in request.required { agent.skills.has(skill) }
+}
+
+// The agent has each preferred skill whose wait isn't over.
+spec fn has_preferred(agent: Agent, ticket: Ticket, now: Moment) -> Bool {
+  every wish in ticket.request.preferred {
+    agent.skills.has(wish.skill) or now - ticket.since >= wish.drop_after
+  }
+}
+
+spec fn is_free(seat: Seat, now: Moment) -> Bool {
+  seat.load < seat.agent.capacity
+    and not seat.is_paused
+    and if seat.rests_until is some(end) { end <= now } else { true }
+}
+
+// How many requests for a skill these agents could take at once.
+spec fn supply(seats: Map<Text, Seat>, skill: Skill, now: Moment) -> Int {
+  seats.values().sum(seat => supply_of(seat, skill, now))
+}
+
+spec fn supply_of(seat: Seat, skill: Skill, now: Moment) -> Int {
+  if is_free(seat, now) and seat.agent.skills.has(skill) {
+    seat.agent.capacity - seat.load
+  } else {
+    0
+  }
+}
+
+// The reserve for the skill is meant for this request, or the request is past its overflow time.
+spec fn is_entitled(ticket: Ticket, skill: Skill, now: Moment) -> Bool {
+  ticket.request.required.has(skill)
+    or (any wish in ticket.request.preferred { wish.skill == skill })
+    or (ticket.request.overflow_after is some(wait) and now - ticket.since >= wait)
+}
+
+// Taking one of the agent's places leaves each reserve whole, unless the request is entitled to it.
+spec fn Room.spares_reserves(self, agent: Agent, ticket: Ticket, now: Moment) -> Bool {
+  every skill, places in @reserves {
+    if agent.skills.has(skill) and not is_entitled(ticket, skill, now) {
+      supply(@seats, skill, now) - 1 >= places
+    }
+  }
+}
+
+spec fn Room.suits(self, seat: Seat, ticket: Ticket, now: Moment) -> Bool {
+  has_required(seat.agent, ticket.request)
+    and has_preferred(seat.agent, ticket, now)
+    and is_free(seat, now)
+    and @spares_reserves(seat.agent, ticket, now)
+}
+
+spec fn Room.can_serve(self, ticket: Ticket, now: Moment) -> Bool {
+  any _, seat in @seats { @suits(seat, ticket, now) }
+}
+
+// The agent suits the request, and no agent that suits it has fewer skills.
+spec fn Room.is_best_for(self, seat: Seat, ticket: Ticket, now: Moment) -> Bool {
+  @suits(seat, ticket, now) and every _, other in @seats {
+    if @suits(other, ticket, now) { seat.agent.skills.size <= other.agent.skills.size }
+  }
+}
