@@ -8,12 +8,66 @@ pub data Assignment { request: Text, agent: Text }
 // Gives out every request that can be served, starting with the one that has waited longest, and
 // returns the assignments in that order. A request that can't be served holds up nobody behind it.
 pub fn Room.assign(edit self, now: Moment) -> List<Assignment> {
+  // Each request was waiting, and went to an agent who has the skills and was free.
+  claim every made in result { was_allowed(old self, made, now) }
+  claim every made in result { @tickets.get(made.request)?.agent == made.agent }
+  claim result.all_distinct(made => made.request)
+
+  claim only_assigned(old self, self)
+
+  // Nobody is overloaded.
+  claim every made in result {
+    @seats.get(made.agent) is some(seat) and seat.load <= seat.agent.capacity
+  }
+
+  // No other request is touched, and none is left waiting while an agent suits it.
+  claim every id, ticket in old @tickets {
+    @tickets.get(id) == ticket or any made in result { made.request == id }
+  }
+
+  claim every _, ticket in @tickets {
+    if ticket.agent is none { not @can_serve(ticket, now) }
+  }
+
+  // A reserve is as full as it was, unless a request that is entitled to it was served.
+  claim every skill, places in @reserves {
+    kept_reserve(old self, self, result, skill, places, now)
+  }
+
   line = @waiting()
   var assignments = List<Assignment>(), start = 0
 
   // An assignment only uses up places, so the requests that were passed over need no second look.
   while @next_match(line, start, now) is some((position, agent_id)) {
-    @hand_over(line[position], agent_id)
+    invariant 0 <= start <= line.size
+    invariant only_assigned(old self, self)
+    invariant every i in start..line.size {
+      @tickets.get(line[i]) is some(ticket) and ticket.agent is none
+    }
+
+    invariant every i in 0..start {
+      @tickets.get(line[i]) is some(ticket)
+        and (ticket.agent is not none or not @can_serve(ticket, now))
+    }
+
+    invariant every made in assignments { was_allowed(old self, made, now) }
+    invariant every made in assignments { @tickets.get(made.request)?.agent == made.agent }
+    invariant assignments.all_distinct(made => made.request)
+    invariant every made in assignments {
+      @seats.get(made.agent) is some(seat) and seat.load <= seat.agent.capacity
+    }
+
+    invariant every id, ticket in old @tickets {
+      @tickets.get(id) == ticket or any made in assignments { made.request == id }
+    }
+
+    invariant every skill, places in @reserves {
+      kept_reserve(old self, self, assignments, skill, places, now)
+    }
+
+    decreases line.size - start
+
+    @hand_over(line[position], agent_id, proof_only(now))
     assignments.push(Assignment { request: line[position], agent: agent_id })
     start = position + 1
   }
@@ -120,8 +174,38 @@ fn rank(seat: Seat, ticket: Ticket) -> (Int, Int, Int, Int) {
   (seat.agent.skills.size, unmet, seat.load, seat.last_turn)
 }
 
-fn Room.hand_over(edit self, request_id: Str, agent_id: Str) {
-  require @tickets.get(request_id) is some(ticket) and ticket.agent is none
+// This is the only place where a request is given to an agent, so its conditions are the rules for
+// each assignment, in the room as it is at that moment.
+fn Room.hand_over(edit self, request_id: Str, agent_id: Str, now: ProofOnly<Moment>) {
+  proved require @tickets.get(request_id) is some(ticket) and ticket.agent is none
+  proved require @seats.get(agent_id) is some(seat)
+    and @is_best_for(seat, @tickets[request_id], now)
+  proved require every _, other in @tickets {
+    if other.agent is none and other.since < @tickets[request_id].since {
+      not @can_serve(other, now)
+    }
+  }
+
+  claim only_assigned(old self, self)
+  claim @tickets.get(request_id)?.agent == agent_id
+  claim every other: Text {
+    other == request_id or identical(@tickets.get(other), (old @tickets).get(other))
+  }
+
+  claim @seats[agent_id].load == (old @seats)[agent_id].load + 1
+  claim every other: Text {
+    other == agent_id or identical(@seats.get(other), (old @seats).get(other))
+  }
+
+  claim every skill: Text {
+    supply(@seats, skill, now)
+      == supply(old @seats, skill, now)
+        - if @seats[agent_id].agent.skills.has(skill) { 1 } else { 0 }
+  }
+
+  claim every ticket: Ticket {
+    if @can_serve(ticket, now) { (old self).can_serve(ticket, now) }
+  }
 
   turn = @take_turn()
   edit seat = @seats[agent_id]

@@ -66,3 +66,48 @@ spec fn Room.is_best_for(self, seat: Seat, ticket: Ticket, now: Moment) -> Bool 
     if @suits(other, ticket, now) { seat.agent.skills.size <= other.agent.skills.size }
   }
 }
+
+// The request was waiting, and the agent was free and had the skills.
+spec fn was_allowed(before: Room, made: Assignment, now: Moment) -> Bool {
+  before.tickets.get(made.request) is some(ticket)
+    and before.seats.get(made.agent) is some(seat)
+    and ticket.agent is none
+    and has_required(seat.agent, ticket.request)
+    and has_preferred(seat.agent, ticket, now)
+    and is_free(seat, now)
+}
+
+spec fn kept_reserve(
+  before: Room,
+  after: Room,
+  assignments: [Assignment],
+  skill: Skill,
+  places: Int,
+  now: Moment,
+) -> Bool {
+  supply(after.seats, skill, now) >= min(places, supply(before.seats, skill, now))
+    or any made in assignments {
+      before.tickets.get(made.request) is some(ticket) and is_entitled(ticket, skill, now)
+    }
+}
+
+// The rooms have the same agents, requests and reserves, and differ only in what has been given
+// out.
+spec fn only_assigned(before: Room, after: Room) -> Bool {
+  identical(after.reserves, before.reserves)
+    and (every id: Text { after.seats.has(id) == before.seats.has(id) })
+    and (every id: Text { after.tickets.has(id) == before.tickets.has(id) })
+    and (every id, seat in after.seats {
+      before.seats.get(id) is some(was)
+        and identical(seat.agent, was.agent)
+        and seat.is_paused == was.is_paused
+        and seat.rests_until == was.rests_until
+        and seat.load >= was.load
+    })
+    and every id, ticket in after.tickets {
+      before.tickets.get(id) is some(was)
+        and identical(ticket.request, was.request)
+        and ticket.place_in_line() == was.place_in_line()
+        and (was.agent is none or ticket.agent == was.agent)
+    }
+}
