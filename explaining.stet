@@ -24,14 +24,24 @@ pub type Obstacle =
 
 // Says why a request is waiting. Returns none if no waiting request has this id.
 pub fn Room.explain(self, request_id: Str, now: Moment) -> Explanation? {
+  claim (result is not none) == (@tickets.get(request_id) is some(ticket) and ticket.agent is none)
+  claim if result is some(explanation) { @is_explained_by(@tickets[request_id], explanation, now) }
+
   ticket = try @tickets.get(request_id)
   if ticket.agent is not none { return none }
 
   held = @held_skills(now)
   var holdups = List<Holdup>()
   for id, seat in @seats {
+    invariant every holdup in holdups { @is_true_holdup(ticket, holdup, now) }
+    invariant every other_id, other in @seats {
+      if not _rest.has(other_id) and has_required(other.agent, ticket.request) {
+        not @suits(other, ticket, now) and any holdup in holdups { holdup.agent == other_id }
+      }
+    }
+
     if not ticket.is_qualified(seat.agent.skills) { continue }
-    obstacles = obstacles_for(ticket, seat, held, now)
+    obstacles = @obstacles_for(ticket, seat, held, now)
     if obstacles.is_empty() { return :ready }
     holdups.push(Holdup { agent: id, obstacles })
   }
@@ -48,7 +58,17 @@ fn Room.nobody_has(self, skill: Str) -> Bool {
   not @seats.any((_, seat) => seat.agent.skills.has(skill))
 }
 
-fn obstacles_for(ticket: Ticket, seat: Seat, held: [Skill], now: Moment) -> List<Obstacle> {
+fn Room.obstacles_for(
+  self,
+  ticket: Ticket,
+  seat: Seat,
+  held: [Skill],
+  now: Moment,
+) -> List<Obstacle> {
+  proved require @are_held(held, now) and has_required(seat.agent, ticket.request)
+  claim result.is_empty() == @suits(seat, ticket, now)
+  claim every obstacle in result { @is_true_obstacle(ticket, seat, obstacle, now) }
+
   var obstacles = List<Obstacle>()
   if seat.is_paused { obstacles.push(:paused) }
   if seat.load >= seat.agent.capacity { obstacles.push(:full) }
@@ -61,7 +81,12 @@ fn obstacles_for(ticket: Ticket, seat: Seat, held: [Skill], now: Moment) -> List
 
   // An agent with no free place has none that a reserve could be holding.
   if seat.free_places(now) == 0 { return obstacles }
-  for skill in held {
+  for at, skill in held {
+    invariant obstacles.is_empty()
+      == (has_preferred(seat.agent, ticket, now) and every done in held[..at] {
+        if seat.agent.skills.has(done) { is_entitled(ticket, done, now) }
+      })
+
     if seat.agent.skills.has(skill) and not ticket.may_take_reserved(skill, now) {
       obstacles.push(:reserved(skill, ticket.overflows_at()))
     }

@@ -10,13 +10,7 @@ pub fn Room.set_reserve(edit self, skill: Str, places: Size) {
 
 // The skills that have no free places beyond their reserves.
 fn Room.held_skills(self, now: Moment) -> List<Skill> {
-  claim every skill in result {
-    @reserves.get(skill) is some(places) and supply(@seats, skill, now) <= places
-  }
-
-  claim every skill, places in @reserves {
-    if supply(@seats, skill, now) <= places { result.has(skill) }
-  }
+  claim @are_held(result, now)
 
   @reserves.filter_map((skill, places) => {
     if @free_places_for(skill, now) <= places { skill } else { none }

@@ -111,3 +111,73 @@ spec fn only_assigned(before: Room, after: Room) -> Bool {
         and (was.agent is none or ticket.agent == was.agent)
     }
 }
+
+// These are exactly the skills whose reserves have no place to spare.
+spec fn Room.are_held(self, skills: [Skill], now: Moment) -> Bool {
+  (every skill in skills { @is_held(skill, now) }) and every skill, _ in @reserves {
+    if @is_held(skill, now) { skills.has(skill) }
+  }
+}
+
+spec fn Room.is_held(self, skill: Skill, now: Moment) -> Bool {
+  @reserves.get(skill) is some(places) and supply(@seats, skill, now) <= places
+}
+
+spec fn Room.is_explained_by(self, ticket: Ticket, explanation: Explanation, now: Moment) -> Bool {
+  match explanation {
+    :ready => @can_serve(ticket, now)
+    :nobody_qualifies(missing) => every _, seat in @seats {
+      not has_required(seat.agent, ticket.request) and every skill in missing {
+        ticket.request.required.has(skill) and not seat.agent.skills.has(skill)
+      }
+    }
+    :held_up(holdups) => {
+      not @can_serve(ticket, now)
+        and holdups.size > 0
+        and (every holdup in holdups { @is_true_holdup(ticket, holdup, now) })
+        and every id, seat in @seats {
+          if has_required(seat.agent, ticket.request) {
+            any holdup in holdups { holdup.agent == id }
+          }
+        }
+    }
+  }
+}
+
+spec fn Room.is_true_holdup(self, ticket: Ticket, holdup: Holdup, now: Moment) -> Bool {
+  @seats.get(holdup.agent) is some(seat)
+    and has_required(seat.agent, ticket.request)
+    and holdup.obstacles.size > 0
+    and every obstacle in holdup.obstacles { @is_true_obstacle(ticket, seat, obstacle, now) }
+}
+
+spec fn Room.is_true_obstacle(
+  self,
+  ticket: Ticket,
+  seat: Seat,
+  obstacle: Obstacle,
+  now: Moment,
+) -> Bool {
+  match obstacle {
+    :paused => seat.is_paused
+    :full => seat.load >= seat.agent.capacity
+    :resting(end) => seat.rests_until == end and now < end
+    :lacks_preferred(skill, end) => {
+      not seat.agent.skills.has(skill) and any wish in ticket.request.preferred {
+        wish.skill == skill
+          and now - ticket.since < wish.drop_after
+          and end == ticket.since + wish.drop_after
+      }
+    }
+    :reserved(skill, end) => {
+      seat.agent.skills.has(skill)
+        and @is_held(skill, now)
+        and not is_entitled(ticket, skill, now)
+        and if ticket.request.overflow_after is some(wait) {
+          end == ticket.since + wait
+        } else {
+          end is none
+        }
+    }
+  }
+}
