@@ -14,6 +14,7 @@ pub fn Room.assign(edit self, now: Moment) -> List<Assignment> {
   claim result.all_distinct(made => made.request)
 
   claim only_assigned(old self, self)
+  claim terminates
 
   // Nobody is overloaded.
   claim every made in result {

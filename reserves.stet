@@ -5,6 +5,11 @@ part of waitingroom
 // Keeps this many places free among the agents that have a skill. Only a request that lists the
 // skill, or is past its overflow time, can take one of them. Zero removes the reserve.
 pub fn Room.set_reserve(edit self, skill: Str, places: Size) {
+  claim (@reserves.get(skill) else 0) == places
+  claim every other: Text {
+    other == skill or @reserves.get(other) == (old @reserves).get(other)
+  }
+
   if places == 0 { @reserves.swap_remove(skill) } else { @reserves[skill] = places }
 }
 

@@ -5,6 +5,8 @@
 
 pub module
 
+must only panic explicitly
+
 part agents, explaining, matching, requests, reserves, rules, timing
 
 pub type Skill = Text
@@ -24,6 +26,26 @@ pub type Room {
     if ticket.agent is some(id) { @seats.has(id) }
   }
   claim every id, seat in @seats { seat.load == @tickets.values().count(t => t.agent == id) }
+
+  // Nothing cuts a rest short, and only resuming ends a pause, while the agent is in the room.
+  claim every method {
+    every id, seat in @seats {
+      if (old @seats).get(id)?.rests_until is some(end) {
+        seat.rests_until is some(new_end) and new_end >= end
+      }
+    }
+  }
+
+  claim every method except [resume] {
+    every id, seat in @seats {
+      if (old @seats).get(id) is some(was) and was.is_paused { seat.is_paused }
+    }
+  }
+
+  // Only finishing or canceling takes a request out of the room.
+  claim every method except [finish, cancel] {
+    every id, _ in old @tickets { @tickets.has(id) }
+  }
 
 // A call that fails with one of these has changed nothing. Each holds the id that it was given.
 pub type Refusal =
@@ -85,12 +107,28 @@ pub fn Room.remove_agent(edit self, agent_id: Str) -> List<Text> fails Refusal {
 
 // Gives an agent nothing new until it's resumed. It keeps the requests that it's carrying.
 pub fn Room.pause(edit self, agent_id: Str) fails Refusal {
+  claim if (old @seats).has(agent_id) {
+    succeeds and @seats[agent_id].is_paused
+  } else {
+    fails and identical(self, old self)
+  }
+
   edit seat = @seats.get(agent_id) else fail Refusal.unknown_agent(agent_id)
   seat.is_paused = true
 }
 
 // Ends a pause, but not a rest.
 pub fn Room.resume(edit self, agent_id: Str) fails Refusal {
+  claim if (old @seats).has(agent_id) {
+    succeeds and not @seats[agent_id].is_paused
+  } else {
+    fails and identical(self, old self)
+  }
+
+  claim every other: Text {
+    other == agent_id or identical(@seats.get(other), (old @seats).get(other))
+  }
+
   edit seat = @seats.get(agent_id) else fail Refusal.unknown_agent(agent_id)
   seat.is_paused = false
 }
