@@ -181,3 +181,19 @@ spec fn Room.is_true_obstacle(
     }
   }
 }
+
+// A caller who sleeps until the deadline doesn't sleep past this time.
+spec fn is_not_missed(time: Moment, deadline: Moment?, now: Moment) -> Bool {
+  time <= now or (deadline is some(wake) and wake <= time)
+}
+
+spec fn misses_no_wait(ticket: Ticket, deadline: Moment?, now: Moment) -> Bool {
+  (every wish in ticket.request.preferred {
+    is_not_missed(ticket.since + wish.drop_after, deadline, now)
+  })
+    and if ticket.request.overflow_after is some(wait) {
+      is_not_missed(ticket.since + wait, deadline, now)
+    } else {
+      true
+    }
+}

@@ -5,6 +5,15 @@ part of waitingroom
 // Returns the next time after now at which a rest ends, or a waiting request drops a preference or
 // overflows. Until then, calling assign again is only useful if the room has been changed.
 pub fn Room.next_deadline(self, now: Moment) -> Moment? {
+  claim if result is some(deadline) { deadline > now }
+  claim every _, seat in @seats {
+    if seat.rests_until is some(end) { is_not_missed(end, result, now) }
+  }
+
+  claim every _, ticket in @tickets {
+    if ticket.agent is none { misses_no_wait(ticket, result, now) }
+  }
+
   var next: Moment? = none
   for _, seat in @seats { next = sooner(next, seat.rests_until, now) }
   for _, ticket in @tickets {
@@ -15,6 +24,9 @@ pub fn Room.next_deadline(self, now: Moment) -> Moment? {
 }
 
 fn Ticket.next_deadline(self, now: Moment) -> Moment? {
+  claim misses_no_wait(self, result, now)
+  claim if result is some(deadline) { deadline > now }
+
   var next = sooner(none, @overflows_at(), now)
   for wish in @request.preferred { next = sooner(next, @since + wish.drop_after, now) }
   next
