@@ -8,20 +8,20 @@ pub data Assignment { request: Text, agent: Text }
 // Gives out every request that can be served, starting with the one that has waited longest, and
 // returns the assignments in that order. A request that can't be served holds up nobody behind it.
 pub fn Room.assign(edit self, now: Moment) -> List<Assignment> {
+  // These claims are about the call as a whole. The rules for each step are on hand_over.
+  //
   // Each request was waiting, and went to an agent who has the skills and was free.
   claim every made in result { was_allowed(old self, made, now) }
   claim every made in result { @tickets.get(made.request)?.agent == made.agent }
   claim result.all_distinct(made => made.request)
-
-  claim only_assigned(old self, self)
-  claim terminates
 
   // Nobody is overloaded.
   claim every made in result {
     @seats.get(made.agent) is some(seat) and seat.load <= seat.agent.capacity
   }
 
-  // No other request is touched, and none is left waiting while an agent suits it.
+  // Nothing else is touched, and no request is left waiting while an agent suits it.
+  claim only_assigned(old self, self)
   claim every id, ticket in old @tickets {
     @tickets.get(id) == ticket or any made in result { made.request == id }
   }
@@ -34,6 +34,8 @@ pub fn Room.assign(edit self, now: Moment) -> List<Assignment> {
   claim every skill, places in @reserves {
     kept_reserve(old self, self, result, skill, places, now)
   }
+
+  claim terminates
 
   line = @waiting()
   var assignments = List<Assignment>(), start = 0
@@ -160,6 +162,7 @@ fn best_seat(free_seats: [read Seat], held: [Skill], ticket: Ticket, now: Moment
   best
 }
 
+// Whether a free agent suits the request, given the skills whose reserves have no place to spare.
 spec fn may_go_to(ticket: Ticket, seat: Seat, held: [Skill], now: Moment) -> Bool {
   has_required(seat.agent, ticket.request)
     and has_preferred(seat.agent, ticket, now)

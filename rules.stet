@@ -107,7 +107,8 @@ spec fn only_assigned(before: Room, after: Room) -> Bool {
     and every id, ticket in after.tickets {
       before.tickets.get(id) is some(was)
         and identical(ticket.request, was.request)
-        and ticket.place_in_line() == was.place_in_line()
+        and ticket.since == was.since
+        and ticket.turn == was.turn
         and (was.agent is none or ticket.agent == was.agent)
     }
 }

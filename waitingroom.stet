@@ -1,4 +1,5 @@
-// Matches waiting requests to free agents by skill.
+// Matches waiting requests to free agents by skill, widening the eligible group over time while
+// keeping reserves for scarce skills.
 //
 // A Room is a plain value. It reads no clock and runs nothing, so the caller passes in the time and
 // acts on what comes back.
@@ -47,6 +48,13 @@ pub type Room {
     every id, _ in old @tickets { @tickets.has(id) }
   }
 
+  // Only assigning gives a request to an agent.
+  claim every method except [assign, hand_over] {
+    every id, ticket in @tickets {
+      ticket.agent is none or (old @tickets).get(id)?.agent == ticket.agent
+    }
+  }
+
 // A call that fails with one of these has changed nothing. Each holds the id that it was given.
 pub type Refusal =
   | duplicate_request(Text)
@@ -91,7 +99,8 @@ pub fn Room.remove_agent(edit self, agent_id: Str) -> List<Text> fails Refusal {
   claim every id, before in old @tickets {
     @tickets.get(id) is some(after)
       and after.request == before.request
-      and after.place_in_line() == before.place_in_line()
+      and after.since == before.since
+      and after.turn == before.turn
       and if before.agent == agent_id { after.agent is none } else { after.agent == before.agent }
   }
 
@@ -164,6 +173,7 @@ pub fn Room.finish(edit self, request_id: Str, now: Moment) -> Ticket fails Refu
     other == request_id or @tickets.get(other) == (old @tickets).get(other)
   }
 
+  claim if succeeds { (old @tickets).get(request_id) == result }
   claim if succeeds and result.agent is some(id) and (old @seats)[id].agent.rest > 0s {
     @seats[id].rests_until is some(end) and end >= now + (old @seats)[id].agent.rest
   }
@@ -178,6 +188,7 @@ pub fn Room.finish(edit self, request_id: Str, now: Moment) -> Ticket fails Refu
 // rest.
 pub fn Room.cancel(edit self, request_id: Str) -> Ticket fails Refusal {
   claim succeeds == (old @tickets).has(request_id)
+  claim if succeeds { (old @tickets).get(request_id) == result }
   claim if fails { identical(self, old self) } else { not @tickets.has(request_id) }
   claim every other: Text {
     other == request_id or @tickets.get(other) == (old @tickets).get(other)
