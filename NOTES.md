@@ -20,7 +20,7 @@
 - Requests that began to wait at the same moment are served in the order that they were added.
 - Ids and skills are compared exactly, so "French" isn't "french". An id can be used again once its request has left.
 - An agent whose skills or capacity are changed keeps what it's carrying. It gets nothing new until its load is below its capacity.
-- A wait is over at the very moment that it ends, so a preference with a wait of zero only settles ties.
+- A wait is over at the very moment that it ends, so a preference with a wait of zero never holds a request up.
 - A skill that is both required and preferred is required. One that is preferred twice is kept for the longer wait.
 - Canceling a request that is with an agent frees its place and starts no rest. Updating or resuming an agent doesn't end a rest, and updating one doesn't end a pause.
 - The room takes each call's time as given. If the clock is set back, waits and rests last that much longer.

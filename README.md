@@ -1,2 +1,86 @@
 # waitingroom
-Matches waiting requests to free agents by skill.
+A Stet package that matches waiting requests to free agents by skill, for a help desk or a pool of specialized machines. The longest waiting request that can be served goes to the least versatile agent that suits it. Requests give up preferred skills as they wait, agents rest between requests, scarce skills can have reserves, and the room says why any request is still waiting.
+
+Add it to your project with `stet add PATH_TO_THIS_FOLDER desk/waitingroom`.
+
+```stet
+import desk/waitingroom { Agent, Preference, Request, Room }
+
+fn main() {
+  var room = Room.new()
+  room.set_agent(Agent { id: "Ann", skills: Set.of(["billing"]), capacity: 2, rest: 20s })
+  room.set_agent(Agent { id: "Bo", skills: Set.of(["billing", "French"]) })
+  room.set_reserve("French", 1)
+
+  now = Clock.now()
+  refund = Request {
+    id: "refund",
+    required: ["billing"],
+    preferred: [Preference { skill: "senior", drop_after: 45s }],
+    overflow_after: 2m,
+  }
+
+  room.add_request(refund, now)
+  room.add_request(Request { id: "invoice", required: ["billing"], overflow_after: 2m }, now)
+
+  // This prints "invoice goes to Ann".
+  for made in room.assign(now) { Console.print("{made.request} goes to {made.agent}") }
+
+  // This says that both agents lack senior, and that Bo is reserved for French.
+  if room.explain("refund", now) is some(reason) { Console.print("{reason}") }
+
+  _ = room.finish("invoice", now + 30s)
+}
+```
+
+A `Room` is a plain value in memory, which reads no clock and does nothing by itself. **Call `assign` after each change, and again at `next_deadline`.** demo/main.stet follows a help desk through a few minutes. To use one room from several tasks, keep it in a shared value.
+
+| Call | What it does |
+|-|-|
+| `set_agent(agent)` | Adds an agent, or updates its skills, capacity and rest period. |
+| `pause(agent_id)`, `resume(agent_id)` | Stops and starts giving an agent new requests. |
+| `remove_agent(agent_id)` | Removes an agent. Its requests go back to their old places in line, and their ids are returned. |
+| `set_reserve(skill, places)` | Keeps that many places free among the agents with a skill. Zero removes the reserve. |
+| `add_request(request, since)` | Adds a request that has been waiting since the given time. |
+| `assign(now)` | Gives out every request that can be served, and returns who got which. |
+| `finish(request_id, now)` | Removes a request that its agent has finished, and starts the agent's rest. |
+| `cancel(request_id)` | Removes a request, whether it's waiting or with an agent. |
+| `explain(request_id, now)` | Says why a request is waiting, as an `Explanation` that you can print or match on. |
+| `next_deadline(now)` | Returns when a rest, a preference's wait or an overflow time next ends. |
+| `waiting()`, `carried_by(agent_id)` | List requests' ids, longest waiting first. |
+| `ticket(request_id)`, `seat(agent_id)` | Return the state of a request or an agent. |
+
+A change that names a wrong or repeated id fails with a `Refusal`. A negative wait or capacity is the caller's bug, and its type stops it with a compile error or a panic.
+
+## When an agent suits a request
+- It has every required skill, and every preferred skill whose `drop_after` hasn't passed.
+- It carries fewer requests than its capacity, and is neither resting nor paused.
+- Taking one of its places would break no reserve. A request may use the reserve for a skill that it requires or prefers, and may break any reserve once it has waited for its `overflow_after`. Without one, it never breaks a reserve, so give requests one if an agent has two reserved skills.
+
+NOTES.md says how ties are settled, and lists the questions that the spec leaves open.
+
+## What's proved
+- A request only goes to an agent who suits it at that moment, by the three rules above. So no required skill is missing, nobody is overloaded, no preference is dropped early and no reserve is broken early.
+- No suitable agent has fewer skills than the one chosen, and no request that has waited longer could have been served then.
+- After `assign`, no waiting request has a suitable agent. Its result lists just the requests that it gave out, once each, with their agents.
+- Only finishing or canceling takes a request out of the room. An agent's load is the number of requests that it carries, and those go back in line if it's removed.
+- Finishing starts a rest of at least the agent's rest period. While an agent is in the room, nothing cuts its rest short, and only `resume` ends its pause.
+- Every waiting request has an explanation. It says `ready` exactly when an agent suits the request. Otherwise it gives at least one obstacle for each agent with the required skills, and every obstacle that it gives is true.
+- `next_deadline` is in the future, and is never later than the end of a rest or of a waiting request's waits.
+- A refused call changes nothing.
+
+The claims state these in the terms of rules.stet.
+
+## What's only tested
+Rooms are compared with a slow model over generated days of events. That and the example tests cover how ties are settled, that a rest lasts no longer than it should, that `next_deadline` isn't early, and that an explanation lists all the obstacles and missing skills. The wording of messages is only tested too. Overflow of the room's two counters, for turns and loads, is checked at run time.
+
+## Speed
+Adding, finishing and canceling take constant time on average. `assign` sorts the line, looks over the agents once for each assignment, and at worst tries each waiting request with each free agent. bench/main.stet measured these times, with 1,000 agents and 100,000 waiting requests:
+
+| Call | Time |
+|-|-:|
+| `assign`, after one request is finished | 30 ms |
+| `assign`, filling 3,000 places | 0.2 s |
+| `assign`, when a reserve keeps every agent from every request | 4 s |
+| `assign`, giving out all 100,000 requests at once | 10 s |
+| `explain` | 0.05 ms |
