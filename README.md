@@ -80,7 +80,7 @@ Adding, finishing and canceling take constant time on average. `assign` sorts th
 | Call | Time |
 |-|-:|
 | `assign`, after one request is finished | 30 ms |
-| `assign`, filling 3,000 places | 0.2 s |
-| `assign`, when a reserve keeps every agent from every request | 4 s |
-| `assign`, giving out all 100,000 requests at once | 10 s |
-| `explain` | 0.05 ms |
+| `assign`, filling 3,000 places | 0.3 s |
+| `assign`, when a reserve keeps every agent from every request | 5 s |
+| `assign`, giving out all 100,000 requests at once | 11 s |
+| `explain` | 0.06 ms |
