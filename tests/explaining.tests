@@ -55,3 +55,21 @@ test "a reserve isn't blamed for an agent who has no free place" {
   room.add_request(Request { id: "r" }, at(0))
   expect why(room, "r") == "ann is reserved for welsh; bo is full"
 }
+
+test "each missing preference and each reserve is given, and not just the first" {
+  var room = room_of([agent("ann", "german tax welsh")])
+  for skill in ["german", "tax", "welsh"] { room.set_reserve(skill, 1) }
+  preferred = [wish("french", 30s), wish("sales", 5s), wish("tax", 30s), wish("senior", 20s)]
+  room.add_request(Request { id: "r", preferred }, at(0))
+  expect room.explain("r", at(5)) == :held_up([
+    Holdup {
+      agent: "ann",
+      obstacles: [
+        :lacks_preferred("french", at(30)),
+        :lacks_preferred("senior", at(20)),
+        :reserved("german", none),
+        :reserved("welsh", none),
+      ],
+    },
+  ])
+}

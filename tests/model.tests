@@ -1,7 +1,7 @@
 // Compares a Room with a slow model that is written from the spec and NOTES.md. The model counts
 // whole seconds, keeps no loads or totals, and starts its search afresh after each assignment.
 import random
-import waitingroom { Agent, Request, Room }
+import waitingroom { Agent, Obstacle, Request, Room }
 import ./helpers { assigned, at, wish }
 
 // Few values, so that steps often name the same agent, request or skill.
@@ -48,18 +48,40 @@ fn Model.places(self, worker: Worker) -> Int {
   max(worker.plan.capacity - @load(worker), 0)
 }
 
+// Whether the skill's reserve keeps this job from taking one of its places.
+fn Model.is_reserved(self, skill: Talent, job: Job) -> Bool {
+  if job.plan.overflow_after is some(limit) and @now - job.since >= limit { return false }
+  if job.plan.required.has(skill) or job.plan.preferred.any(p => p.0 == skill) { return false }
+  left = @workers.filter(other => other.plan.skills.has(skill)).sum(other => @places(other)) - 1
+  left < (@reserves.get(skill) else 0)
+}
+
 fn Model.suits(self, worker: Worker, job: Job) -> Bool {
   skills = worker.plan.skills
   waited = @now - job.since
   needed = job.plan.required + job.plan.preferred.filter(p => waited < p.1).map(p => p.0)
   if @places(worker) == 0 or needed.any(skill => not skills.has(skill)) { return false }
-  if job.plan.overflow_after is some(limit) and waited >= limit { return true }
+  not skills.any(skill => @is_reserved(skill, job))
+}
 
-  listed = job.plan.required + job.plan.preferred.map(p => p.0)
-  skills.filter(skill => not listed.has(skill)).all(skill => {
-    left = @workers.filter(other => other.plan.skills.has(skill)).sum(other => @places(other)) - 1
-    left >= (@reserves.get(skill) else 0)
-  })
+fn Model.obstacles(self, worker: Worker, job: Job) -> List<Obstacle> {
+  var obstacles = List<Obstacle>()
+  if worker.is_paused { obstacles.push(:paused) }
+  if @load(worker) >= worker.plan.capacity { obstacles.push(:full) }
+  if worker.rest_ends.max() is some(end) and @now < end { obstacles.push(:resting(at(end))) }
+  for (skill, wait) in job.plan.preferred {
+    if not worker.plan.skills.has(skill) and @now < job.since + wait {
+      obstacles.push(:lacks_preferred(skill.name, at(job.since + wait)))
+    }
+  }
+
+  for skill in Talent.all {
+    if @places(worker) > 0 and worker.plan.skills.has(skill) and @is_reserved(skill, job) {
+      obstacles.push(:reserved(skill.name, job.plan.overflow_after.map(s => at(job.since + s))))
+    }
+  }
+
+  obstacles
 }
 
 fn Model.line(self) -> List<Job> {
@@ -169,6 +191,11 @@ fn apply_to_room(edit room: Room, step: Step, now: Int) {
   }
 }
 
+// Nothing says which of an agent's reserves is listed first.
+fn in_any_order(obstacles: [Obstacle]) -> List<Text> {
+  obstacles.map(obstacle => "{obstacle}").sorted()
+}
+
 fn expect_true_explanation(room: Room, model: Model, job: Job) {
   qualified = model.workers.filter(w => job.plan.required.all(skill => w.plan.skills.has(skill)))
   is_ready = model.workers.any(worker => model.suits(worker, job))
@@ -180,7 +207,8 @@ fn expect_true_explanation(room: Room, model: Model, job: Job) {
     }
     :held_up(holdups) => {
       expect not is_ready and not qualified.is_empty()
-      expect holdups.map(holdup => holdup.agent) == qualified.map(w => "{w.plan.id}").sorted()
+      expect holdups.map(holdup => (holdup.agent, in_any_order(holdup.obstacles)))
+        == qualified.map(w => ("{w.plan.id}", in_any_order(model.obstacles(w, job)))).sorted()
     }
   }
 }
