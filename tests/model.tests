@@ -111,6 +111,21 @@ fn Model.assign(edit self) -> Text {
   made.join(" ")
 }
 
+fn Model.next_deadline(self) -> Int? {
+  var ends = @workers.filter_map(worker => worker.rest_ends.max())
+  for job in @line() {
+    for (_, wait) in job.plan.preferred { ends.push(job.since + wait) }
+    if job.plan.overflow_after is some(wait) { ends.push(job.since + wait) }
+  }
+
+  ends.filter(end => end > @now).min()
+}
+
+fn Model.carried_by(self, worker_id: Int) -> List<Text> {
+  carried = @jobs.filter(job => job.worker == worker_id).sorted_by(job => job.since)
+  carried.map(job => "{job.plan.id}")
+}
+
 fn Model.worker(self, id: Int) -> edit Worker? { @workers.first_where(w => w.plan.id == id) }
 fn Model.job(self, id: Int) -> edit Job? { @jobs.first_where(job => job.plan.id == id) }
 
@@ -161,31 +176,32 @@ fn Model.apply(edit self, step: Step) -> Bool {
 
 fn names(talents: [Talent]) -> List<Text> { talents.map(talent => Text(talent.name)) }
 
-fn apply_to_room(edit room: Room, step: Step, now: Int) {
+fn agent_of(plan: AgentPlan) -> Agent {
+  skills = Set.of(names(plan.skills))
+  Agent { id: "{plan.id}", skills, capacity: plan.capacity, rest: plan.rest * 1s }
+}
+
+fn request_of(plan: RequestPlan) -> Request {
+  Request {
+    id: "{plan.id}",
+    required: names(plan.required),
+    preferred: plan.preferred.map(((skill, seconds)) => wish(skill.name, seconds * 1s)),
+    overflow_after: plan.overflow_after.map(seconds => seconds * 1s),
+  }
+}
+
+// The model hasn't taken the step yet.
+fn apply_to_room(edit room: Room, step: Step, model: Model) {
   match step {
-    :set_agent(plan) => {
-      skills = Set.of(names(plan.skills))
-      room.set_agent(Agent {
-        id: "{plan.id}",
-        skills,
-        capacity: plan.capacity,
-        rest: plan.rest * 1s,
-      })
+    :set_agent(plan) => room.set_agent(agent_of(plan))
+    :remove_agent(id) => {
+      taken_back = room.remove_agent("{id}")
+      expect taken_back == model.carried_by(id)
     }
-    :remove_agent(id) => _ = room.remove_agent("{id}")
     :set_paused(id, is_paused) => if is_paused { room.pause("{id}") } else { room.resume("{id}") }
     :set_reserve(skill, places) => room.set_reserve(skill.name, places)
-    :add_request(plan, waited) => {
-      request = Request {
-        id: "{plan.id}",
-        required: names(plan.required),
-        preferred: plan.preferred.map(((skill, seconds)) => wish(skill.name, seconds * 1s)),
-        overflow_after: if plan.overflow_after is some(seconds) { seconds * 1s } else { none },
-      }
-
-      room.add_request(request, at(now - waited))
-    }
-    :finish(id) => _ = room.finish("{id}", at(now))
+    :add_request(plan, waited) => room.add_request(request_of(plan), at(model.now - waited))
+    :finish(id) => _ = room.finish("{id}", at(model.now))
     :cancel(id) => _ = room.cancel("{id}")
     :advance(_) | :set_clock_back | :assign => {}
   }
@@ -224,11 +240,39 @@ fn expect_quiet_until_deadline(room: Room, model: Model) {
   }
 }
 
+fn expect_same_agents(room: Room, model: Model) {
+  for id in 0..=3 {
+    expect room.carried_by("{id}") == model.carried_by(id)
+    seat = room.seat("{id}")
+    if model.worker(id) is some(worker) {
+      expect seat?.agent == agent_of(worker.plan)
+      expect seat?.load == model.load(worker)
+      expect seat?.is_paused == worker.is_paused
+      expect seat?.rests_until == worker.rest_ends.max().map(end => at(end))
+    } else {
+      expect seat is none
+    }
+  }
+}
+
+fn expect_same_requests(room: Room, model: Model) {
+  for id in 0..=7 {
+    ticket = room.ticket("{id}")
+    if model.job(id) is some(job) {
+      expect ticket?.request == request_of(job.plan)
+      expect ticket?.since == at(job.since)
+      expect ticket?.agent == job.worker.map(worker_id => "{worker_id}")
+    } else {
+      expect ticket is none
+    }
+  }
+}
+
 fn expect_agreement(steps: [Step]) {
   var room = Room.new(), model = Model {}
   for step in steps {
     var is_allowed = true
-    apply_to_room(edit room, step, model.now) catch _ { is_allowed = false }
+    apply_to_room(edit room, step, model) catch _ { is_allowed = false }
     expect is_allowed == model.apply(step)
     if step is :assign {
       expect assigned(edit room, at(model.now)) == model.assign()
@@ -237,12 +281,9 @@ fn expect_agreement(steps: [Step]) {
 
     expect room.waiting() == model.line().map(job => "{job.plan.id}")
     for job in model.line() { expect_true_explanation(room, model, job) }
-    for worker in model.workers {
-      id = "{worker.plan.id}"
-      carried = model.jobs.filter(job => job.worker == worker.plan.id).sorted_by(job => job.since)
-      expect room.carried_by(id) == carried.map(job => "{job.plan.id}")
-      expect room.seat(id)?.load == carried.size
-    }
+    expect room.next_deadline(at(model.now)) == model.next_deadline().map(end => at(end))
+    expect_same_agents(room, model)
+    expect_same_requests(room, model)
   }
 }
 
