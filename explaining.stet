@@ -12,7 +12,8 @@ pub type Explanation =
   // Some agents have the required skills, and this lists each of them, in order of id.
   | held_up(List<Holdup>)
 
-// Everything that keeps one qualified agent from taking a request.
+// Everything that keeps one qualified agent from taking a request. Reserves are only listed for an
+// agent who has a free place.
 pub data Holdup { agent: Text, obstacles: List<Obstacle> }
 
 pub type Obstacle =
@@ -26,6 +27,11 @@ pub type Obstacle =
 pub fn Room.explain(self, request_id: Str, now: Moment) -> Explanation? {
   claim (result is not none) == (@tickets.get(request_id) is some(ticket) and ticket.agent is none)
   claim if result is some(explanation) { @is_explained_by(@tickets[request_id], explanation, now) }
+  claim if result is some(:held_up(holdups)) {
+    every j in 0..holdups.size {
+      every i in 0..j { holdups[i].agent < holdups[j].agent }
+    }
+  }
 
   ticket = try @tickets.get(request_id)
   if ticket.agent is not none { return none }
@@ -39,6 +45,9 @@ pub fn Room.explain(self, request_id: Str, now: Moment) -> Explanation? {
         not @suits(other, ticket, now) and any holdup in holdups { holdup.agent == other_id }
       }
     }
+
+    invariant every holdup in holdups { not _rest.has(holdup.agent) }
+    invariant holdups.all_distinct(holdup => holdup.agent)
 
     if not ticket.is_qualified(seat.agent.skills) { continue }
     obstacles = @obstacles_for(ticket, seat, held, now)
@@ -68,6 +77,7 @@ fn Room.obstacles_for(
   proved require @are_held(held, now) and has_required(seat.agent, ticket.request)
   claim result.is_empty() == @suits(seat, ticket, now)
   claim every obstacle in result { @is_true_obstacle(ticket, seat, obstacle, now) }
+  claim @lists_every_obstacle(ticket, seat, result, now)
 
   var obstacles = List<Obstacle>()
   if seat.is_paused { obstacles.push(:paused) }
@@ -86,6 +96,12 @@ fn Room.obstacles_for(
       == (has_preferred(seat.agent, ticket, now) and every done in held[..at] {
         if seat.agent.skills.has(done) { is_entitled(ticket, done, now) }
       })
+
+    invariant every done in held[..at] {
+      if seat.agent.skills.has(done) and not is_entitled(ticket, done, now) {
+        obstacles.has(:reserved(done, overflow_time(ticket)))
+      }
+    }
 
     if seat.agent.skills.has(skill) and not ticket.may_take_reserved(skill, now) {
       obstacles.push(:reserved(skill, ticket.overflows_at()))

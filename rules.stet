@@ -127,10 +127,12 @@ spec fn Room.is_held(self, skill: Skill, now: Moment) -> Bool {
 spec fn Room.is_explained_by(self, ticket: Ticket, explanation: Explanation, now: Moment) -> Bool {
   match explanation {
     :ready => @can_serve(ticket, now)
-    :nobody_qualifies(missing) => every _, seat in @seats {
-      not has_required(seat.agent, ticket.request) and every skill in missing {
-        ticket.request.required.has(skill) and not seat.agent.skills.has(skill)
-      }
+    :nobody_qualifies(missing) => {
+      (every _, seat in @seats { not has_required(seat.agent, ticket.request) })
+        and (every skill in missing { ticket.request.required.has(skill) and @is_absent(skill) })
+        and every skill in ticket.request.required {
+          if @is_absent(skill) { missing.has(skill) }
+        }
     }
     :held_up(holdups) => {
       not @can_serve(ticket, now)
@@ -145,11 +147,44 @@ spec fn Room.is_explained_by(self, ticket: Ticket, explanation: Explanation, now
   }
 }
 
+spec fn Room.is_absent(self, skill: Skill) -> Bool {
+  every _, seat in @seats { not seat.agent.skills.has(skill) }
+}
+
+// It's about a qualified agent, and gives all of that agent's obstacles and nothing else.
 spec fn Room.is_true_holdup(self, ticket: Ticket, holdup: Holdup, now: Moment) -> Bool {
   @seats.get(holdup.agent) is some(seat)
     and has_required(seat.agent, ticket.request)
     and holdup.obstacles.size > 0
-    and every obstacle in holdup.obstacles { @is_true_obstacle(ticket, seat, obstacle, now) }
+    and (every obstacle in holdup.obstacles { @is_true_obstacle(ticket, seat, obstacle, now) })
+    and @lists_every_obstacle(ticket, seat, holdup.obstacles, now)
+}
+
+// A reserve is only an obstacle for an agent who has a free place.
+spec fn Room.lists_every_obstacle(
+  self,
+  ticket: Ticket,
+  seat: Seat,
+  obstacles: [Obstacle],
+  now: Moment,
+) -> Bool {
+  (not seat.is_paused or obstacles.has(:paused))
+    and (seat.load < seat.agent.capacity or obstacles.has(:full))
+    and (if seat.rests_until is some(end) and now < end {
+      obstacles.has(:resting(end))
+    } else {
+      true
+    })
+    and (every wish in ticket.request.preferred {
+      if not seat.agent.skills.has(wish.skill) and now - ticket.since < wish.drop_after {
+        obstacles.has(:lacks_preferred(wish.skill, ticket.since + wish.drop_after))
+      }
+    })
+    and every skill, _ in @reserves {
+      if is_free(seat, now) and seat.agent.skills.has(skill) and @is_held(skill, now) {
+        is_entitled(ticket, skill, now) or obstacles.has(:reserved(skill, overflow_time(ticket)))
+      }
+    }
 }
 
 spec fn Room.is_true_obstacle(
@@ -174,13 +209,13 @@ spec fn Room.is_true_obstacle(
       seat.agent.skills.has(skill)
         and @is_held(skill, now)
         and not is_entitled(ticket, skill, now)
-        and if ticket.request.overflow_after is some(wait) {
-          end == ticket.since + wait
-        } else {
-          end is none
-        }
+        and end == overflow_time(ticket)
     }
   }
+}
+
+spec fn overflow_time(ticket: Ticket) -> Moment? {
+  if ticket.request.overflow_after is some(wait) { ticket.since + wait } else { none }
 }
 
 // A caller who sleeps until the deadline doesn't sleep past this time.
