@@ -113,6 +113,12 @@ spec fn only_assigned(before: Room, after: Room) -> Bool {
     }
 }
 
+spec fn other_seats_unchanged(before: Room, after: Room, agent_id: Str) -> Bool {
+  every other: Text {
+    other == agent_id or identical(after.seats.get(other), before.seats.get(other))
+  }
+}
+
 // These are exactly the skills whose reserves have no place to spare.
 spec fn Room.are_held(self, skills: [Skill], now: Moment) -> Bool {
   (every skill in skills { @is_held(skill, now) }) and every skill, _ in @reserves {

@@ -28,6 +28,20 @@ pub type Room {
   }
   claim every id, seat in @seats { seat.load == @tickets.values().count(t => t.agent == id) }
 
+  // Only set_reserve changes a reserve.
+  claim every method except [set_reserve] { identical(@reserves, old @reserves) }
+
+  // Only set_agent adds an agent or changes what it can do, and only remove_agent takes one out.
+  claim every method except [set_agent] {
+    every id, seat in @seats {
+      (old @seats).get(id) is some(was) and identical(seat.agent, was.agent)
+    }
+  }
+
+  claim every method except [remove_agent] {
+    every id, _ in old @seats { @seats.has(id) }
+  }
+
   // Nothing cuts a rest short, and only resuming ends a pause, while the agent is in the room.
   claim every method {
     every id, seat in @seats {
@@ -43,15 +57,36 @@ pub type Room {
     }
   }
 
-  // Only finishing or canceling takes a request out of the room.
+  // Nothing changes a request's skills, waits, starting time or place in line.
+  claim every method {
+    every id, ticket in @tickets {
+      if (old @tickets).get(id) is some(was) {
+        identical(ticket.request, was.request)
+          and ticket.since == was.since
+          and ticket.turn == was.turn
+      }
+    }
+  }
+
+  // Only add_request puts a request in the room, and only finishing or canceling takes one out.
+  claim every method except [add_request] {
+    every id, _ in @tickets { (old @tickets).has(id) }
+  }
+
   claim every method except [finish, cancel] {
     every id, _ in old @tickets { @tickets.has(id) }
   }
 
-  // Only assigning gives a request to an agent.
+  // Only assigning gives a request to an agent, and only removing the agent takes it back.
   claim every method except [assign, hand_over] {
     every id, ticket in @tickets {
       ticket.agent is none or (old @tickets).get(id)?.agent == ticket.agent
+    }
+  }
+
+  claim every method except [remove_agent] {
+    every id, ticket in @tickets {
+      if (old @tickets).get(id)?.agent is some(agent_id) { ticket.agent == agent_id }
     }
   }
 
@@ -74,13 +109,18 @@ Refusal is Shown {
 }
 
 pub fn Room.new() -> Room {
+  claim result.seats.is_empty() and result.tickets.is_empty() and result.reserves.is_empty()
+
   Room { seats: Map(), tickets: Map(), reserves: Map(), next_turn: 0 }
 }
 
 // Adds an agent, or updates the one that has this id. An agent that is updated keeps the requests
 // that it's carrying, even if it would no longer be given them.
 pub fn Room.set_agent(edit self, take agent: Agent) {
-  claim @seats.get((old agent).id) is some(seat) and identical(seat.agent, old agent)
+  spec agent_id = (old agent).id
+
+  claim @seats.get(agent_id) is some(seat) and identical(seat.agent, old agent)
+  claim other_seats_unchanged(old self, self, agent_id)
 
   id = agent.id
   if edit @seats.get(id) is some(seat) {
@@ -96,6 +136,7 @@ pub fn Room.remove_agent(edit self, agent_id: Str) -> List<Text> fails Refusal {
   claim fails == not (old @seats).has(agent_id)
   claim if fails { identical(self, old self) }
   claim if succeeds { not @seats.has(agent_id) }
+  claim other_seats_unchanged(old self, self, agent_id)
   claim every id, before in old @tickets {
     @tickets.get(id) is some(after)
       and after.request == before.request
@@ -134,9 +175,7 @@ pub fn Room.resume(edit self, agent_id: Str) fails Refusal {
     fails and identical(self, old self)
   }
 
-  claim every other: Text {
-    other == agent_id or identical(@seats.get(other), (old @seats).get(other))
-  }
+  claim other_seats_unchanged(old self, self, agent_id)
 
   edit seat = @seats.get(agent_id) else fail Refusal.unknown_agent(agent_id)
   seat.is_paused = false
