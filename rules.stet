@@ -119,6 +119,12 @@ spec fn other_seats_unchanged(before: Room, after: Room, agent_id: Str) -> Bool 
   }
 }
 
+// When the agent's latest rest ends, once it has finished a request.
+spec fn rest_after_finishing(seat: Seat, now: Moment) -> Moment? {
+  end = now + seat.agent.rest
+  if seat.agent.rest == 0s { seat.rests_until } else { max(end, seat.rests_until else end) }
+}
+
 // These are exactly the skills whose reserves have no place to spare.
 spec fn Room.are_held(self, skills: [Skill], now: Moment) -> Bool {
   (every skill in skills { @is_held(skill, now) }) and every skill, _ in @reserves {

@@ -42,6 +42,17 @@ pub type Room {
     every id, _ in old @seats { @seats.has(id) }
   }
 
+  // Only finishing starts a rest, and only pause starts a pause. A new agent has neither.
+  claim every method except [finish] {
+    every id, seat in @seats { seat.rests_until == (old @seats).get(id)?.rests_until }
+  }
+
+  claim every method except [pause] {
+    every id, seat in @seats {
+      if seat.is_paused { (old @seats).get(id) is some(was) and was.is_paused }
+    }
+  }
+
   // Nothing cuts a rest short, and only resuming ends a pause, while the agent is in the room.
   claim every method {
     every id, seat in @seats {
@@ -163,6 +174,8 @@ pub fn Room.pause(edit self, agent_id: Str) fails Refusal {
     fails and identical(self, old self)
   }
 
+  claim other_seats_unchanged(old self, self, agent_id)
+
   edit seat = @seats.get(agent_id) else fail Refusal.unknown_agent(agent_id)
   seat.is_paused = true
 }
@@ -215,6 +228,12 @@ pub fn Room.finish(edit self, request_id: Str, now: Moment) -> Ticket fails Refu
   claim if succeeds { (old @tickets).get(request_id) == result }
   claim if succeeds and result.agent is some(id) and (old @seats)[id].agent.rest > 0s {
     @seats[id].rests_until is some(end) and end >= now + (old @seats)[id].agent.rest
+  }
+
+  // Nobody else rests, and this agent rests no longer than it has to.
+  claim if succeeds and result.agent is some(id) {
+    other_seats_unchanged(old self, self, id)
+      and @seats[id].rests_until == rest_after_finishing((old @seats)[id], now)
   }
 
   ticket = @tickets.get(request_id) else fail Refusal.unknown_request(request_id)
