@@ -67,6 +67,27 @@ spec fn Room.is_best_for(self, seat: Seat, ticket: Ticket, now: Moment) -> Bool 
   }
 }
 
+// It has waited longer than the other, or just as long and was added first.
+spec fn is_ahead(ticket: Ticket, other: Ticket) -> Bool {
+  ticket.since < other.since or (ticket.since == other.since and ticket.turn < other.turn)
+}
+
+// These are the requests that the agent carries, or with none, those that are waiting. Each is
+// listed once, and in order.
+spec fn Room.is_line_of(self, agent_id: Str?, ids: [Text]) -> Bool {
+  (every id in ids {
+    @tickets.get(id) is some(ticket) and ticket.agent == agent_id
+  })
+    and (every id, ticket in @tickets {
+      if ticket.agent == agent_id { ids.has(id) }
+    })
+    and every j in 0..ids.size {
+      every i in 0..j {
+        ids[i] != ids[j] and not is_ahead(@tickets[ids[j]], @tickets[ids[i]])
+      }
+    }
+}
+
 // The request was waiting, and the agent was free and had the skills.
 spec fn was_allowed(before: Room, made: Assignment, now: Moment) -> Bool {
   before.tickets.get(made.request) is some(ticket)

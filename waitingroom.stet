@@ -21,6 +21,7 @@ pub type Room {
 }
   claim every id, seat in @seats { seat.agent.id == id }
   claim every id, ticket in @tickets { ticket.request.id == id }
+  claim every _, ticket in @tickets { ticket.turn <= @next_turn }
 
   // No request is with an agent who has left, and each agent's load is what it really carries.
   claim every _, ticket in @tickets {
@@ -146,7 +147,10 @@ pub fn Room.set_agent(edit self, take agent: Agent) {
 pub fn Room.remove_agent(edit self, agent_id: Str) -> List<Text> fails Refusal {
   claim fails == not (old @seats).has(agent_id)
   claim if fails { identical(self, old self) }
-  claim if succeeds { not @seats.has(agent_id) }
+  claim if succeeds {
+    not @seats.has(agent_id) and (old self).is_line_of(agent_id, result)
+  }
+
   claim other_seats_unchanged(old self, self, agent_id)
   claim every id, before in old @tickets {
     @tickets.get(id) is some(after)
@@ -208,6 +212,13 @@ pub fn Room.add_request(edit self, take request: Request, since: Moment) fails R
       and ticket.agent is none
   }
 
+  // It goes behind every request that has waited at least as long.
+  claim if succeeds {
+    every _, other in old @tickets {
+      if other.since <= since { is_ahead(other, @tickets[new_id]) }
+    }
+  }
+
   claim every other: Text {
     other == new_id or @tickets.get(other) == (old @tickets).get(other)
   }
@@ -264,30 +275,29 @@ pub fn Room.seat(self, agent_id: Str) -> read Seat? { @seats.get(agent_id) }
 pub fn Room.ticket(self, request_id: Str) -> read Ticket? { @tickets.get(request_id) }
 
 // Returns the ids of the requests that are waiting, starting with the one that has waited longest.
-pub fn Room.waiting(self) -> List<Text> { @requests_with(none) }
+pub fn Room.waiting(self) -> List<Text> {
+  claim @is_line_of(none, result)
+
+  @requests_with(none)
+}
 
 // Returns the ids of the requests that an agent is carrying, in the order that they began to wait.
-pub fn Room.carried_by(self, agent_id: Str) -> List<Text> { @requests_with(agent_id) }
+pub fn Room.carried_by(self, agent_id: Str) -> List<Text> {
+  claim @is_line_of(agent_id, result)
+
+  @requests_with(agent_id)
+}
 
 fn Room.requests_with(self, agent_id: Str?) -> List<Text> {
-  claim every id in result {
-    @tickets.get(id) is some(ticket) and ticket.agent == agent_id
-  }
-
-  claim every id, ticket in @tickets {
-    if ticket.agent == agent_id { result.has(id) }
-  }
-
-  claim every j in 0..result.size {
-    every i in 0..j {
-      result[i] != result[j] and @tickets[result[i]].since <= @tickets[result[j]].since
-    }
-  }
+  claim @is_line_of(agent_id, result)
 
   var line = List<((Moment, Int), Text)>()
   for id, ticket in @tickets {
     invariant every entry in line { not _rest.has(entry.1) }
-    invariant every entry in line { @tickets.get(entry.1) is some(t) and t.since == entry.0.0 }
+    invariant every entry in line {
+      @tickets.get(entry.1) is some(t) and (t.since, t.turn) == entry.0
+    }
+
     invariant every other, t in @tickets {
       _rest.has(other) or t.agent != agent_id or line.any(entry => entry.1 == other)
     }
