@@ -8,8 +8,10 @@ pub data Assignment { request: Text, agent: Text }
 // Gives out every request that can be served, starting with the one that has waited longest, and
 // returns the assignments in that order. A request that can't be served holds up nobody behind it.
 pub fn Room.assign(edit self, now: Moment) -> List<Assignment> {
-  // These claims are about the call as a whole. The rules for each step are on hand_over.
-  //
+  // Each assignment follows the rules, in the room as the ones before it have left it.
+  claim every at, made in result { (old self).may_follow(result[..at], made, now) }
+  claim used_places(old self, result, self, now)
+
   // Each request was waiting, and went to an agent who has the skills and was free.
   claim every made in result { was_allowed(old self, made, now) }
   claim every made in result { @tickets.get(made.request)?.agent == made.agent }
@@ -30,7 +32,7 @@ pub fn Room.assign(edit self, now: Moment) -> List<Assignment> {
     if ticket.agent is none { not @can_serve(ticket, now) }
   }
 
-  // A reserve is as full as it was, unless a request that is entitled to it was served.
+  // Over the whole call, a reserve is as full as it was, unless an entitled request was served.
   claim every skill, places in @reserves {
     kept_reserve(old self, self, result, skill, places, now)
   }
@@ -53,6 +55,8 @@ pub fn Room.assign(edit self, now: Moment) -> List<Assignment> {
         and (ticket.agent is not none or not @can_serve(ticket, now))
     }
 
+    invariant used_places(old self, assignments, self, now)
+    invariant every at, made in assignments { (old self).may_follow(assignments[..at], made, now) }
     invariant every made in assignments { was_allowed(old self, made, now) }
     invariant every made in assignments { @tickets.get(made.request)?.agent == made.agent }
     invariant assignments.all_distinct(made => made.request)
@@ -70,6 +74,12 @@ pub fn Room.assign(edit self, now: Moment) -> List<Assignment> {
 
     decreases line.size - start
 
+    proof same_suitability(old self, assignments, self, now)
+    prove (old self).may_follow(
+      assignments,
+      Assignment { request: line[position], agent: agent_id },
+      now,
+    )
     @hand_over(line[position], agent_id, proof_only(now))
     assignments.push(Assignment { request: line[position], agent: agent_id })
     start = position + 1
@@ -185,9 +195,7 @@ fn Room.hand_over(edit self, request_id: Str, agent_id: Str, now: ProofOnly<Mome
   proved require @seats.get(agent_id) is some(seat)
     and @is_best_for(seat, @tickets[request_id], now)
   proved require every _, other in @tickets {
-    if other.agent is none and other.since < @tickets[request_id].since {
-      not @can_serve(other, now)
-    }
+    if other.agent is none and is_ahead(other, @tickets[request_id]) { not @can_serve(other, now) }
   }
 
   claim only_assigned(old self, self)
@@ -216,4 +224,15 @@ fn Room.hand_over(edit self, request_id: Str, agent_id: Str, now: ProofOnly<Mome
   seat.load += 1
   seat.last_turn = turn
   @tickets[request_id].agent = agent_id
+}
+
+// Counting the earlier assignments gives the same answers as looking at the room that they left.
+proof fn same_suitability(before: Room, earlier: [Assignment], after: Room, now: Moment) {
+  require only_assigned(before, after), used_places(before, earlier, after, now)
+  claim every id, seat in before.seats {
+    every request_id, ticket in before.tickets {
+      before.suits_after(earlier, seat, ticket, now)
+        == after.suits(after.seats[id], after.tickets[request_id], now)
+    }
+  }
 }

@@ -88,6 +88,65 @@ spec fn Room.is_line_of(self, agent_id: Str?, ids: [Text]) -> Bool {
     }
 }
 
+spec fn given_to(assignments: [Assignment], agent_id: Str) -> Int {
+  assignments.count(made => made.agent == agent_id)
+}
+
+// How many of these assignments went to agents who have the skill.
+spec fn Room.places_taken(self, assignments: [Assignment], skill: Skill) -> Int {
+  assignments.count(made => @seats.get(made.agent) is some(seat) and seat.agent.skills.has(skill))
+}
+
+// Each assignment has used up one place of its agent, and no other place has come or gone.
+spec fn used_places(before: Room, assignments: [Assignment], after: Room, now: Moment) -> Bool {
+  (every id, seat in after.seats {
+    before.seats.get(id) is some(was) and seat.load == was.load + given_to(assignments, id)
+  })
+    and every skill: Text {
+      supply(after.seats, skill, now)
+        == supply(before.seats, skill, now) - before.places_taken(assignments, skill)
+    }
+}
+
+// The agent would still suit the request once the earlier assignments had been made.
+spec fn Room.suits_after(
+  self,
+  earlier: [Assignment],
+  seat: Seat,
+  ticket: Ticket,
+  now: Moment,
+) -> Bool {
+  has_required(seat.agent, ticket.request)
+    and has_preferred(seat.agent, ticket, now)
+    and is_free(seat, now)
+    and seat.load + given_to(earlier, seat.agent.id) < seat.agent.capacity
+    and every skill, places in @reserves {
+      if seat.agent.skills.has(skill) and not is_entitled(ticket, skill, now) {
+        supply(@seats, skill, now) - @places_taken(earlier, skill) - 1 >= places
+      }
+    }
+}
+
+// Once the earlier assignments have been made, the agent suits the request, no agent that suits it
+// has fewer skills, and no agent suits a request that is still waiting ahead of it.
+spec fn Room.may_follow(self, earlier: [Assignment], made: Assignment, now: Moment) -> Bool {
+  @tickets.get(made.request) is some(ticket)
+    and @seats.get(made.agent) is some(chosen)
+    and @suits_after(earlier, chosen, ticket, now)
+    and (every _, seat in @seats {
+      if @suits_after(earlier, seat, ticket, now) {
+        chosen.agent.skills.size <= seat.agent.skills.size
+      }
+    })
+    and every id, other in @tickets {
+      if other.agent is none
+          and is_ahead(other, ticket)
+          and not earlier.any(done => done.request == id) {
+        every _, seat in @seats { not @suits_after(earlier, seat, other, now) }
+      }
+    }
+}
+
 // The request was waiting, and the agent was free and had the skills.
 spec fn was_allowed(before: Room, made: Assignment, now: Moment) -> Bool {
   before.tickets.get(made.request) is some(ticket)
