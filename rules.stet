@@ -325,3 +325,18 @@ spec fn misses_no_wait(ticket: Ticket, deadline: Moment?, now: Moment) -> Bool {
       true
     }
 }
+
+// A rest ends at this time, or one of a waiting request's waits does.
+spec fn Room.is_deadline(self, time: Moment) -> Bool {
+  (any _, seat in @seats { seat.rests_until == time })
+    or any _, ticket in @tickets { ticket.agent is none and ends_a_wait(ticket, time) }
+}
+
+spec fn ends_a_wait(ticket: Ticket, time: Moment) -> Bool {
+  overflow_time(ticket) == time
+    or any wish in ticket.request.preferred { ticket.since + wish.drop_after == time }
+}
+
+spec fn is_before_deadline(time: Moment, deadline: Moment?, now: Moment) -> Bool {
+  now <= time and if deadline is some(wake) { time < wake } else { true }
+}
