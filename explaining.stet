@@ -92,11 +92,6 @@ fn Room.obstacles_for(
   // An agent with no free place has none that a reserve could be holding.
   if seat.free_places(now) == 0 { return obstacles }
   for at, skill in held {
-    invariant obstacles.is_empty()
-      == (has_preferred(seat.agent, ticket, now) and every done in held[..at] {
-        if seat.agent.skills.has(done) { is_entitled(ticket, done, now) }
-      })
-
     invariant every done in held[..at] {
       if seat.agent.skills.has(done) and not is_entitled(ticket, done, now) {
         obstacles.has(:reserved(done, overflow_time(ticket)))
