@@ -13,7 +13,11 @@
 4. A reserve is broken only by a request that is past its overflow time.
 5. Nobody is served ahead of a request that has waited longer and could be served, and each request goes to the least versatile agent that suits it.
 6. No request is lost, given to two agents at once, or left waiting while an agent suits it.
-7. The reason given for a wait is true.
+7. The reason given for a wait is true, and leaves out no obstacle.
+8. Reserves, agents and requests stay as the caller gave them, until it changes or removes them.
+9. An agent only rests after it has finished a request, and is only paused when the caller pauses it.
+10. Removing an agent tells the caller exactly which requests were taken back.
+11. A caller who waits until the next deadline misses no chance to serve a request.
 
 ## Other rules
 - An agent's versatility is its number of different skills. Among equally versatile agents, a request goes to the one that meets most of its preferences (even dropped ones), then to the one that carries the fewest requests, and then to the one that has gone longest without being given one.
@@ -27,3 +31,4 @@
 - A reserve counts free places and not agents. The places of an agent who is resting or paused don't count, and a reserve that is already short takes no request back.
 - A request that is past its overflow time goes to the least versatile agent, even if that breaks a reserve and a more versatile agent is free.
 - An agent that is removed and added again starts afresh, with no rest or pause.
+- An explanation only names reserves for an agent who has a free place. A skill that a request lists twice can appear in it twice.

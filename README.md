@@ -60,19 +60,37 @@ A change that names a wrong or repeated id fails with a `Refusal`. A negative wa
 NOTES.md says how ties are settled, and lists the questions that the spec leaves open.
 
 ## What's proved
-- A request only goes to an agent who suits it at that moment, by the three rules above. So no required skill is missing, nobody is overloaded, no preference is dropped early and no reserve is broken early.
-- No suitable agent has fewer skills than the one chosen, and no request that has waited longer could have been served then.
+**Assigning.** Each assignment that `assign` returns is judged in the room as the earlier ones left it.
+- The agent suits the request, by the three rules above. So no required skill is missing, nobody is overloaded, no preference is dropped early and no reserve is broken early.
+- No suitable agent has fewer skills than the one chosen.
+- No request ahead of it in line could have been served then. The line is ordered by waiting time, and then by the order of adding.
 - After `assign`, no waiting request has a suitable agent. Its result lists just the requests that it gave out, once each, with their agents.
-- Only finishing or canceling takes a request out of the room. An agent's load is the number of requests that it carries, and those go back in line if it's removed.
-- Finishing starts a rest of at least the agent's rest period. While an agent is in the room, nothing cuts its rest short, and only `resume` ends its pause.
-- Every waiting request has an explanation. It says `ready` exactly when an agent suits the request. Otherwise it gives at least one obstacle for each agent with the required skills, and every obstacle that it gives is true.
-- `next_deadline` is in the future, and is never later than the end of a rest or of a waiting request's waits.
-- A refused call changes nothing.
 
-The claims state these in the terms of rules.stet.
+**What can change.** These are claimed of every method of `Room`, including any that's added later.
+- Only `set_reserve` changes a reserve. Only `set_agent` adds or updates an agent, and only `remove_agent` takes one out.
+- Only `add_request` puts a request in the room, and only finishing or canceling takes one out. Nothing changes its skills, waits or starting time.
+- Only assigning gives a request to an agent, and only removing the agent puts it back in line. An agent's load is the number of requests that it carries.
+- Only `finish` starts a rest, and only `pause` starts a pause. While an agent is in the room, nothing cuts its rest short, and only `resume` ends its pause.
+
+**Each call.**
+- A call is refused just when its id is wrong or repeated, or `finish` names a request that is still waiting. A refused call changes nothing.
+- `set_reserve`, `set_agent`, `remove_agent`, `pause` and `resume` do as they're asked, and leave every other reserve and agent alone.
+- `finish` rests only the agent who finished. The rest ends after exactly its rest period, unless one that ends later is under way.
+- `remove_agent` returns just the requests that the agent was carrying, once each and in the order of the line. `waiting` and `carried_by` are as exact.
+- Every waiting request has an explanation, which says `ready` exactly when an agent suits it. Otherwise it lists each agent with the required skills, in order of id, with all of that agent's obstacles and no false one. If there's no such agent, it lists just the required skills that nobody has.
+- `next_deadline` is the first time after now at which a rest or a waiting request's wait ends, and is none if there's no such time. Until then, time alone makes no waiting request ready.
+
+The claims state these in the terms of rules.stet. They take the caller's times as given, and can't show that the caller runs `assign` when it should.
 
 ## What's only tested
-Rooms are compared with a slow model over generated days of events. That and the example tests cover how ties are settled, that a rest lasts no longer than it should, that `next_deadline` isn't early, and that an explanation lists all the obstacles and missing skills. The wording of messages is only tested too. Overflow of the room's two counters, for turns and loads, is checked at run time.
+- Which of several equally versatile agents is chosen.
+- The order of one agent's obstacles and of the missing skills, and that none is repeated unless the request repeats it.
+- That `seat` and `ticket` return the right agent and request.
+- Which `Refusal` a refused call fails with, and the wording of messages.
+
+Besides the example tests, rooms are compared with a slow model over generated days of events. After each event that covers every agent, request and explanation, and the next deadline.
+
+Overflow of the room's two counters, for turns and loads, is checked at run time.
 
 ## Speed
 Adding, finishing and canceling take constant time on average. `assign` sorts the line, looks over the agents once for each assignment, and at worst tries each waiting request with each free agent. bench/main.stet measured these times, with 1,000 agents and 100,000 waiting requests:
