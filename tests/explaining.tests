@@ -73,3 +73,11 @@ test "each missing preference and each reserve is given, and not just the first"
     },
   ])
 }
+
+test "a skill that is listed twice is named once, with the time that it's really dropped" {
+  var room = room_of([agent("ann", "")])
+  room.add_request(Request { id: "a", preferred: [wish("x", 1s), wish("x", 9s)] }, at(0))
+  room.add_request(Request { id: "b", required: ["welsh", "tax", "welsh"] }, at(0))
+  expect why(room, "a") == "ann lacks x (preferred until 1970-01-01T00:00:09.000Z)"
+  expect why(room, "b") == "no agent has welsh or tax"
+}

@@ -35,6 +35,13 @@ test "a skill that is listed twice follows the stricter listing" {
   expect assigned(edit room, at(9)) == "b:ann"
 }
 
+test "a skill that is preferred several times counts once in a tie" {
+  var room = room_of([agent("ann", "french sales"), agent("bo", "senior tax")])
+  preferred = "french french french senior tax".words().map(skill => wish(skill, 0s))
+  room.add_request(Request { id: "r", preferred }, at(0))
+  expect assigned(edit room) == "r:bo"
+}
+
 test "a clock that is set back drops no preference, and doesn't stop the room" {
   var room = room_of([agent("ann", "", 2)])
   room.add_request(Request { id: "a", preferred: [wish("french", 30s)] }, at(100))
