@@ -221,6 +221,7 @@ spec fn Room.is_explained_by(self, ticket: Ticket, explanation: Explanation, now
     :ready => @can_serve(ticket, now)
     :nobody_qualifies(missing) => {
       (every _, seat in @seats { not has_required(seat.agent, ticket.request) })
+        and missing.all_distinct(skill => skill)
         and (every skill in missing { ticket.request.required.has(skill) and @is_absent(skill) })
         and every skill in ticket.request.required {
           if @is_absent(skill) { missing.has(skill) }
@@ -269,7 +270,9 @@ spec fn Room.lists_every_obstacle(
     })
     and (every wish in ticket.request.preferred {
       if not seat.agent.skills.has(wish.skill) and now - ticket.since < wish.drop_after {
-        obstacles.has(:lacks_preferred(wish.skill, ticket.since + wish.drop_after))
+        any obstacle in obstacles {
+          obstacle is :lacks_preferred(skill, _) and skill == wish.skill
+        }
       }
     })
     and every skill, _ in @reserves {
@@ -291,11 +294,7 @@ spec fn Room.is_true_obstacle(
     :full => seat.load >= seat.agent.capacity
     :resting(end) => seat.rests_until == end and now < end
     :lacks_preferred(skill, end) => {
-      not seat.agent.skills.has(skill) and any wish in ticket.request.preferred {
-        wish.skill == skill
-          and now - ticket.since < wish.drop_after
-          and end == ticket.since + wish.drop_after
-      }
+      not seat.agent.skills.has(skill) and is_preferred_until(ticket, skill, end, now)
     }
     :reserved(skill, end) => {
       seat.agent.skills.has(skill)
@@ -304,6 +303,18 @@ spec fn Room.is_true_obstacle(
         and end == overflow_time(ticket)
     }
   }
+}
+
+// The request still insists on the skill, and the last of its waits for it ends at this time.
+spec fn is_preferred_until(ticket: Ticket, skill: Skill, end: Moment, now: Moment) -> Bool {
+  (any wish in ticket.request.preferred {
+    wish.skill == skill
+      and now - ticket.since < wish.drop_after
+      and end == ticket.since + wish.drop_after
+  })
+    and every wish in ticket.request.preferred {
+      if wish.skill == skill { ticket.since + wish.drop_after <= end }
+    }
 }
 
 spec fn overflow_time(ticket: Ticket) -> Moment? {

@@ -69,7 +69,8 @@ fn Model.obstacles(self, worker: Worker, job: Job) -> List<Obstacle> {
   if worker.is_paused { obstacles.push(:paused) }
   if @load(worker) >= worker.plan.capacity { obstacles.push(:full) }
   if worker.rest_ends.max() is some(end) and @now < end { obstacles.push(:resting(at(end))) }
-  for (skill, wait) in job.plan.preferred {
+  for skill in Talent.all {
+    wait = job.plan.preferred.filter(p => p.0 == skill).map(p => p.1).max() else continue
     if not worker.plan.skills.has(skill) and @now < job.since + wait {
       obstacles.push(:lacks_preferred(skill.name, at(job.since + wait)))
     }
@@ -94,8 +95,9 @@ fn Model.assign(edit self) -> Text {
     line = @line()
     job = line.first_where(job => @workers.any(worker => @suits(worker, job))) else break
     ranked = @workers.filter(worker => @suits(worker, job)).sorted_by(worker => {
-      met = job.plan.preferred.count(p => worker.plan.skills.has(p.0))
-      (Talent.all.count(skill => worker.plan.skills.has(skill)), -met, @load(worker))
+      skills = Talent.all.filter(skill => worker.plan.skills.has(skill))
+      met = skills.count(skill => job.plan.preferred.any(p => p.0 == skill))
+      (skills.size, -met, @load(worker))
     })
 
     chosen = ranked[0]
@@ -219,7 +221,7 @@ fn expect_true_explanation(room: Room, model: Model, job: Job) {
     :ready => expect is_ready
     :nobody_qualifies(missing) => {
       absent = job.plan.required.filter(s => not model.workers.any(w => w.plan.skills.has(s)))
-      expect qualified.is_empty() and missing == names(absent)
+      expect qualified.is_empty() and missing == names(Set.of(absent).keys())
     }
     :held_up(holdups) => {
       expect not is_ready and not qualified.is_empty()
