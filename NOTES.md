@@ -25,10 +25,10 @@
 - Ids and skills are compared exactly, so "French" isn't "french". An id can be used again once its request has left.
 - An agent whose skills or capacity are changed keeps what it's carrying. It gets nothing new until its load is below its capacity.
 - A wait is over at the very moment that it ends, so a preference with a wait of zero never holds a request up.
-- A skill that is both required and preferred is required. One that is preferred twice is kept for the longer wait.
+- A skill that is both required and preferred is required. One that is preferred twice is kept for the longer wait. A skill that is listed twice counts once, in a tie and in an explanation.
 - Canceling a request that is with an agent frees its place and starts no rest. Updating or resuming an agent doesn't end a rest, and updating one doesn't end a pause.
 - The room takes each call's time as given. If the clock is set back, waits and rests last that much longer.
 - A reserve counts free places and not agents. The places of an agent who is resting or paused don't count, and a reserve that is already short takes no request back.
 - A request that is past its overflow time goes to the least versatile agent, even if that breaks a reserve and a more versatile agent is free.
 - An agent that is removed and added again starts afresh, with no rest or pause.
-- An explanation only names reserves for an agent who has a free place. A skill that a request lists twice can appear in it twice.
+- An explanation only names reserves for an agent who has a free place.

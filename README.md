@@ -84,7 +84,7 @@ The claims state these in the terms of rules.stet. They take the caller's times 
 
 ## What's only tested
 - Which of several equally versatile agents is chosen.
-- The order of one agent's obstacles and of the missing skills, and that none is repeated unless the request repeats it.
+- The order of one agent's obstacles and of the missing skills, and that no obstacle is repeated.
 - That `seat` and `ticket` return the right agent and request.
 - Which `Refusal` a refused call fails with, and the wording of messages.
 

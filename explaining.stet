@@ -36,6 +36,7 @@ pub fn Room.explain(self, request_id: Str, now: Moment) -> Explanation? {
   ticket = try @tickets.get(request_id)
   if ticket.agent is not none { return none }
 
+  waits = ticket.request.waits()
   held = @held_skills(now)
   var holdups = List<Holdup>()
   for id, seat in @seats {
@@ -50,31 +51,50 @@ pub fn Room.explain(self, request_id: Str, now: Moment) -> Explanation? {
     invariant holdups.all_distinct(holdup => holdup.agent)
 
     if not ticket.is_qualified(seat.agent.skills) { continue }
-    obstacles = @obstacles_for(ticket, seat, held, now)
+    obstacles = @obstacles_for(ticket, seat, waits, held, now)
     if obstacles.is_empty() { return :ready }
     holdups.push(Holdup { agent: id, obstacles })
   }
 
   if holdups.is_empty() {
-    return :nobody_qualifies(ticket.request.required.filter(skill => @nobody_has(skill)))
+    return :nobody_qualifies(@absent_skills(ticket.request.required))
   }
 
   holdups.sort_by(holdup => holdup.agent[..])
   :held_up(holdups)
 }
 
-fn Room.nobody_has(self, skill: Str) -> Bool {
-  not @seats.any((_, seat) => seat.agent.skills.has(skill))
+// Those of the skills that no agent has, once each.
+fn Room.absent_skills(self, skills: [Skill]) -> List<Skill> {
+  claim result.all_distinct(skill => skill)
+  claim every skill in result { skills.has(skill) and @is_absent(skill) }
+  claim every skill in skills {
+    if @is_absent(skill) { result.has(skill) }
+  }
+
+  var absent = Set<Skill>()
+  for at, skill in skills {
+    invariant every found in absent { skills.has(found) and @is_absent(found) }
+    invariant every done in skills[..at] {
+      if @is_absent(done) { absent.has(done) }
+    }
+
+    if not @seats.any((_, seat) => seat.agent.skills.has(skill)) { absent.add(skill) }
+  }
+
+  absent.keys()
 }
 
 fn Room.obstacles_for(
   self,
   ticket: Ticket,
   seat: Seat,
+  waits: Map<Skill, Wait>,
   held: [Skill],
   now: Moment,
 ) -> List<Obstacle> {
-  proved require @are_held(held, now) and has_required(seat.agent, ticket.request)
+  proved require are_waits_of(ticket.request, waits) and @are_held(held, now)
+  proved require has_required(seat.agent, ticket.request)
   claim result.is_empty() == @suits(seat, ticket, now)
   claim every obstacle in result { @is_true_obstacle(ticket, seat, obstacle, now) }
   claim @lists_every_obstacle(ticket, seat, result, now)
@@ -83,9 +103,16 @@ fn Room.obstacles_for(
   if seat.is_paused { obstacles.push(:paused) }
   if seat.load >= seat.agent.capacity { obstacles.push(:full) }
   if seat.rests_until is some(end) and now < end { obstacles.push(:resting(end)) }
-  for wish in ticket.request.preferred {
-    if not seat.agent.skills.has(wish.skill) and not ticket.has_waited(wish.drop_after, now) {
-      obstacles.push(:lacks_preferred(wish.skill, ticket.since + wish.drop_after))
+  for skill, wait in waits {
+    invariant every obstacle in obstacles { @is_true_obstacle(ticket, seat, obstacle, now) }
+    invariant every done, its_wait in waits {
+      if not _rest.has(done) and not seat.agent.skills.has(done) and now - ticket.since < its_wait {
+        obstacles.has(:lacks_preferred(done, ticket.since + its_wait))
+      }
+    }
+
+    if not seat.agent.skills.has(skill) and not ticket.has_waited(wait, now) {
+      obstacles.push(:lacks_preferred(skill, ticket.since + wait))
     }
   }
 

@@ -156,6 +156,7 @@ fn best_seat(free_seats: [read Seat], held: [Skill], ticket: Ticket, now: Moment
     }
   }
 
+  waits = ticket.request.waits()
   var best: read Seat? = none
   for seat in free_seats {
     skills = seat.agent.skills
@@ -165,7 +166,7 @@ fn best_seat(free_seats: [read Seat], held: [Skill], ticket: Ticket, now: Moment
       continue
     }
 
-    if best is some(rival) and rank(rival, ticket) <= rank(seat, ticket) { continue }
+    if best is some(rival) and rank(rival, waits) <= rank(seat, waits) { continue }
     best = seat
   }
 
@@ -183,8 +184,8 @@ spec fn may_go_to(ticket: Ticket, seat: Seat, held: [Skill], now: Moment) -> Boo
 
 // Lower is better. The least versatile agent comes first. A preference that has been dropped still
 // settles a tie, and the last two parts spread the work evenly.
-fn rank(seat: Seat, ticket: Ticket) -> (Int, Int, Int, Int) {
-  unmet = ticket.request.preferred.count(wish => not seat.agent.skills.has(wish.skill))
+fn rank(seat: Seat, preferred: Map<Skill, Wait>) -> (Int, Int, Int, Int) {
+  unmet = preferred.count((skill, _) => not seat.agent.skills.has(skill))
   (seat.agent.skills.size, unmet, seat.load, seat.last_turn)
 }
 

@@ -12,6 +12,18 @@ pub data Request {
 // A skill that is as good as required until the request has waited for the given time.
 pub data Preference { skill: Skill, drop_after: Wait }
 
+// Each preferred skill once, with its wait. One that is listed twice is kept for the longer wait.
+fn Request.waits(self) -> Map<Skill, Wait> {
+  claim are_waits_of(self, result)
+
+  var waits = Map<Skill, Wait>()
+  for wish in @preferred {
+    waits[wish.skill] = max(wish.drop_after, waits.get(wish.skill) else 0s)
+  }
+
+  waits
+}
+
 // A request in a room.
 pub type Ticket {
   pub readonly request: Request,

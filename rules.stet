@@ -305,6 +305,16 @@ spec fn Room.is_true_obstacle(
   }
 }
 
+// These are just the skills that the request prefers, each with the longest of its waits.
+spec fn are_waits_of(request: Request, waits: Map<Skill, Wait>) -> Bool {
+  (every wish in request.preferred {
+    waits.get(wish.skill) is some(wait) and wait >= wish.drop_after
+  })
+    and every skill, wait in waits {
+      any wish in request.preferred { wish.skill == skill and wish.drop_after == wait }
+    }
+}
+
 // The request still insists on the skill, and the last of its waits for it ends at this time.
 spec fn is_preferred_until(ticket: Ticket, skill: Skill, end: Moment, now: Moment) -> Bool {
   (any wish in ticket.request.preferred {
