@@ -24,3 +24,12 @@ test "a request that has been assigned sets no deadline" {
   expect assigned(edit room) == "r:ann"
   expect room.next_deadline(at(0)) is none
 }
+
+test "a wait that ends between assigning and asking for the deadline isn't missed" {
+  var room = room_of([agent("ann", "")])
+  room.add_request(Request { id: "r", preferred: [wish("french", 5s)] }, at(0))
+  expect assigned(edit room, at(5) - 1us) == ""
+  expect room.next_deadline(at(5)) == at(5)
+  expect assigned(edit room, at(5)) == "r:ann"
+  expect room.next_deadline(at(5)) is none
+}
