@@ -14,11 +14,12 @@ pub fn Room.next_deadline(self, now: Moment) -> Moment? {
     if ticket.agent is none { misses_no_wait(ticket, result, now) }
   }
 
-  // A caller who sleeps until then leaves nobody waiting beside an agent who has come to suit them.
+  // A caller who sleeps until then leaves nobody waiting beside an agent who suits them, whenever
+  // it last assigned.
   claim every later: Moment {
     if is_before_deadline(later, result, now) {
       every _, ticket in @tickets {
-        if ticket.agent is none { @can_serve(ticket, later) == @can_serve(ticket, now) }
+        if ticket.agent is none { not @can_serve(ticket, later) }
       }
     }
   }

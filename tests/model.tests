@@ -231,11 +231,10 @@ fn expect_true_explanation(room: Room, model: Model, job: Job) {
   }
 }
 
-// Once all that can be served has been, nothing more can be until the next deadline.
+// Nothing can be served before the next deadline, whether or not the caller has just assigned.
 fn expect_quiet_until_deadline(room: Room, model: Model) {
   var later = copy model
   end = room.next_deadline(at(model.now))?.seconds() else model.now + 20
-  expect end > model.now
   for now in model.now..end {
     later.now = now
     expect later.assign() == ""
@@ -278,9 +277,10 @@ fn expect_agreement(steps: [Step]) {
     expect is_allowed == model.apply(step)
     if step is :assign {
       expect assigned(edit room, at(model.now)) == model.assign()
-      expect_quiet_until_deadline(room, model)
+      expect room.next_deadline(at(model.now)) != at(model.now)
     }
 
+    expect_quiet_until_deadline(room, model)
     expect room.waiting() == model.line().map(job => "{job.plan.id}")
     for job in model.line() { expect_true_explanation(room, model, job) }
     expect room.next_deadline(at(model.now)) == model.next_deadline().map(end => at(end))
