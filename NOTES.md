@@ -17,7 +17,7 @@
 8. Reserves, agents and requests stay as the caller gave them, until it changes or removes them.
 9. An agent only rests after it has finished a request, and is only paused when the caller pauses it.
 10. Removing an agent tells the caller exactly which requests were taken back.
-11. A caller who waits until the next deadline misses no chance to serve a request.
+11. A caller who waits until the next deadline misses no chance to serve a request, even if the clock has moved since it last assigned.
 
 ## Other rules
 - An agent's versatility is its number of different skills. Among equally versatile agents, a request goes to the one that meets most of its preferences (even dropped ones), then to the one that carries the fewest requests, and then to the one that has gone longest without being given one.

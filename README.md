@@ -46,7 +46,7 @@ A `Room` is a plain value in memory, which reads no clock and does nothing by it
 | `finish(request_id, now)` | Removes a request that its agent has finished, and starts the agent's rest. |
 | `cancel(request_id)` | Removes a request, whether it's waiting or with an agent. |
 | `explain(request_id, now)` | Says why a request is waiting, as an `Explanation` that you can print or match on. |
-| `next_deadline(now)` | Returns when a rest, a preference's wait or an overflow time next ends. |
+| `next_deadline(now)` | Returns when to assign next: `now` if a request can be served already, or else when a rest, a preference's wait or an overflow time next ends. |
 | `waiting()`, `carried_by(agent_id)` | List requests' ids, longest waiting first. |
 | `ticket(request_id)`, `seat(agent_id)` | Return the state of a request or an agent. |
 
@@ -78,7 +78,7 @@ NOTES.md says how ties are settled, and lists the questions that the spec leaves
 - `finish` rests only the agent who finished. The rest ends after exactly its rest period, unless one that ends later is under way.
 - `remove_agent` returns just the requests that the agent was carrying, once each and in the order of the line. `waiting` and `carried_by` are as exact.
 - Every waiting request has an explanation, which says `ready` exactly when an agent suits it. Otherwise it lists each agent with the required skills, in order of id, with all of that agent's obstacles and no false one. If there's no such agent, it lists just the required skills that nobody has.
-- `next_deadline` is the first time after now at which a rest or a waiting request's wait ends, and is none if there's no such time. Until then, time alone makes no waiting request ready.
+- `next_deadline` is now if an agent suits a waiting request. Otherwise it's the first time after now at which a rest or a waiting request's wait ends, and is none if there's no such time. Unless the room is changed, no waiting request can be served from now until then.
 
 The claims state these in the terms of rules.stet. They take the caller's times as given, and can't show that the caller runs `assign` when it should.
 

@@ -116,6 +116,22 @@ fn Room.next_match(self, line: [Text], start: Int, now: Moment) -> (Int, Text)? 
   none
 }
 
+// Whether any waiting request can be served. This needs no order, so it doesn't sort the line.
+fn Room.has_match(self, now: Moment) -> Bool {
+  claim result == @can_serve_any(now)
+
+  free_seats = @free_seats(now)
+  if free_seats.is_empty() { return false }
+  held = @held_skills(now)
+  offered = all_skills(free_seats)
+  for _, ticket in @tickets {
+    if ticket.agent is not none or not ticket.accepts(offered, now) { continue }
+    if best_seat(free_seats, held, ticket, now) is not none { return true }
+  }
+
+  false
+}
+
 fn Room.free_seats(self, now: Moment) -> List<read Seat> {
   claim every seat in result {
     is_free(seat, now) and identical(@seats.get(seat.agent.id), some(seat))

@@ -60,6 +60,10 @@ spec fn Room.can_serve(self, ticket: Ticket, now: Moment) -> Bool {
   any _, seat in @seats { @suits(seat, ticket, now) }
 }
 
+spec fn Room.can_serve_any(self, now: Moment) -> Bool {
+  any _, ticket in @tickets { ticket.agent is none and @can_serve(ticket, now) }
+}
+
 // The agent suits the request, and no agent that suits it has fewer skills.
 spec fn Room.is_best_for(self, seat: Seat, ticket: Ticket, now: Moment) -> Bool {
   @suits(seat, ticket, now) and every _, other in @seats {
@@ -344,6 +348,17 @@ spec fn misses_no_wait(ticket: Ticket, deadline: Moment?, now: Moment) -> Bool {
       is_not_missed(ticket.since + wait, deadline, now)
     } else {
       true
+    }
+}
+
+// It's the first time after now at which a rest or a waiting request's wait ends, if there is one.
+spec fn Room.is_next_expiry(self, time: Moment?, now: Moment) -> Bool {
+  (if time is some(first) { first > now and @is_deadline(first) } else { true })
+    and (every _, seat in @seats {
+      if seat.rests_until is some(end) { is_not_missed(end, time, now) }
+    })
+    and every _, ticket in @tickets {
+      if ticket.agent is none { misses_no_wait(ticket, time, now) }
     }
 }
 

@@ -2,24 +2,29 @@
 
 part of waitingroom
 
-// Returns the next time after now at which a rest ends, or a waiting request drops a preference or
-// overflows. Until then, calling assign again is only useful if the room has been changed.
+// Returns when to call assign next. That's now if a request can be served already, since a wait may
+// have ended after the caller last assigned. Otherwise it's the next time at which a rest ends, or
+// a waiting request drops a preference or overflows. Until then, assigning is only useful if the
+// room has been changed.
 pub fn Room.next_deadline(self, now: Moment) -> Moment? {
-  claim if result is some(deadline) { deadline > now and @is_deadline(deadline) }
-  claim every _, seat in @seats {
-    if seat.rests_until is some(end) { is_not_missed(end, result, now) }
-  }
-
-  claim every _, ticket in @tickets {
-    if ticket.agent is none { misses_no_wait(ticket, result, now) }
-  }
+  claim if @can_serve_any(now) { result == now } else { @is_next_expiry(result, now) }
 
   // A caller who sleeps until then leaves nobody waiting beside an agent who suits them, whenever
   // it last assigned.
   claim every later: Moment {
+    if is_before_deadline(later, result, now) { not @can_serve_any(later) }
+  }
+
+  if @has_match(now) { now } else { @next_expiry(now) }
+}
+
+// The first time after now at which a rest or a waiting request's wait ends.
+fn Room.next_expiry(self, now: Moment) -> Moment? {
+  claim @is_next_expiry(result, now)
+  claim every later: Moment {
     if is_before_deadline(later, result, now) {
       every _, ticket in @tickets {
-        if ticket.agent is none { not @can_serve(ticket, later) }
+        if ticket.agent is none { @can_serve(ticket, later) == @can_serve(ticket, now) }
       }
     }
   }
@@ -27,13 +32,13 @@ pub fn Room.next_deadline(self, now: Moment) -> Moment? {
   var next: Moment? = none
   for _, seat in @seats { next = sooner(next, seat.rests_until, now) }
   for _, ticket in @tickets {
-    if ticket.agent is none { next = sooner(next, ticket.next_deadline(now), now) }
+    if ticket.agent is none { next = sooner(next, ticket.next_expiry(now), now) }
   }
 
   next
 }
 
-fn Ticket.next_deadline(self, now: Moment) -> Moment? {
+fn Ticket.next_expiry(self, now: Moment) -> Moment? {
   claim misses_no_wait(self, result, now)
   claim if result is some(deadline) { deadline > now and ends_a_wait(self, deadline) }
 

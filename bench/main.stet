@@ -37,6 +37,7 @@ fn main() {
   timed("assigned with every agent full", () => room.assign(start).size)
   _ = room.finish("request0", start)
   timed("assigned after one finish", () => room.assign(start).size)
+  timed("deadlines found", () => if room.next_deadline(start) is none { 0 } else { 1 })
   timed("explained", () => room.waiting().count(id => room.explain(id, start) is not none))
 
   room = crowded_room(3, 60)

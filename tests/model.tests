@@ -114,6 +114,7 @@ fn Model.assign(edit self) -> Text {
 }
 
 fn Model.next_deadline(self) -> Int? {
+  if @line().any(job => @workers.any(worker => @suits(worker, job))) { return @now }
   var ends = @workers.filter_map(worker => worker.rest_ends.max())
   for job in @line() {
     for (_, wait) in job.plan.preferred { ends.push(job.since + wait) }

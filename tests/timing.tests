@@ -15,6 +15,7 @@ test "the deadlines come in order, and then run out" {
     now = at(second)
   }
 
+  expect assigned(edit room, now) == "r:ann"
   expect room.next_deadline(now) is none
 }
 
