@@ -1,4 +1,5 @@
-// A room with a reserve for each agent should be about as quick as one with a single reserve.
+// Each call that reads the reserves should be about as quick with a reserve for each agent as it is
+// with a single one.
 import waitingroom { Agent, Request, Room }
 
 const agent_count = 500
@@ -43,8 +44,20 @@ fn keeps_pace(label: Str, one: Room, many: Room, work: fn(Room) -> Bool) -> Bool
 fn count_assigned(take room: Room) -> Int { room.assign(now).size }
 
 fn main() -> u8 {
-  one = reserved_room(false)
-  many = reserved_room(true)
-  is_quick = keeps_pace("filling", one, many, room => count_assigned(room) == 2 * agent_count)
-  if is_quick { 0 } else { 1 }
+  var one = reserved_room(false), many = reserved_room(true)
+  can_fill = keeps_pace("filling", one, many, room => count_assigned(room) == 2 * agent_count)
+
+  // From here on, every agent has a free place that a reserve keeps from every request.
+  _ = one.assign(now)
+  _ = many.assign(now)
+  verdicts = [
+    can_fill,
+    keeps_pace("assigning nothing", one, many, room => count_assigned(room) == 0),
+    keeps_pace("finding the deadline", one, many, room => room.next_deadline(now) is none),
+    keeps_pace("explaining", one, many, room => {
+      room.waiting()[..100].all(id => room.explain(id, now) is some(:held_up(_)))
+    }),
+  ]
+
+  if verdicts.has(false) { 1 } else { 0 }
 }
