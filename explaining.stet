@@ -90,7 +90,7 @@ fn Room.obstacles_for(
   ticket: Ticket,
   seat: Seat,
   waits: Map<Skill, Wait>,
-  held: [Skill],
+  held: Set<Skill>,
   now: Moment,
 ) -> List<Obstacle> {
   proved require are_waits_of(ticket.request, waits) and @are_held(held, now)
@@ -118,14 +118,14 @@ fn Room.obstacles_for(
 
   // An agent with no free place has none that a reserve could be holding.
   if seat.free_places(now) == 0 { return obstacles }
-  for at, skill in held {
-    invariant every done in held[..at] {
-      if seat.agent.skills.has(done) and not is_entitled(ticket, done, now) {
+  for skill in seat.agent.skills {
+    invariant every done in seat.agent.skills {
+      if not _rest.has(done) and held.has(done) and not is_entitled(ticket, done, now) {
         obstacles.has(:reserved(done, overflow_time(ticket)))
       }
     }
 
-    if seat.agent.skills.has(skill) and not ticket.may_take_reserved(skill, now) {
+    if held.has(skill) and not ticket.may_take_reserved(skill, now) {
       obstacles.push(:reserved(skill, ticket.overflows_at()))
     }
   }

@@ -161,7 +161,7 @@ fn all_skills(seats: [read Seat]) -> Set<Skill> {
   skills
 }
 
-fn best_seat(free_seats: [read Seat], held: [Skill], ticket: Ticket, now: Moment) -> read Seat? {
+fn best_seat(free_seats: [read Seat], held: Set<Skill>, ticket: Ticket, now: Moment) -> read Seat? {
   claim if result is some(chosen) {
     may_go_to(ticket, chosen, held, now) and any seat in free_seats { identical(seat, chosen) }
   }
@@ -178,10 +178,7 @@ fn best_seat(free_seats: [read Seat], held: [Skill], ticket: Ticket, now: Moment
     skills = seat.agent.skills
     if best is some(rival) and rival.agent.skills.size < skills.size { continue }
     if not ticket.accepts(skills, now) { continue }
-    if held.any(skill => skills.has(skill) and not ticket.may_take_reserved(skill, now)) {
-      continue
-    }
-
+    if ticket.is_kept_from(skills, held, now) { continue }
     if best is some(rival) and rank(rival, waits) <= rank(seat, waits) { continue }
     best = seat
   }
@@ -190,7 +187,7 @@ fn best_seat(free_seats: [read Seat], held: [Skill], ticket: Ticket, now: Moment
 }
 
 // Whether a free agent suits the request, given the skills whose reserves have no place to spare.
-spec fn may_go_to(ticket: Ticket, seat: Seat, held: [Skill], now: Moment) -> Bool {
+spec fn may_go_to(ticket: Ticket, seat: Seat, held: Set<Skill>, now: Moment) -> Bool {
   has_required(seat.agent, ticket.request)
     and has_preferred(seat.agent, ticket, now)
     and every skill in held {

@@ -13,24 +13,69 @@ pub fn Room.set_reserve(edit self, skill: Str, places: Size) {
   if places == 0 { @reserves.swap_remove(skill) } else { @reserves[skill] = places }
 }
 
-// The skills that have no free places beyond their reserves.
-fn Room.held_skills(self, now: Moment) -> List<Skill> {
+// The skills that have no free places beyond their reserves. This looks over the agents once,
+// however many reserves there are.
+fn Room.held_skills(self, now: Moment) -> Set<Skill> {
   claim @are_held(result, now)
 
-  @reserves.filter_map((skill, places) => {
-    if @free_places_for(skill, now) <= places { skill } else { none }
-  })
-}
-
-// The total is wide because a caller may give agents a huge capacity to mean no limit.
-fn Room.free_places_for(self, skill: Str, now: Moment) -> i128 {
-  claim result == supply(@seats, skill, now)
-
-  var total: i128 = 0
+  var unfilled = copy @reserves
   for _, seat in @seats {
+    invariant every skill: Text {
+      is_left_of(
+        @reserves.get(skill),
+        supply(@seats, skill, now)
+          - _rest.entry_list().sum(entry => supply_of(entry.value, skill, now)),
+        unfilled.get(skill),
+      )
+    }
+
     places = seat.free_places(now)
-    if places > 0 and seat.agent.skills.has(skill) { total += places }
+    if places > 0 { fill_reserves(edit unfilled, seat.agent.skills, places) }
   }
 
-  total
+  Set.of(unfilled.keys())
+}
+
+// Counts an agent's free places toward its skills' reserves, and drops those with a place to spare.
+fn fill_reserves(edit unfilled: Map<Skill, Size>, skills: Set<Skill>, places: Size) {
+  claim every skill: Text {
+    is_left_of(
+      (old unfilled).get(skill),
+      if skills.has(skill) { places } else { 0 },
+      unfilled.get(skill),
+    )
+  }
+
+  if unfilled.is_empty() { return }
+  for skill in skills {
+    invariant every other: Text {
+      is_left_of(
+        (old unfilled).get(other),
+        if skills.has(other) and not _rest.has(other) { places } else { 0 },
+        unfilled.get(other),
+      )
+    }
+
+    wanted = unfilled.get(skill) else continue
+    if places > wanted { unfilled.swap_remove(skill) } else { unfilled[skill] = wanted - places }
+  }
+}
+
+// What a reserve still wants once these places are counted, or none if it has a place to spare.
+spec fn is_left_of(reserve: Size?, places: Int, left: Size?) -> Bool {
+  if reserve is some(wanted) and places <= wanted {
+    left is some(n) and n == wanted - places
+  } else {
+    left is none
+  }
+}
+
+// Whether a held reserve keeps the request from an agent with these skills. Either set may be
+// large, so this goes through the smaller.
+fn Ticket.is_kept_from(self, skills: Set<Skill>, held: Set<Skill>, now: Moment) -> Bool {
+  if held.size <= skills.size {
+    held.any(skill => skills.has(skill) and not @may_take_reserved(skill, now))
+  } else {
+    skills.any(skill => held.has(skill) and not @may_take_reserved(skill, now))
+  }
 }

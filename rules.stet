@@ -210,7 +210,7 @@ spec fn rest_after_finishing(seat: Seat, now: Moment) -> Moment? {
 }
 
 // These are exactly the skills whose reserves have no place to spare.
-spec fn Room.are_held(self, skills: [Skill], now: Moment) -> Bool {
+spec fn Room.are_held(self, skills: Set<Skill>, now: Moment) -> Bool {
   (every skill in skills { @is_held(skill, now) }) and every skill, _ in @reserves {
     if @is_held(skill, now) { skills.has(skill) }
   }
