@@ -146,7 +146,10 @@ pub fn Room.set_agent(edit self, take agent: Agent) {
 // and their ids are returned. To let an agent finish its work first, pause it.
 pub fn Room.remove_agent(edit self, agent_id: Str) -> List<Text> fails Refusal {
   claim fails == not (old @seats).has(agent_id)
-  claim if fails { identical(self, old self) }
+  claim if fails {
+    fails :unknown_agent(id) and id == agent_id and identical(self, old self)
+  }
+
   claim if succeeds {
     not @seats.has(agent_id) and (old self).is_line_of(agent_id, result)
   }
@@ -175,7 +178,7 @@ pub fn Room.pause(edit self, agent_id: Str) fails Refusal {
   claim if (old @seats).has(agent_id) {
     succeeds and @seats[agent_id].is_paused
   } else {
-    fails and identical(self, old self)
+    fails :unknown_agent(id) and id == agent_id and identical(self, old self)
   }
 
   claim other_seats_unchanged(old self, self, agent_id)
@@ -189,7 +192,7 @@ pub fn Room.resume(edit self, agent_id: Str) fails Refusal {
   claim if (old @seats).has(agent_id) {
     succeeds and not @seats[agent_id].is_paused
   } else {
-    fails and identical(self, old self)
+    fails :unknown_agent(id) and id == agent_id and identical(self, old self)
   }
 
   claim other_seats_unchanged(old self, self, agent_id)
@@ -204,7 +207,10 @@ pub fn Room.add_request(edit self, take request: Request, since: Moment) fails R
   spec new_id = (old request).id
 
   claim fails == (old @tickets).has(new_id)
-  claim if fails { identical(self, old self) }
+  claim if fails {
+    fails :duplicate_request(id) and id == new_id and identical(self, old self)
+  }
+
   claim if succeeds {
     @tickets.get(new_id) is some(ticket)
       and ticket.request == old request
@@ -231,6 +237,14 @@ pub fn Room.add_request(edit self, take request: Request, since: Moment) fails R
 // Removes a request that its agent has finished, starts that agent's rest, and returns the ticket.
 pub fn Room.finish(edit self, request_id: Str, now: Moment) -> Ticket fails Refusal {
   claim succeeds == ((old @tickets).get(request_id) is some(ticket) and ticket.agent is not none)
+  claim if fails {
+    if (old @tickets).has(request_id) {
+      fails :still_waiting(id) and id == request_id
+    } else {
+      fails :unknown_request(id) and id == request_id
+    }
+  }
+
   claim if fails { identical(self, old self) } else { not @tickets.has(request_id) }
   claim every other: Text {
     other == request_id or @tickets.get(other) == (old @tickets).get(other)
@@ -257,6 +271,7 @@ pub fn Room.finish(edit self, request_id: Str, now: Moment) -> Ticket fails Refu
 // rest.
 pub fn Room.cancel(edit self, request_id: Str) -> Ticket fails Refusal {
   claim succeeds == (old @tickets).has(request_id)
+  claim if fails { fails :unknown_request(id) and id == request_id }
   claim if succeeds { (old @tickets).get(request_id) == result }
   claim if fails { identical(self, old self) } else { not @tickets.has(request_id) }
   claim every other: Text {
@@ -269,10 +284,18 @@ pub fn Room.cancel(edit self, request_id: Str) -> Ticket fails Refusal {
 }
 
 // Returns the state of an agent that is in the room.
-pub fn Room.seat(self, agent_id: Str) -> read Seat? { @seats.get(agent_id) }
+pub fn Room.seat(self, agent_id: Str) -> read Seat? {
+  claim identical(result, @seats.get(agent_id))
+
+  @seats.get(agent_id)
+}
 
 // Returns the ticket of a request that is in the room.
-pub fn Room.ticket(self, request_id: Str) -> read Ticket? { @tickets.get(request_id) }
+pub fn Room.ticket(self, request_id: Str) -> read Ticket? {
+  claim identical(result, @tickets.get(request_id))
+
+  @tickets.get(request_id)
+}
 
 // Returns the ids of the requests that are waiting, starting with the one that has waited longest.
 pub fn Room.waiting(self) -> List<Text> {
