@@ -77,14 +77,14 @@ NOTES.md says how ties are settled, and lists the questions that the spec leaves
 - `set_reserve`, `set_agent`, `remove_agent`, `pause` and `resume` do as they're asked, and leave every other reserve and agent alone.
 - `finish` rests only the agent who finished. The rest ends after exactly its rest period, unless one that ends later is under way.
 - `remove_agent` returns just the requests that the agent was carrying, once each and in the order of the line. `waiting` and `carried_by` are as exact, and `seat` and `ticket` return just what the room holds for that id.
-- Every waiting request has an explanation, which says `ready` exactly when an agent suits it. Otherwise it lists each agent with the required skills, in order of id, with all of that agent's obstacles and no false one. If there's no such agent, it lists just the required skills that nobody has.
+- Every waiting request has an explanation, which says `ready` exactly when an agent suits it. Otherwise it lists each agent with the required skills, in order of id, with each of that agent's obstacles once and no false one. A reserve only counts as an obstacle for an agent who has a free place, so one can appear when a rest ends. If there's no such agent, it lists just the required skills that nobody has, once each.
 - `next_deadline` is now if an agent suits a waiting request. Otherwise it's the first time after now at which a rest or a waiting request's wait ends, and is none if there's no such time. Unless the room is changed, no waiting request can be served from now until then.
 
 The claims state these in the terms of rules.stet. They take the caller's times as given, and can't show that the caller runs `assign` when it should.
 
 ## What's only tested
 - Which of several equally versatile agents is chosen.
-- The order of one agent's obstacles and of the missing skills, and that no obstacle is repeated.
+- The order of one agent's obstacles and of the missing skills.
 - The wording of messages.
 
 Besides the example tests, rooms are compared with a slow model over generated days of events. After each event that covers every agent, request and explanation, and the next deadline.

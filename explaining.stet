@@ -98,12 +98,19 @@ fn Room.obstacles_for(
   claim result.is_empty() == @suits(seat, ticket, now)
   claim every obstacle in result { @is_true_obstacle(ticket, seat, obstacle, now) }
   claim @lists_every_obstacle(ticket, seat, result, now)
+  claim result.all_distinct(obstacle => obstacle)
 
   var obstacles = List<Obstacle>()
   if seat.is_paused { obstacles.push(:paused) }
   if seat.load >= seat.agent.capacity { obstacles.push(:full) }
   if seat.rests_until is some(end) and now < end { obstacles.push(:resting(end)) }
   for skill, wait in waits {
+    invariant obstacles.all_distinct(obstacle => obstacle)
+    invariant every obstacle in obstacles {
+      obstacle is not :reserved(_, _)
+        and if obstacle is :lacks_preferred(done, _) { not _rest.has(done) } else { true }
+    }
+
     invariant every obstacle in obstacles { @is_true_obstacle(ticket, seat, obstacle, now) }
     invariant every done, its_wait in waits {
       if not _rest.has(done) and not seat.agent.skills.has(done) and now - ticket.since < its_wait {
@@ -119,6 +126,11 @@ fn Room.obstacles_for(
   // An agent with no free place has none that a reserve could be holding.
   if seat.free_places(now) == 0 { return obstacles }
   for skill in seat.agent.skills {
+    invariant obstacles.all_distinct(obstacle => obstacle)
+    invariant every obstacle in obstacles {
+      if obstacle is :reserved(done, _) { not _rest.has(done) }
+    }
+
     invariant every done in seat.agent.skills {
       if not _rest.has(done) and held.has(done) and not is_entitled(ticket, done, now) {
         obstacles.has(:reserved(done, overflow_time(ticket)))

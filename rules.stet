@@ -248,11 +248,12 @@ spec fn Room.is_absent(self, skill: Skill) -> Bool {
   every _, seat in @seats { not seat.agent.skills.has(skill) }
 }
 
-// It's about a qualified agent, and gives all of that agent's obstacles and nothing else.
+// It's about a qualified agent, and gives all of that agent's obstacles once and nothing else.
 spec fn Room.is_true_holdup(self, ticket: Ticket, holdup: Holdup, now: Moment) -> Bool {
   @seats.get(holdup.agent) is some(seat)
     and has_required(seat.agent, ticket.request)
     and holdup.obstacles.size > 0
+    and holdup.obstacles.all_distinct(obstacle => obstacle)
     and (every obstacle in holdup.obstacles { @is_true_obstacle(ticket, seat, obstacle, now) })
     and @lists_every_obstacle(ticket, seat, holdup.obstacles, now)
 }
@@ -301,7 +302,8 @@ spec fn Room.is_true_obstacle(
       not seat.agent.skills.has(skill) and is_preferred_until(ticket, skill, end, now)
     }
     :reserved(skill, end) => {
-      seat.agent.skills.has(skill)
+      is_free(seat, now)
+        and seat.agent.skills.has(skill)
         and @is_held(skill, now)
         and not is_entitled(ticket, skill, now)
         and end == overflow_time(ticket)
