@@ -66,6 +66,8 @@ NOTES.md says how ties are settled, and lists the questions that the spec leaves
 - No request ahead of it in line could have been served then. The line is ordered by waiting time, and then by the order of adding.
 - After `assign`, no waiting request has a suitable agent. Its result lists just the requests that it gave out, once each, with their agents.
 
+**Waiting.** The group of agents that suit a request only widens as time passes, while the room isn't changed.
+
 **What can change.** These are claimed of every method of `Room`, including any that's added later.
 - Only `set_reserve` changes a reserve. Only `set_agent` adds or updates an agent, and only `remove_agent` takes one out.
 - Only `add_request` puts a request in the room, and only finishing or canceling takes one out. Nothing changes its skills, waits or starting time.

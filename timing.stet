@@ -52,3 +52,13 @@ fn sooner(best: Moment?, candidate: Moment?, now: Moment) -> Moment? {
   time = candidate else return best
   if time <= now { best } else { min(time, best else time) }
 }
+
+// While the room isn't changed, an agent who suits a request goes on suiting it.
+pub proof fn waiting_only_widens(room: Room, now: Moment, later: Moment) {
+  require now <= later
+  claim every _, seat in room.seats {
+    every _, ticket in room.tickets {
+      if room.suits(seat, ticket, now) { room.suits(seat, ticket, later) }
+    }
+  }
+}
