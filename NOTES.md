@@ -1,10 +1,13 @@
 # Notes
 
 ## Open questions about the spec
-- **Who may use a reserve?** We let in any request that lists the skill, as required or as preferred, even after the preference has been dropped. Otherwise waiting longer could shrink the group of agents that a request may go to. The cost is that a request that only prefers the skill can take the last reserved place.
-- **What if one agent holds up two reserves?** A request for one of the skills would break the other's reserve, so we follow the spec and make it wait for its overflow time. If it has none, it can wait for good beside an idle agent. Give requests an overflow time wherever reserves overlap.
+- **Who may use a reserve?** We let in any request that lists the skill, as required or as preferred, even after the preference has been dropped. Otherwise waiting longer could shrink the group of agents that a request may go to. The cost is that a request that only prefers the skill can take the last reserved place, even with a wait of zero and another agent free. The alternative is to let in only the requests that require it.
+- **What if one agent holds up two reserves?** A request for one of the skills would break the other's reserve, so we follow the spec and make it wait for its overflow time. If it has none, it can wait for good beside an idle agent. So can a request for the other skill, and then the agent serves neither. Give requests an overflow time wherever reserves overlap. The alternative is to let a request that requires one of an agent's reserved skills past all of that agent's reserves.
+- **Should an overflowing request spare a reserve if it can?** It goes to the least versatile agent, as the spec says, even if that breaks a reserve and a more versatile agent is free. The alternative is to break a reserve only as a last resort.
 - **Whose overflow time is it?** We read it as the request's, counted from when it began to wait, and not the reserve's.
-- **What is a rest period?** We read it as a time after each finished request in which the agent gets nothing new, even if it has other places free. Breaks and shifts are the caller's to signal, by pausing the agent.
+- **What is a rest period?** We read it as a time after each finished request in which the agent gets nothing new, even if it has other places free. Breaks and shifts are the caller's to signal, by pausing the agent. So other work can take an agent's spare place, and the rest that follows it then empties the reserve on that agent's other places. The alternative is a rest that only covers the place that was used.
+- **Does time with an agent count as waiting?** When an agent is removed, its requests keep their starting times. One that was served at once can therefore come back with its preferences dropped and its overflow time past. The alternative is to stop its clock while it's with an agent.
+- **Should `finish` name the agent?** It only names the request. If a removed agent reports late, after its request has gone to another, that other agent's place is freed and its rest begins. The alternative is to take the agent's id, and refuse a mismatch.
 
 ## Rules that must always hold
 1. A request never goes to an agent who lacks a skill that it requires.
@@ -13,7 +16,7 @@
 4. A reserve is broken only by a request that is past its overflow time.
 5. Nobody is served ahead of a request that has waited longer and could be served, and each request goes to the least versatile agent that suits it.
 6. No request is lost, given to two agents at once, or left waiting while an agent suits it.
-7. The reason given for a wait is true, and leaves out no obstacle.
+7. The reason given for a wait is true, and leaves out no obstacle. A reserve is only an obstacle for an agent who has a free place.
 8. Reserves, agents and requests stay as the caller gave them, until it changes or removes them.
 9. An agent only rests after it has finished a request, and is only paused when the caller pauses it.
 10. Removing an agent tells the caller exactly which requests were taken back.
@@ -24,11 +27,10 @@
 - Requests that began to wait at the same moment are served in the order that they were added.
 - Ids and skills are compared exactly, so "French" isn't "french". An id can be used again once its request has left.
 - An agent whose skills or capacity are changed keeps what it's carrying. It gets nothing new until its load is below its capacity.
-- A wait is over at the very moment that it ends, so a preference with a wait of zero never holds a request up.
+- A wait is over at the very moment that it ends, so a preference with a wait of zero holds nothing up from the request's starting time on. Before that time no wait is over, though a request that needs none to end can be served.
+- A wait or a rest that would end after the last Moment, in the year 20237, is shown as ending then, in explanations and deadlines.
 - A skill that is both required and preferred is required. One that is preferred twice is kept for the longer wait. A skill that is listed twice counts once, in a tie and in an explanation.
 - Canceling a request that is with an agent frees its place and starts no rest. Updating or resuming an agent doesn't end a rest, and updating one doesn't end a pause.
 - The room takes each call's time as given. If the clock is set back, waits and rests last that much longer.
 - A reserve counts free places and not agents. The places of an agent who is resting or paused don't count, and a reserve that is already short takes no request back.
-- A request that is past its overflow time goes to the least versatile agent, even if that breaks a reserve and a more versatile agent is free.
 - An agent that is removed and added again starts afresh, with no rest or pause.
-- An explanation only names reserves for an agent who has a free place.

@@ -43,7 +43,7 @@ A `Room` is a plain value in memory, which reads no clock and does nothing by it
 | `set_reserve(skill, places)` | Keeps that many places free among the agents with a skill. Zero removes the reserve. |
 | `add_request(request, since)` | Adds a request that has been waiting since the given time. |
 | `assign(now)` | Gives out every request that can be served, and returns who got which. |
-| `finish(request_id, now)` | Removes a request that its agent has finished, and starts the agent's rest. |
+| `finish(request_id, now)` | Removes a request that its agent has finished, and starts the agent's rest. If the report may come from an agent that was removed, check `ticket(request_id)?.agent` first. |
 | `cancel(request_id)` | Removes a request, whether it's waiting or with an agent. |
 | `explain(request_id, now)` | Says why a request is waiting, as an `Explanation` that you can print or match on. |
 | `next_deadline(now)` | Returns when to assign next: `now` if a request can be served already, or else when a rest, a preference's wait or an overflow time next ends. |

@@ -55,3 +55,18 @@ test "a wait that reaches past the last moment never ends" {
   room.add_request(Request { id: "r", preferred: [wish("french", forever)] }, at(0))
   expect assigned(edit room, at(0) + forever) == ""
 }
+
+test "even a wait of zero isn't over before the request's starting time" {
+  var room = room_of([agent("ann", "")])
+  room.add_request(Request { id: "r", preferred: [wish("french", 0s)] }, at(10))
+  expect assigned(edit room, at(9)) == ""
+  expect assigned(edit room, at(10)) == "r:ann"
+}
+
+test "time with an agent who then leaves counts as waiting" {
+  var room = room_of([agent("ann", "french"), agent("bo", "")])
+  room.add_request(Request { id: "r", preferred: [wish("french", 60s)] }, at(0))
+  expect assigned(edit room) == "r:ann"
+  expect room.remove_agent("ann") == ["r"]
+  expect assigned(edit room, at(60)) == "r:bo"
+}

@@ -72,3 +72,14 @@ test "huge capacities are added up exactly" {
   room.add_request(Request { id: "r" }, at(0))
   expect assigned(edit room) == "r:agent0"
 }
+
+test "a rest after other work can leave a reserve empty" {
+  var room = room_of([Agent { ..agent("ann", "french", 2), rest: 60s }])
+  room.set_reserve("french", 1)
+  room.add_request(Request { id: "other" }, at(0))
+  expect assigned(edit room) == "other:ann"
+  _ = room.finish("other", at(0))
+  room.add_request(Request { id: "r", required: ["french"] }, at(0))
+  expect assigned(edit room, at(59)) == ""
+  expect assigned(edit room, at(60)) == "r:ann"
+}
