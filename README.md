@@ -94,12 +94,13 @@ Besides the example tests, rooms are compared with a slow model over generated d
 Overflow of the room's two counters, for turns and loads, is checked at run time.
 
 ## Speed
-Adding, finishing and canceling take constant time on average. `assign` sorts the line, looks over the agents once for each assignment, and at worst tries each waiting request with each free agent. bench/main.stet measured these times, with 1,000 agents and 100,000 waiting requests:
+Adding, finishing and canceling take constant time on average. `assign` sorts the line, looks over the agents once for each assignment, and at worst tries each waiting request with each free agent. `next_deadline` goes through every request, and has the same worst case. So with a long line, make a batch of changes before calling them. test/many_reserves.stet checks that many reserves add little. bench/main.stet measured these times, with 1,000 agents and 100,000 waiting requests:
 
 | Call | Time |
 |-|-:|
 | `assign`, after one request is finished | 30 ms |
-| `assign`, filling 3,000 places | 0.3 s |
-| `assign`, when a reserve keeps every agent from every request | 5 s |
-| `assign`, giving out all 100,000 requests at once | 11 s |
-| `explain` | 0.06 ms |
+| `assign`, filling 3,000 places | 0.2 s |
+| `assign`, when a reserve keeps every agent from every request | 4 s |
+| `assign`, giving out all 100,000 requests at once | 4 s |
+| `next_deadline`, with every agent full | 12 ms |
+| `explain` | 0.04 ms |
