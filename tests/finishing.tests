@@ -1,0 +1,43 @@
+import waitingroom { Agent, Holdup, Request, Room }
+import ./helpers { agent, assigned, at, room_of }
+
+// Ann is carrying r1, and Bo is free. Each rests for 20 s.
+fn billing_desk() -> Room {
+  var room = room_of(["Ann", "Bo"].map(id => Agent { ..agent(id, "billing"), rest: 20s }))
+  room.add_request(Request { id: "r1", required: ["billing"] }, at(0))
+  expect assigned(edit room) == "r1:Ann"
+  room
+}
+
+// What the room answers when an agent reports that a request is done.
+fn report(edit room: Room, request_id: Str, _agent_id: Str, now: Moment) -> Text {
+  _ = room.finish(request_id, now) catch refusal { return "{refusal}" }
+  "accepted"
+}
+
+test "a removed agent's late report doesn't finish another agent's work" {
+  var room = billing_desk()
+  expect room.remove_agent("Ann") == ["r1"]
+  expect report(edit room, "r1", "Ann", at(5)) == "request r1 hasn't been given to an agent"
+  expect assigned(edit room, at(10)) == "r1:Bo"
+
+  room.add_request(Request { id: "r2", required: ["billing"] }, at(15))
+  expect report(edit room, "r1", "Ann", at(20)) == "request r1 isn't with agent Ann"
+  expect assigned(edit room, at(40)) == ""
+  expect room.explain("r2", at(40)) == :held_up([Holdup { agent: "Bo", obstacles: [:full] }])
+
+  expect report(edit room, "r1", "Bo", at(50)) == "accepted"
+  expect room.next_deadline(at(50)) == at(70)
+  expect assigned(edit room, at(70)) == "r2:Bo"
+  for id in ["Ann", "Bo"] {
+    expect report(edit room, "r1", id, at(80)) == "there is no request r1"
+  }
+}
+
+test "an agent in the room can't finish another's request, and doesn't rest for trying" {
+  var room = billing_desk()
+  expect report(edit room, "r1", "Bo", at(5)) == "request r1 isn't with agent Bo"
+  expect room.carried_by("Ann") == ["r1"]
+  room.add_request(Request { id: "r2", required: ["billing"] }, at(5))
+  expect assigned(edit room, at(5)) == "r2:Bo"
+}
