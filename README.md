@@ -29,7 +29,7 @@ fn main() {
   // This says that both agents lack senior, and that Bo is reserved for French.
   if room.explain("refund", now) is some(reason) { Console.print("{reason}") }
 
-  _ = room.finish("invoice", now + 30s)
+  _ = room.finish("invoice", "Ann", now + 30s)
 }
 ```
 

@@ -102,11 +102,12 @@ pub type Room {
     }
   }
 
-// A call that fails with one of these has changed nothing. Each holds the id that it was given.
+// A call that fails with one of these has changed nothing. Each holds ids that the call was given.
 pub type Refusal =
   | duplicate_request(Text)
   | unknown_request(Text)
   | still_waiting(Text)
+  | not_with_agent(Text, Text)  // The request is with another agent. The request's id comes first.
   | unknown_agent(Text)
 
 Refusal is Shown {
@@ -115,6 +116,7 @@ Refusal is Shown {
       :duplicate_request(id) => "request {id} is already in the room"
       :unknown_request(id) => "there is no request {id}"
       :still_waiting(id) => "request {id} hasn't been given to an agent"
+      :not_with_agent(request_id, agent_id) => "request {request_id} isn't with agent {agent_id}"
       :unknown_agent(id) => "there is no agent {id}"
     }
   }
@@ -235,10 +237,12 @@ pub fn Room.add_request(edit self, take request: Request, since: Moment) fails R
 }
 
 // Removes a request that its agent has finished, starts that agent's rest, and returns the ticket.
-pub fn Room.finish(edit self, request_id: Str, now: Moment) -> Ticket fails Refusal {
-  claim succeeds == ((old @tickets).get(request_id) is some(ticket) and ticket.agent is not none)
+pub fn Room.finish(edit self, request_id: Str, agent_id: Str, now: Moment) -> Ticket fails Refusal {
+  claim succeeds == ((old @tickets).get(request_id)?.agent == agent_id)
   claim if fails {
-    if (old @tickets).has(request_id) {
+    if (old @tickets).get(request_id)?.agent is not none {
+      fails :not_with_agent(id, named) and id == request_id and named == agent_id
+    } else if (old @tickets).has(request_id) {
       fails :still_waiting(id) and id == request_id
     } else {
       fails :unknown_request(id) and id == request_id
@@ -261,9 +265,13 @@ pub fn Room.finish(edit self, request_id: Str, now: Moment) -> Ticket fails Refu
       and @seats[id].rests_until == rest_after_finishing((old @seats)[id], now)
   }
 
+  // Whatever an agent reports, every other agent keeps its load, its rest and its requests.
+  claim other_seats_unchanged(old self, self, agent_id)
+  claim every id, ticket in old @tickets { ticket.agent == agent_id or @tickets.get(id) == ticket }
+
   ticket = @tickets.get(request_id) else fail Refusal.unknown_request(request_id)
-  agent_id = ticket.agent else fail Refusal.still_waiting(request_id)
-  @seats[agent_id].start_rest(now)
+  carrier = ticket.agent else fail Refusal.still_waiting(request_id)
+  @seats[carrier].start_rest(now)
   @cancel(request_id)
 }
 

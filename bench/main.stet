@@ -35,7 +35,8 @@ fn main() {
   var room = crowded_room(3, 0)
   timed("assigned to fill every agent", () => room.assign(start).size)
   timed("assigned with every agent full", () => room.assign(start).size)
-  _ = room.finish("request0", start)
+  carrier: Text = room.ticket("request0")?.agent else panic("the first request was served")
+  _ = room.finish("request0", carrier, start)
   timed("assigned after one finish", () => room.assign(start).size)
   timed("deadlines found", () => if room.next_deadline(start) is none { 0 } else { 1 })
   timed("explained", () => room.waiting().count(id => room.explain(id, start) is not none))

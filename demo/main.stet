@@ -31,7 +31,8 @@ fn main() {
   dispatch(edit room, now)
 
   now = opening + 40s
-  for id in ["refund", "facture"] { _ = room.finish(id, now) }
+  _ = room.finish("refund", "Ann", now)
+  _ = room.finish("facture", "Bo", now)
   dispatch(edit room, now)
 
   while room.next_deadline(now) is some(deadline) {

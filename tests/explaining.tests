@@ -26,7 +26,7 @@ test "every obstacle of every qualified agent is given" {
   var room = room_of([Agent { ..agent("cy", "tax french"), rest: 60s }])
   room.add_request(Request { id: "earlier" }, at(0))
   expect assigned(edit room) == "earlier:cy"
-  _ = room.finish("earlier", at(0))
+  _ = room.finish("earlier", "cy", at(0))
   for other in [agent("bo", "tax", 0), agent("di", "sales"), agent("ann", "tax french welsh")] {
     room.set_agent(other)
   }

@@ -10,8 +10,8 @@ fn billing_desk() -> Room {
 }
 
 // What the room answers when an agent reports that a request is done.
-fn report(edit room: Room, request_id: Str, _agent_id: Str, now: Moment) -> Text {
-  _ = room.finish(request_id, now) catch refusal { return "{refusal}" }
+fn report(edit room: Room, request_id: Str, agent_id: Str, now: Moment) -> Text {
+  _ = room.finish(request_id, agent_id, now) catch refusal { return "{refusal}" }
   "accepted"
 }
 

@@ -32,7 +32,7 @@ test "the requests of an agent who leaves go back to their old places in line" {
   expect room.remove_agent("ann") == ["a", "c"]
   expect room.waiting() == ["a", "c", "d"] and room.carried_by("bo") == ["b"]
   expect room.remove_agent("ann") fails :unknown_agent("ann")
-  expect room.finish("a", at(9)) fails :still_waiting("a")
+  expect room.finish("a", "ann", at(9)) fails :still_waiting("a")
 
   room.set_agent(agent("ann", ""))
   expect assigned(edit room, at(9)) == "a:ann"

@@ -24,7 +24,7 @@ type Step =
   | set_paused(Small, Bool)
   | set_reserve(Talent, Small)
   | add_request(RequestPlan, Small)  // With how long it has already waited.
-  | finish(RequestId)
+  | finish(RequestId, Small?)        // With who reports it, or none for whoever is carrying it.
   | cancel(RequestId)
   | advance(Small)
   | set_clock_back
@@ -132,6 +132,10 @@ fn Model.carried_by(self, worker_id: Int) -> List<Text> {
 fn Model.worker(self, id: Int) -> edit Worker? { @workers.first_where(w => w.plan.id == id) }
 fn Model.job(self, id: Int) -> edit Job? { @jobs.first_where(job => job.plan.id == id) }
 
+fn Model.reporter(self, job_id: Int, named: Small?) -> Int {
+  named else @job(job_id)?.worker else 0
+}
+
 // Takes a step other than assigning, and returns whether it was allowed.
 fn Model.apply(edit self, step: Step) -> Bool {
   match step {
@@ -158,9 +162,10 @@ fn Model.apply(edit self, step: Step) -> Bool {
       if @job(plan.id) is not none { return false }
       @jobs.push(Job { plan, since: @now - waited })
     }
-    :finish(id) => {
+    :finish(id, named) => {
       now = @now
-      worker_id = @job(id)?.worker else return false
+      worker_id = @reporter(id, named)
+      if @job(id)?.worker != worker_id { return false }
       edit worker = @worker(worker_id) else panic("a job's worker is in the model")
       if worker.plan.rest > 0 { worker.rest_ends.push(now + worker.plan.rest) }
       @jobs.retain(job => job.plan.id != id)
@@ -204,7 +209,7 @@ fn apply_to_room(edit room: Room, step: Step, model: Model) {
     :set_paused(id, is_paused) => if is_paused { room.pause("{id}") } else { room.resume("{id}") }
     :set_reserve(skill, places) => room.set_reserve(skill.name, places)
     :add_request(plan, waited) => room.add_request(request_of(plan), at(model.now - waited))
-    :finish(id) => _ = room.finish("{id}", at(model.now))
+    :finish(id, named) => _ = room.finish("{id}", "{model.reporter(id, named)}", at(model.now))
     :cancel(id) => _ = room.cancel("{id}")
     :advance(_) | :set_clock_back | :assign => {}
   }
@@ -301,7 +306,7 @@ fn draw_talents(edit rng: random.Rng, most: Int) -> List<Talent> {
 fn draw_step(edit rng: random.Rng) -> Step {
   small = rng.below(4)
   id = rng.below(8)
-  match rng.below(20) {
+  match rng.below(22) {
     0 | 1 => {
       skills = draw_talents(edit rng, 4)
       :set_agent(AgentPlan { id: small, skills, capacity: rng.below(4), rest: rng.below(4) })
@@ -322,9 +327,10 @@ fn draw_step(edit rng: random.Rng) -> Step {
 
       :add_request(plan, if rng.below(4) == 0 { rng.below(4) } else { 0 })
     }
-    9..=12 => :finish(id)
-    13 => :cancel(id)
-    14 | 15 => if small == 0 { :set_clock_back } else { :advance(1) }
+    9..=12 => :finish(id, none)
+    13 | 14 => :finish(id, small)
+    15 => :cancel(id)
+    16 | 17 => if small == 0 { :set_clock_back } else { :advance(1) }
     else => :assign
   }
 }

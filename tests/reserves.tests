@@ -48,7 +48,7 @@ test "the places of a resting or paused agent don't fill a reserve" {
   var room = room_of([Agent { ..agent("ann", "french"), rest: 60s }])
   room.add_request(Request { id: "a" }, at(0))
   expect assigned(edit room) == "a:ann"
-  _ = room.finish("a", at(0))
+  _ = room.finish("a", "ann", at(0))
 
   for id in ["bo", "cy"] { room.set_agent(agent(id, "french")) }
   room.pause("cy")
@@ -78,7 +78,7 @@ test "a rest after other work can leave a reserve empty" {
   room.set_reserve("french", 1)
   room.add_request(Request { id: "other" }, at(0))
   expect assigned(edit room) == "other:ann"
-  _ = room.finish("other", at(0))
+  _ = room.finish("other", "ann", at(0))
   room.add_request(Request { id: "r", required: ["french"] }, at(0))
   expect assigned(edit room, at(59)) == ""
   expect assigned(edit room, at(60)) == "r:ann"

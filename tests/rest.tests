@@ -12,23 +12,23 @@ fn busy_room() -> Room {
 
 test "a resting agent gets nothing, even though it has places free" {
   var room = busy_room()
-  expect room.finish("a", at(10)).agent == "ann"
+  expect room.finish("a", "ann", at(10)).agent == "ann"
   expect assigned(edit room, at(70) - 1us) == ""
   expect assigned(edit room, at(70)) == "c:ann"
 }
 
 test "each finished request starts the rest again" {
   var room = busy_room()
-  _ = room.finish("a", at(10))
-  _ = room.finish("b", at(20))
+  _ = room.finish("a", "ann", at(10))
+  _ = room.finish("b", "ann", at(20))
   expect room.seat("ann")?.rests_until == at(80)
 }
 
 test "nothing cuts a rest short" {
   var room = busy_room()
-  _ = room.finish("a", at(10))
+  _ = room.finish("a", "ann", at(10))
   room.set_agent(Agent { ..agent("ann", "", 3), rest: 1s })
-  _ = room.finish("b", at(20))
+  _ = room.finish("b", "ann", at(20))
   room.resume("ann")
   expect assigned(edit room, at(69)) == ""
 }
@@ -42,7 +42,7 @@ test "canceling starts no rest" {
 test "an agent without a rest period never rests, even if the clock is set back" {
   var room = busy_room()
   room.set_agent(agent("ann", "", 3))
-  _ = room.finish("a", at(10))
+  _ = room.finish("a", "ann", at(10))
   expect assigned(edit room, at(5)) == "c:ann"
 }
 
@@ -57,8 +57,12 @@ test "a paused agent keeps its requests, and gets no more until it's resumed" {
 
 test "a call with a wrong id is refused" {
   var room = busy_room()
-  expect room.finish("c", at(0)) fails :still_waiting("c")
-  expect room.finish("x", at(0)) fails :unknown_request("x")
+  for id in ["ann", "nobody"] {
+    expect room.finish("c", id, at(0)) fails :still_waiting("c")
+    expect room.finish("x", id, at(0)) fails :unknown_request("x")
+  }
+
+  expect room.finish("a", "nobody", at(0)) fails :not_with_agent("a", "nobody")
   expect room.pause("x") fails :unknown_agent("x")
   expect room.resume("x") fails :unknown_agent("x")
   expect room.add_request(Request { id: "a" }, at(0)) fails :duplicate_request("a")

@@ -5,7 +5,7 @@ test "the deadlines come in order, and then run out" {
   var room = room_of([Agent { ..agent("ann", ""), rest: 25s }])
   room.add_request(Request { id: "earlier" }, at(0))
   expect assigned(edit room) == "earlier:ann"
-  _ = room.finish("earlier", at(0))
+  _ = room.finish("earlier", "ann", at(0))
   preferred = [wish("french", 30s), wish("senior", 10s)]
   room.add_request(Request { id: "r", preferred, overflow_after: 20s }, at(1))
 
