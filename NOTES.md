@@ -7,7 +7,6 @@
 - **Whose overflow time is it?** We read it as the request's, counted from when it began to wait, and not the reserve's.
 - **What is a rest period?** We read it as a time after each finished request in which the agent gets nothing new, even if it has other places free. Breaks and shifts are the caller's to signal, by pausing the agent. So other work can take an agent's spare place, and the rest that follows it then empties the reserve on that agent's other places. The alternative is a rest that only covers the place that was used.
 - **Does time with an agent count as waiting?** When an agent is removed, its requests keep their starting times. One that was served at once can therefore come back with its preferences dropped and its overflow time past. The alternative is to stop its clock while it's with an agent.
-- **Should `finish` name the agent?** It only names the request. If a removed agent reports late, after its request has gone to another, that other agent's place is freed and its rest begins. The alternative is to take the agent's id, and refuse a mismatch.
 
 ## Rules that must always hold
 1. A request never goes to an agent who lacks a skill that it requires.
@@ -21,6 +20,7 @@
 9. An agent only rests after it has finished a request, and is only paused when the caller pauses it.
 10. Removing an agent tells the caller exactly which requests were taken back.
 11. A caller who waits until the next deadline misses no chance to serve a request, even if the clock has moved since it last assigned.
+12. Only the agent who is carrying a request can finish it, and a refused report changes nothing.
 
 ## Other rules
 - An agent's versatility is its number of different skills. Among equally versatile agents, a request goes to the one that meets most of its preferences (even dropped ones), then to the one that carries the fewest requests, and then to the one that has gone longest without being given one.
@@ -30,6 +30,7 @@
 - A wait is over at the very moment that it ends, so a preference with a wait of zero holds nothing up from the request's starting time on. Before that time no wait is over, though a request that needs none to end can be served.
 - A wait or a rest that would end after the last Moment, in the year 20237, is shown as ending then, in explanations and deadlines.
 - A skill that is both required and preferred is required. One that is preferred twice is kept for the longer wait. A skill that is listed twice counts once, in a tie and in an explanation.
+- A report of a request that is unknown or still waiting is refused for that reason, whichever agent it names. One of a request that is with another agent is refused in the same words whether or not the named agent is in the room.
 - Canceling a request that is with an agent frees its place and starts no rest. Updating or resuming an agent doesn't end a rest, and updating one doesn't end a pause.
 - The room takes each call's time as given. If the clock is set back, waits and rests last that much longer.
 - A reserve counts free places and not agents. The places of an agent who is resting or paused don't count, and a reserve that is already short takes no request back.

@@ -43,7 +43,7 @@ A `Room` is a plain value in memory, which reads no clock and does nothing by it
 | `set_reserve(skill, places)` | Keeps that many places free among the agents with a skill. Zero removes the reserve. |
 | `add_request(request, since)` | Adds a request that has been waiting since the given time. |
 | `assign(now)` | Gives out every request that can be served, and returns who got which. |
-| `finish(request_id, now)` | Removes a request that its agent has finished, and starts the agent's rest. If the report may come from an agent that was removed, check `ticket(request_id)?.agent` first. |
+| `finish(request_id, agent_id, now)` | Removes a request that the agent has finished, and starts the agent's rest. It's refused unless that agent is carrying the request. |
 | `cancel(request_id)` | Removes a request, whether it's waiting or with an agent. |
 | `explain(request_id, now)` | Says why a request is waiting, as an `Explanation` that you can print or match on. |
 | `next_deadline(now)` | Returns when to assign next: `now` if a request can be served already, or else when a rest, a preference's wait or an overflow time next ends. |
@@ -75,9 +75,9 @@ NOTES.md says how ties are settled, and lists the questions that the spec leaves
 - Only `finish` starts a rest, and only `pause` starts a pause. While an agent is in the room, nothing cuts its rest short, and only `resume` ends its pause.
 
 **Each call.**
-- A call is refused just when its id is wrong or repeated, or `finish` names a request that is still waiting. Its `Refusal` gives that reason and that id, and the call changes nothing.
+- A call is refused just when its id is wrong or repeated, or `finish` names a request that is still waiting or is with another agent. Its `Refusal` gives that reason and the ids that it's about, and the call changes nothing.
 - `set_reserve`, `set_agent`, `remove_agent`, `pause` and `resume` do as they're asked, and leave every other reserve and agent alone.
-- `finish` rests only the agent who finished. The rest ends after exactly its rest period, unless one that ends later is under way.
+- `finish` succeeds just when the named agent is carrying the request, and leaves every other agent and request alone. The agent's rest ends after exactly its rest period, unless one that ends later is under way.
 - `remove_agent` returns just the requests that the agent was carrying, once each and in the order of the line. `waiting` and `carried_by` are as exact, and `seat` and `ticket` return just what the room holds for that id.
 - Every waiting request has an explanation, which says `ready` exactly when an agent suits it. Otherwise it lists each agent with the required skills, in order of id, with each of that agent's obstacles once and no false one. A reserve only counts as an obstacle for an agent who has a free place, so one can appear when a rest ends. If there's no such agent, it lists just the required skills that nobody has, once each.
 - `next_deadline` is now if an agent suits a waiting request. Otherwise it's the first time after now at which a rest or a waiting request's wait ends, and is none if there's no such time. Unless the room is changed, no waiting request can be served from now until then.

@@ -236,7 +236,8 @@ pub fn Room.add_request(edit self, take request: Request, since: Moment) fails R
   @tickets[id] = Ticket { request, since, turn: @take_turn() }
 }
 
-// Removes a request that its agent has finished, starts that agent's rest, and returns the ticket.
+// Removes a request that an agent has finished, starts that agent's rest, and returns the ticket.
+// It's refused unless that agent is carrying the request.
 pub fn Room.finish(edit self, request_id: Str, agent_id: Str, now: Moment) -> Ticket fails Refusal {
   claim succeeds == ((old @tickets).get(request_id)?.agent == agent_id)
   claim if fails {
@@ -271,7 +272,8 @@ pub fn Room.finish(edit self, request_id: Str, agent_id: Str, now: Moment) -> Ti
 
   ticket = @tickets.get(request_id) else fail Refusal.unknown_request(request_id)
   carrier = ticket.agent else fail Refusal.still_waiting(request_id)
-  @seats[carrier].start_rest(now)
+  if carrier != agent_id { fail Refusal.not_with_agent(request_id, agent_id) }
+  @seats[agent_id].start_rest(now)
   @cancel(request_id)
 }
 
