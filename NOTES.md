@@ -1,18 +1,13 @@
 # Notes
 
 ## Open questions about the spec
-- **Who may use a reserve?** We let in any request that lists the skill, as required or as preferred, even after the preference has been dropped. Otherwise waiting longer could shrink the group of agents that a request may go to. The cost is that a request that only prefers the skill can take the last reserved place, even with a wait of zero and another agent free. The alternative is to let in only the requests that require it.
-- **What if one agent holds up two reserves?** A request for one of the skills would break the other's reserve, so we follow the spec and make it wait for its overflow time. If it has none, it can wait for good beside an idle agent. So can a request for the other skill, and then the agent serves neither. Give requests an overflow time wherever reserves overlap. The alternative is to let a request that requires one of an agent's reserved skills past all of that agent's reserves.
-- **Should an overflowing request spare a reserve if it can?** It goes to the least versatile agent, as the spec says, even if that breaks a reserve and a more versatile agent is free. The alternative is to break a reserve only as a last resort.
-- **Whose overflow time is it?** We read it as the request's, counted from when it began to wait, and not the reserve's.
-- **What is a rest period?** We read it as a time after each finished request in which the agent gets nothing new, even if it has other places free. Breaks and shifts are the caller's to signal, by pausing the agent. So other work can take an agent's spare place, and the rest that follows it then empties the reserve on that agent's other places. The alternative is a rest that only covers the place that was used.
-- **Does time with an agent count as waiting?** When an agent is removed, its requests keep their starting times. One that was served at once can therefore come back with its preferences dropped and its overflow time past. The alternative is to stop its clock while it's with an agent.
+None.
 
 ## Rules that must always hold
 1. A request never goes to an agent who lacks a skill that it requires.
 2. A request never goes to an agent who has no room, is resting or is paused.
 3. A preferred skill is given up only after its stated wait.
-4. A reserve is broken only by a request that is past its overflow time.
+4. A reserve, shared or not, is broken only by a request that is past its overflow time.
 5. Nobody is served ahead of a request that has waited longer and could be served, and each request goes to the least versatile agent that suits it.
 6. No request is lost, given to two agents at once, or left waiting while an agent suits it.
 7. The reason given for a wait is true, and leaves out no obstacle. A reserve is only an obstacle for an agent who has a free place.
@@ -33,5 +28,13 @@
 - A report of a request that is unknown or still waiting is refused for that reason, whichever agent it names. One of a request that is with another agent is refused in the same words whether or not the named agent is in the room.
 - Canceling a request that is with an agent frees its place and starts no rest. Updating or resuming an agent doesn't end a rest, and updating one doesn't end a pause.
 - The room takes each call's time as given. If the clock is set back, waits and rests last that much longer.
+- A reserve names one skill or several, and keeps its places among the agents who have all of them. It neither counts nor holds back an agent who has only some.
+- A request may use a reserve if it requires or prefers any of its skills, even once the preference is dropped. Any other request has to be past its overflow time.
+- A reserve is known by its set of skills, in any order and with any repeats. Setting it again replaces its number of places, and zero removes it. One that names no skill is the caller's bug.
+- Reserves with different sets of skills are separate, even where they overlap, and a request has to get past each.
+- An explanation gives each reserve in the way as one obstacle, with all its skills, sorted as ids are. A shared one reads "reserved for French or German". An agent's reserves with fewer skills come first, and those with equally many follow the order of the agent's skills.
+- An overflowing request goes to the least versatile agent, even if that breaks a reserve.
+- The overflow time is the request's. It and the preferences' waits count from the starting time, including time with an agent who was then removed.
+- A rest follows each finished request, and covers all of an agent's places, even reserved ones.
 - A reserve counts free places and not agents. The places of an agent who is resting or paused don't count, and a reserve that is already short takes no request back.
 - An agent that is removed and added again starts afresh, with no rest or pause.
