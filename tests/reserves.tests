@@ -83,3 +83,20 @@ test "a rest after other work can leave a reserve empty" {
   expect assigned(edit room, at(59)) == ""
   expect assigned(edit room, at(60)) == "r:ann"
 }
+
+test "an overflowing request breaks a reserve rather than use a more versatile agent" {
+  var room = room_of([agent("ann", "french"), agent("bo", "billing sales")])
+  room.set_reserve("french", 1)
+  room.add_request(Request { id: "r", overflow_after: 30s }, at(0))
+  expect assigned(edit room, at(30)) == "r:ann"
+}
+
+test "time with an agent who then leaves counts toward the overflow time" {
+  var room = room_of([agent("ann", "french"), agent("bo", "")])
+  room.set_reserve("french", 1)
+  room.add_request(Request { id: "r", overflow_after: 60s }, at(0))
+  expect assigned(edit room) == "r:bo"
+  expect room.remove_agent("bo") == ["r"]
+  expect assigned(edit room, at(59)) == ""
+  expect assigned(edit room, at(60)) == "r:ann"
+}
