@@ -10,7 +10,7 @@ fn main() {
   var room = Room.new()
   room.set_agent(Agent { id: "Ann", skills: Set.of(["billing"]), capacity: 2, rest: 20s })
   room.set_agent(Agent { id: "Bo", skills: Set.of(["billing", "French"]) })
-  room.set_reserve("French", 1)
+  room.set_reserve(["French"], 1)
 
   now = Clock.now()
   refund = Request {
@@ -40,7 +40,7 @@ A `Room` is a plain value in memory, which reads no clock and does nothing by it
 | `set_agent(agent)` | Adds an agent, or updates its skills, capacity and rest period. |
 | `pause(agent_id)`, `resume(agent_id)` | Stops and starts giving an agent new requests. |
 | `remove_agent(agent_id)` | Removes an agent. Its requests go back to their old places in line, and their ids are returned. |
-| `set_reserve(skill, places)` | Keeps that many places free among the agents with a skill. Zero removes the reserve. |
+| `set_reserve(skills, places)` | Keeps that many places free among the agents with a skill. Zero removes the reserve. |
 | `add_request(request, since)` | Adds a request that has been waiting since the given time. |
 | `assign(now)` | Gives out every request that can be served, and returns who got which. |
 | `finish(request_id, agent_id, now)` | Removes a request that the agent has finished, and starts the agent's rest. It's refused unless that agent is carrying the request. |

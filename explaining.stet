@@ -19,9 +19,11 @@ pub data Holdup { agent: Text, obstacles: List<Obstacle> }
 pub type Obstacle =
   | paused
   | full
-  | resting(Moment)  // With the end of the rest.
+  | resting(Moment)                 // With the end of the rest.
   | lacks_preferred(Skill, Moment)  // With the time at which the preference is dropped.
-  | reserved(Skill, Moment?)  // With the time at which the request overflows, if it ever does.
+  // With the reserve's skills, sorted, and the time at which the request overflows, if it ever
+  // does.
+  | reserved(Reserve, Moment?)
 
 // Says why a request is waiting. Returns none if no waiting request has this id.
 pub fn Room.explain(self, request_id: Str, now: Moment) -> Explanation? {
@@ -37,7 +39,7 @@ pub fn Room.explain(self, request_id: Str, now: Moment) -> Explanation? {
   if ticket.agent is not none { return none }
 
   waits = ticket.request.waits()
-  held = @held_skills(now)
+  holds = @holds(now)
   var holdups = List<Holdup>()
   for id, seat in @seats {
     invariant every holdup in holdups { @is_true_holdup(ticket, holdup, now) }
@@ -51,7 +53,7 @@ pub fn Room.explain(self, request_id: Str, now: Moment) -> Explanation? {
     invariant holdups.all_distinct(holdup => holdup.agent)
 
     if not ticket.is_qualified(seat.agent.skills) { continue }
-    obstacles = @obstacles_for(ticket, seat, waits, held, now)
+    obstacles = @obstacles_for(ticket, seat, waits, holds, now)
     if obstacles.is_empty() { return :ready }
     holdups.push(Holdup { agent: id, obstacles })
   }
@@ -90,10 +92,11 @@ fn Room.obstacles_for(
   ticket: Ticket,
   seat: Seat,
   waits: Map<Skill, Wait>,
-  held: Set<Skill>,
+  holds: Holds,
   now: Moment,
 ) -> List<Obstacle> {
-  proved require are_waits_of(ticket.request, waits) and @are_held(held, now)
+  proved require are_waits_of(ticket.request, waits) and @are_holds(holds, now)
+  proved require identical(@seats.get(seat.agent.id), some(seat))
   proved require has_required(seat.agent, ticket.request)
   claim result.is_empty() == @suits(seat, ticket, now)
   claim every obstacle in result { @is_true_obstacle(ticket, seat, obstacle, now) }
@@ -124,25 +127,16 @@ fn Room.obstacles_for(
   }
 
   // An agent with no free place has none that a reserve could be holding.
-  if seat.free_places(now) == 0 { return obstacles }
-  for skill in seat.agent.skills {
-    invariant obstacles.all_distinct(obstacle => obstacle)
-    invariant every obstacle in obstacles {
-      if obstacle is :reserved(done, _) { not _rest.has(done) }
-    }
-
-    invariant every done in seat.agent.skills {
-      if not _rest.has(done) and held.has(done) and not is_entitled(ticket, done, now) {
-        obstacles.has(:reserved(done, overflow_time(ticket)))
-      }
-    }
-
-    if held.has(skill) and not ticket.may_take_reserved(skill, now) {
-      obstacles.push(:reserved(skill, ticket.overflows_at()))
-    }
-  }
-
+  held = holds.get(seat.agent.id) else return obstacles
+  var in_the_way = held.filter(reserve => not ticket.may_take_reserved(reserve, now))
+  in_the_way.sort_by(reserve => listing_order(reserve, seat.agent))
+  for reserve in in_the_way { obstacles.push(:reserved(reserve, ticket.overflows_at())) }
   obstacles
+}
+
+// Reserves with fewer skills come first, and the order of the agent's skills settles the rest.
+fn listing_order(reserve: Reserve, agent: Agent) -> (Int, List<Int>) {
+  (reserve.size, reserve.filter_map(skill => agent.skills.position(skill)).sorted())
 }
 
 Explanation is Shown {
@@ -169,8 +163,8 @@ Obstacle is Shown {
       :full => "is full"
       :resting(end) => "is resting until {end}"
       :lacks_preferred(skill, end) => "lacks {skill} (preferred until {end})"
-      :reserved(skill, some(end)) => "is reserved for {skill} until {end}"
-      :reserved(skill, none) => "is reserved for {skill}"
+      :reserved(skills, some(end)) => "is reserved for {skills.join(" or ")} until {end}"
+      :reserved(skills, none) => "is reserved for {skills.join(" or ")}"
     }
   }
 }

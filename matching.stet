@@ -33,8 +33,8 @@ pub fn Room.assign(edit self, now: Moment) -> List<Assignment> {
   }
 
   // Over the whole call, a reserve is as full as it was, unless an entitled request was served.
-  claim every skill, places in @reserves {
-    kept_reserve(old self, self, result, skill, places, now)
+  claim every reserve, places in @reserves {
+    kept_reserve(old self, self, result, reserve, places, now)
   }
 
   claim terminates
@@ -68,8 +68,8 @@ pub fn Room.assign(edit self, now: Moment) -> List<Assignment> {
       @tickets.get(id) == ticket or any made in assignments { made.request == id }
     }
 
-    invariant every skill, places in @reserves {
-      kept_reserve(old self, self, assignments, skill, places, now)
+    invariant every reserve, places in @reserves {
+      kept_reserve(old self, self, assignments, reserve, places, now)
     }
 
     decreases line.size - start
@@ -103,14 +103,14 @@ fn Room.next_match(self, line: [Text], start: Int, now: Moment) -> (Int, Text)? 
 
   free_seats = @free_seats(now)
   if free_seats.is_empty() { return none }
-  held = @held_skills(now)
+  holds = @holds(now)
   offered = all_skills(free_seats)
   for position in start..line.size {
     ticket = @tickets[line[position]]
 
     // A backlog is usually for a skill that no free agent has, so this saves trying each of them.
     if not ticket.accepts(offered, now) { continue }
-    if best_seat(free_seats, held, ticket, now) is some(seat) { return (position, seat.agent.id) }
+    if best_seat(free_seats, holds, ticket, now) is some(seat) { return (position, seat.agent.id) }
   }
 
   none
@@ -122,11 +122,11 @@ fn Room.has_match(self, now: Moment) -> Bool {
 
   free_seats = @free_seats(now)
   if free_seats.is_empty() { return false }
-  held = @held_skills(now)
+  holds = @holds(now)
   offered = all_skills(free_seats)
   for _, ticket in @tickets {
     if ticket.agent is not none or not ticket.accepts(offered, now) { continue }
-    if best_seat(free_seats, held, ticket, now) is not none { return true }
+    if best_seat(free_seats, holds, ticket, now) is not none { return true }
   }
 
   false
@@ -161,13 +161,13 @@ fn all_skills(seats: [read Seat]) -> Set<Skill> {
   skills
 }
 
-fn best_seat(free_seats: [read Seat], held: Set<Skill>, ticket: Ticket, now: Moment) -> read Seat? {
+fn best_seat(free_seats: [read Seat], holds: Holds, ticket: Ticket, now: Moment) -> read Seat? {
   claim if result is some(chosen) {
-    may_go_to(ticket, chosen, held, now) and any seat in free_seats { identical(seat, chosen) }
+    may_go_to(ticket, chosen, holds, now) and any seat in free_seats { identical(seat, chosen) }
   }
 
   claim every seat in free_seats {
-    if may_go_to(ticket, seat, held, now) {
+    if may_go_to(ticket, seat, holds, now) {
       result is some(chosen) and chosen.agent.skills.size <= seat.agent.skills.size
     }
   }
@@ -178,7 +178,7 @@ fn best_seat(free_seats: [read Seat], held: Set<Skill>, ticket: Ticket, now: Mom
     skills = seat.agent.skills
     if best is some(rival) and rival.agent.skills.size < skills.size { continue }
     if not ticket.accepts(skills, now) { continue }
-    if ticket.is_kept_from(skills, held, now) { continue }
+    if ticket.is_kept_from(seat.agent, holds, now) { continue }
     if best is some(rival) and rank(rival, waits) <= rank(seat, waits) { continue }
     best = seat
   }
@@ -186,13 +186,11 @@ fn best_seat(free_seats: [read Seat], held: Set<Skill>, ticket: Ticket, now: Mom
   best
 }
 
-// Whether a free agent suits the request, given the skills whose reserves have no place to spare.
-spec fn may_go_to(ticket: Ticket, seat: Seat, held: Set<Skill>, now: Moment) -> Bool {
+// Whether a free agent suits the request, given the reserves that have no place to spare.
+spec fn may_go_to(ticket: Ticket, seat: Seat, holds: Holds, now: Moment) -> Bool {
   has_required(seat.agent, ticket.request)
     and has_preferred(seat.agent, ticket, now)
-    and every skill in held {
-      if seat.agent.skills.has(skill) { is_entitled(ticket, skill, now) }
-    }
+    and every reserve in holds_on(holds, seat.agent.id) { is_entitled(ticket, reserve, now) }
 }
 
 // Lower is better. The least versatile agent comes first. A preference that has been dropped still
@@ -223,10 +221,10 @@ fn Room.hand_over(edit self, request_id: Str, agent_id: Str, now: ProofOnly<Mome
     other == agent_id or identical(@seats.get(other), (old @seats).get(other))
   }
 
-  claim every skill: Text {
-    supply(@seats, skill, now)
-      == supply(old @seats, skill, now)
-        - if @seats[agent_id].agent.skills.has(skill) { 1 } else { 0 }
+  claim every reserve: Reserve {
+    supply(@seats, reserve, now)
+      == supply(old @seats, reserve, now)
+        - if has_all(@seats[agent_id].agent, reserve) { 1 } else { 0 }
   }
 
   claim every ticket: Ticket {

@@ -51,10 +51,10 @@ fn Ticket.accepts(self, skills: Set<Skill>, now: Moment) -> Bool {
     and @request.preferred.all(wish => @has_waited(wish.drop_after, now) or skills.has(wish.skill))
 }
 
-// Whether the request may take a place that is reserved for a skill. A dropped preference still
-// counts as asking for its skill, or else waiting longer could narrow the group of agents.
-fn Ticket.may_take_reserved(self, skill: Skill, now: Moment) -> Bool {
-  @request.required.has(skill)
-    or @request.preferred.any(wish => wish.skill == skill)
+// Whether the request may take one of a reserve's places. A dropped preference still counts as
+// asking for its skill, or else waiting longer could narrow the group of agents.
+fn Ticket.may_take_reserved(self, reserve: Reserve, now: Moment) -> Bool {
+  @request.required.any(skill => reserve.has(skill))
+    or @request.preferred.any(wish => reserve.has(wish.skill))
     or (@request.overflow_after is some(wait) and @has_waited(wait, now))
 }

@@ -2,80 +2,75 @@
 
 part of waitingroom
 
-// Keeps this many places free among the agents that have a skill. Only a request that lists the
-// skill, or is past its overflow time, can take one of them. Zero removes the reserve.
-pub fn Room.set_reserve(edit self, skill: Str, places: Size) {
-  claim (@reserves.get(skill) else 0) == places
-  claim every other: Text {
-    other == skill or @reserves.get(other) == (old @reserves).get(other)
+// The skills that a reserve is for. A room keeps them sorted and without repeats, so that each set
+// of skills has one spelling.
+pub type Reserve = List<Skill> where not it.is_empty()
+
+// Keeps this many places free among the agents that have all of the skills. Only a request that
+// lists any of them, or is past its overflow time, can take one. The skills may be in any order,
+// and may repeat. Zero removes the reserve.
+pub fn Room.set_reserve(edit self, skills: Reserve, places: Size) {
+  claim every reserve, kept in @reserves {
+    if are_same_skills(reserve, skills) { kept == places and places > 0 }
   }
 
-  if places == 0 { @reserves.swap_remove(skill) } else { @reserves[skill] = places }
+  claim places == 0 or any reserve, _ in @reserves { are_same_skills(reserve, skills) }
+  claim every other: Reserve {
+    are_same_skills(other, skills) or @reserves.get(other) == (old @reserves).get(other)
+  }
+
+  var sorted = skills.sorted()
+  sorted.dedup()
+  if places == 0 { @reserves.swap_remove(sorted) } else { @reserves[sorted] = places }
 }
 
-// The skills that have no free places beyond their reserves. This looks over the agents once,
-// however many reserves there are.
-fn Room.held_skills(self, now: Moment) -> Set<Skill> {
-  claim @are_held(result, now)
+// The reserves with no place to spare, by the id of each free agent whose places they hold.
+type Holds = Map<Str, List<read Reserve>>
 
-  var unfilled = copy @reserves
-  for _, seat in @seats {
-    invariant every skill: Text {
-      is_left_of(
-        @reserves.get(skill),
-        supply(@seats, skill, now)
-          - _rest.entry_list().sum(entry => supply_of(entry.value, skill, now)),
-        unfilled.get(skill),
-      )
+// Each reserve only looks at the free agents who have its rarest skill, so that many reserves don't
+// mean many passes over all the agents.
+fn Room.holds(self, now: Moment) -> Holds {
+  claim @are_holds(result, now)
+
+  var holds = Holds()
+  if @reserves.is_empty() { return holds }
+  groups = group_by_skill(@free_seats(now))
+  for reserve, places in @reserves {
+    rarest = reserve.min_by(skill => groups.get(skill)?.size else 0) else panic("it has a skill")
+    candidates = groups.get(rarest) else continue
+    for seat in held_seats(candidates, reserve, places, now) {
+      holds.get_or_insert(seat.agent.id, []).push(reserve)
     }
-
-    places = seat.free_places(now)
-    if places > 0 { fill_reserves(edit unfilled, seat.agent.skills, places) }
   }
 
-  Set.of(unfilled.keys())
+  holds
 }
 
-// Counts an agent's free places toward its skills' reserves, and drops those with a place to spare.
-fn fill_reserves(edit unfilled: Map<Skill, Size>, skills: Set<Skill>, places: Size) {
-  claim every skill: Text {
-    is_left_of(
-      (old unfilled).get(skill),
-      if skills.has(skill) { places } else { 0 },
-      unfilled.get(skill),
-    )
+// The agents who have each skill.
+fn group_by_skill(seats: [read Seat]) -> Map<Str, List<read Seat>> {
+  var groups = Map<Str, List<read Seat>>()
+  for seat in seats {
+    for skill in seat.agent.skills { groups.get_or_insert(skill, []).push(seat) }
   }
 
-  if unfilled.is_empty() { return }
-  for skill in skills {
-    invariant every other: Text {
-      is_left_of(
-        (old unfilled).get(other),
-        if skills.has(other) and not _rest.has(other) { places } else { 0 },
-        unfilled.get(other),
-      )
-    }
-
-    wanted = unfilled.get(skill) else continue
-    if places > wanted { unfilled.swap_remove(skill) } else { unfilled[skill] = wanted - places }
-  }
+  groups
 }
 
-// What a reserve still wants once these places are counted, or none if it has a place to spare.
-spec fn is_left_of(reserve: Size?, places: Int, left: Size?) -> Bool {
-  if reserve is some(wanted) and places <= wanted {
-    left is some(n) and n == wanted - places
-  } else {
-    left is none
+// Those of the agents who have all of a reserve's skills, or nobody if they have a place to spare.
+fn held_seats(seats: [read Seat], reserve: Reserve, places: Size, now: Moment) -> List<read Seat> {
+  var held = List<read Seat>(), wanted = places
+  for seat in seats {
+    if not reserve.all(skill => seat.agent.skills.has(skill)) { continue }
+    free = seat.free_places(now)
+    if free > wanted { return [] }
+    wanted -= free
+    held.push(seat)
   }
+
+  held
 }
 
-// Whether a held reserve keeps the request from an agent with these skills. Either set may be
-// large, so this goes through the smaller.
-fn Ticket.is_kept_from(self, skills: Set<Skill>, held: Set<Skill>, now: Moment) -> Bool {
-  if held.size <= skills.size {
-    held.any(skill => skills.has(skill) and not @may_take_reserved(skill, now))
-  } else {
-    skills.any(skill => held.has(skill) and not @may_take_reserved(skill, now))
-  }
+// Whether a reserve keeps the request from a free agent.
+fn Ticket.is_kept_from(self, agent: Agent, holds: Holds, now: Moment) -> Bool {
+  holds.get(agent.id) is some(held) and held.any(reserve => not @may_take_reserved(reserve, now))
 }

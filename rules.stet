@@ -20,31 +20,38 @@ spec fn is_free(seat: Seat, now: Moment) -> Bool {
     and if seat.rests_until is some(end) { end <= now } else { true }
 }
 
-// How many requests for a skill these agents could take at once.
-spec fn supply(seats: Map<Text, Seat>, skill: Skill, now: Moment) -> Int {
-  seats.values().sum(seat => supply_of(seat, skill, now))
+spec fn has_all(agent: Agent, reserve: Reserve) -> Bool {
+  every skill in reserve { agent.skills.has(skill) }
 }
 
-spec fn supply_of(seat: Seat, skill: Skill, now: Moment) -> Int {
-  if is_free(seat, now) and seat.agent.skills.has(skill) {
+// How many requests the agents who have all of a reserve's skills could take at once.
+spec fn supply(seats: Map<Text, Seat>, reserve: Reserve, now: Moment) -> Int {
+  seats.values().sum(seat => supply_of(seat, reserve, now))
+}
+
+spec fn supply_of(seat: Seat, reserve: Reserve, now: Moment) -> Int {
+  if is_free(seat, now) and has_all(seat.agent, reserve) {
     seat.agent.capacity - seat.load
   } else {
     0
   }
 }
 
-// The reserve for the skill is meant for this request, or the request is past its overflow time.
-spec fn is_entitled(ticket: Ticket, skill: Skill, now: Moment) -> Bool {
-  ticket.request.required.has(skill)
-    or (any wish in ticket.request.preferred { wish.skill == skill })
+// The request asks for one of the reserve's skills, or is past its overflow time.
+spec fn is_entitled(ticket: Ticket, reserve: Reserve, now: Moment) -> Bool {
+  (any skill in reserve { asks_for(ticket.request, skill) })
     or (ticket.request.overflow_after is some(wait) and now - ticket.since >= wait)
+}
+
+spec fn asks_for(request: Request, skill: Skill) -> Bool {
+  request.required.has(skill) or any wish in request.preferred { wish.skill == skill }
 }
 
 // Taking one of the agent's places leaves each reserve whole, unless the request is entitled to it.
 spec fn Room.spares_reserves(self, agent: Agent, ticket: Ticket, now: Moment) -> Bool {
-  every skill, places in @reserves {
-    if agent.skills.has(skill) and not is_entitled(ticket, skill, now) {
-      supply(@seats, skill, now) - 1 >= places
+  every reserve, places in @reserves {
+    if has_all(agent, reserve) and not is_entitled(ticket, reserve, now) {
+      supply(@seats, reserve, now) - 1 >= places
     }
   }
 }
@@ -96,9 +103,9 @@ spec fn given_to(assignments: [Assignment], agent_id: Str) -> Int {
   assignments.count(made => made.agent == agent_id)
 }
 
-// How many of these assignments went to agents who have the skill.
-spec fn Room.places_taken(self, assignments: [Assignment], skill: Skill) -> Int {
-  assignments.count(made => @seats.get(made.agent) is some(seat) and seat.agent.skills.has(skill))
+// How many of these assignments went to agents who have all of the reserve's skills.
+spec fn Room.places_taken(self, assignments: [Assignment], reserve: Reserve) -> Int {
+  assignments.count(made => @seats.get(made.agent) is some(seat) and has_all(seat.agent, reserve))
 }
 
 // Each assignment has used up one place of its agent, and no other place has come or gone.
@@ -106,9 +113,9 @@ spec fn used_places(before: Room, assignments: [Assignment], after: Room, now: M
   (every id, seat in after.seats {
     before.seats.get(id) is some(was) and seat.load == was.load + given_to(assignments, id)
   })
-    and every skill: Text {
-      supply(after.seats, skill, now)
-        == supply(before.seats, skill, now) - before.places_taken(assignments, skill)
+    and every reserve: Reserve {
+      supply(after.seats, reserve, now)
+        == supply(before.seats, reserve, now) - before.places_taken(assignments, reserve)
     }
 }
 
@@ -124,9 +131,9 @@ spec fn Room.suits_after(
     and has_preferred(seat.agent, ticket, now)
     and is_free(seat, now)
     and seat.load + given_to(earlier, seat.agent.id) < seat.agent.capacity
-    and every skill, places in @reserves {
-      if seat.agent.skills.has(skill) and not is_entitled(ticket, skill, now) {
-        supply(@seats, skill, now) - @places_taken(earlier, skill) - 1 >= places
+    and every reserve, places in @reserves {
+      if has_all(seat.agent, reserve) and not is_entitled(ticket, reserve, now) {
+        supply(@seats, reserve, now) - @places_taken(earlier, reserve) - 1 >= places
       }
     }
 }
@@ -165,13 +172,13 @@ spec fn kept_reserve(
   before: Room,
   after: Room,
   assignments: [Assignment],
-  skill: Skill,
+  reserve: Reserve,
   places: Int,
   now: Moment,
 ) -> Bool {
-  supply(after.seats, skill, now) >= min(places, supply(before.seats, skill, now))
+  supply(after.seats, reserve, now) >= min(places, supply(before.seats, reserve, now))
     or any made in assignments {
-      before.tickets.get(made.request) is some(ticket) and is_entitled(ticket, skill, now)
+      before.tickets.get(made.request) is some(ticket) and is_entitled(ticket, reserve, now)
     }
 }
 
@@ -209,15 +216,37 @@ spec fn rest_after_finishing(seat: Seat, now: Moment) -> Moment? {
   if seat.agent.rest == 0s { seat.rests_until } else { max(end, seat.rests_until else end) }
 }
 
-// These are exactly the skills whose reserves have no place to spare.
-spec fn Room.are_held(self, skills: Set<Skill>, now: Moment) -> Bool {
-  (every skill in skills { @is_held(skill, now) }) and every skill, _ in @reserves {
-    if @is_held(skill, now) { skills.has(skill) }
+spec fn are_same_skills(some_skills: [Skill], others: [Skill]) -> Bool {
+  (every skill in some_skills { others.has(skill) })
+    and every skill in others { some_skills.has(skill) }
+}
+
+spec fn is_ascending(skills: [Skill]) -> Bool {
+  every j in 0..skills.size {
+    every i in 0..j { skills[i] < skills[j] }
   }
 }
 
-spec fn Room.is_held(self, skill: Skill, now: Moment) -> Bool {
-  @reserves.get(skill) is some(places) and supply(@seats, skill, now) <= places
+// Each agent is listed with just the reserves that hold its places, once each.
+spec fn Room.are_holds(self, holds: Holds, now: Moment) -> Bool {
+  every id, seat in @seats {
+    holds_on(holds, id).all_distinct(reserve => reserve)
+      and (every reserve in holds_on(holds, id) { @is_held_by(seat, reserve, now) })
+      and every reserve, _ in @reserves {
+        if @is_held_by(seat, reserve, now) { holds_on(holds, id).has(reserve) }
+      }
+  }
+}
+
+spec fn holds_on(holds: Holds, agent_id: Str) -> [read Reserve] { holds.get(agent_id) else [] }
+
+// The agent has a free place and all of the reserve's skills, and the reserve has no place to
+// spare.
+spec fn Room.is_held_by(self, seat: Seat, reserve: Reserve, now: Moment) -> Bool {
+  is_free(seat, now)
+    and has_all(seat.agent, reserve)
+    and @reserves.get(reserve) is some(places)
+    and supply(@seats, reserve, now) <= places
 }
 
 spec fn Room.is_explained_by(self, ticket: Ticket, explanation: Explanation, now: Moment) -> Bool {
@@ -280,9 +309,9 @@ spec fn Room.lists_every_obstacle(
         }
       }
     })
-    and every skill, _ in @reserves {
-      if is_free(seat, now) and seat.agent.skills.has(skill) and @is_held(skill, now) {
-        is_entitled(ticket, skill, now) or obstacles.has(:reserved(skill, overflow_time(ticket)))
+    and every reserve, _ in @reserves {
+      if @is_held_by(seat, reserve, now) and not is_entitled(ticket, reserve, now) {
+        obstacles.has(:reserved(reserve, overflow_time(ticket)))
       }
     }
 }
@@ -301,11 +330,10 @@ spec fn Room.is_true_obstacle(
     :lacks_preferred(skill, end) => {
       not seat.agent.skills.has(skill) and is_preferred_until(ticket, skill, end, now)
     }
-    :reserved(skill, end) => {
-      is_free(seat, now)
-        and seat.agent.skills.has(skill)
-        and @is_held(skill, now)
-        and not is_entitled(ticket, skill, now)
+    :reserved(reserve, end) => {
+      @is_held_by(seat, reserve, now)
+        and is_ascending(reserve)
+        and not is_entitled(ticket, reserve, now)
         and end == overflow_time(ticket)
     }
   }

@@ -16,7 +16,7 @@ pub type Wait = Duration where it >= 0s
 pub type Room {
   seats: Map<Text, Seat>,
   tickets: Map<Text, Ticket>,
-  reserves: Map<Skill, Size>,
+  reserves: Map<Reserve, Size>,
   next_turn: Int,
 }
   claim every id, seat in @seats { seat.agent.id == id }
@@ -28,6 +28,9 @@ pub type Room {
     if ticket.agent is some(id) { @seats.has(id) }
   }
   claim every id, seat in @seats { seat.load == @tickets.values().count(t => t.agent == id) }
+
+  // A reserve's skills are sorted and don't repeat, so no two reserves have the same set of them.
+  claim every reserve, _ in @reserves { is_ascending(reserve) }
 
   // Only set_reserve changes a reserve.
   claim every method except [set_reserve] { identical(@reserves, old @reserves) }

@@ -15,7 +15,7 @@ fn crowded_room(capacity: Size, preference_wait: Int) -> Room {
     room.set_agent(Agent { id: "agent{n}", skills, capacity })
   }
 
-  for n in 0..3 { room.set_reserve("skill{n}", 10) }
+  for n in 0..3 { room.set_reserve(["skill{n}"], 10) }
   for n in 0..request_count {
     preferred = Preference { skill: "senior", drop_after: preference_wait * 1s }
     request = Request { id: "request{n}", required: [draw_skill(edit rng)], preferred: [preferred] }
@@ -46,7 +46,7 @@ fn main() {
 
   // This is the worst case, since each request has to be tried with each agent.
   room = crowded_room(3, 0)
-  room.set_reserve("anything", request_count)
+  room.set_reserve(["anything"], request_count)
   for n in 0..agent_count {
     skills = Set.of(List.filled_by(20, i => "skill{i}") + ["anything"])
     room.set_agent(Agent { id: "agent{n}", skills })

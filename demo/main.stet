@@ -16,7 +16,7 @@ fn main() {
   var room = Room.new()
   room.set_agent(Agent { id: "Ann", skills: Set.of(["billing"]), rest: 20s })
   room.set_agent(Agent { id: "Bo", skills: Set.of(["billing", "French"]) })
-  room.set_reserve("French", 1)
+  room.set_reserve(["French"], 1)
 
   room.add_request(Request { id: "refund", required: ["billing"] }, opening)
   room.add_request(Request { id: "invoice", required: ["billing"] }, opening)

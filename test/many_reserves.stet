@@ -14,10 +14,10 @@ fn reserved_room(has_many_reserves: Bool) -> Room {
   var room = Room.new()
   for n in 0..agent_count {
     room.set_agent(Agent { id: "agent{n}", skills: Set.of(["common", "rare{n}"]), capacity: 3 })
-    if has_many_reserves { room.set_reserve("rare{n}", 1) }
+    if has_many_reserves { room.set_reserve(["rare{n}"], 1) }
   }
 
-  if not has_many_reserves { room.set_reserve("common", agent_count) }
+  if not has_many_reserves { room.set_reserve(["common"], agent_count) }
   for n in 0..4 * agent_count { room.add_request(Request { id: "request{n}" }, now) }
   room
 }

@@ -1,9 +1,5 @@
-import waitingroom { Agent, Holdup, Request, Room }
-import ./helpers { agent, assigned, at, room_of, wish }
-
-fn why(room: Room, id: Str, now: Moment = at(0)) -> Text {
-  "{room.explain(id, now) else return "not waiting"}"
-}
+import waitingroom { Agent, Holdup, Request }
+import ./helpers { agent, assigned, at, room_of, why, wish }
 
 test "only a waiting request has an explanation" {
   var room = room_of([agent("ann", "")])
@@ -32,11 +28,11 @@ test "every obstacle of every qualified agent is given" {
   }
 
   room.pause("bo")
-  room.set_reserve("welsh", 1)
+  room.set_reserve(["welsh"], 1)
   preferred = [wish("french", 30s)]
   room.add_request(Request { id: "r", required: ["tax"], preferred, overflow_after: 45s }, at(5))
   expect room.explain("r", at(5)) == :held_up([
-    Holdup { agent: "ann", obstacles: [:reserved("welsh", at(50))] },
+    Holdup { agent: "ann", obstacles: [:reserved(["welsh"], at(50))] },
     Holdup { agent: "bo", obstacles: [:paused, :full, :lacks_preferred("french", at(35))] },
     Holdup { agent: "cy", obstacles: [:resting(at(60))] },
   ])
@@ -51,14 +47,14 @@ test "every obstacle of every qualified agent is given" {
 
 test "a reserve isn't blamed for an agent who has no free place" {
   var room = room_of([agent("ann", "welsh"), agent("bo", "welsh", 0)])
-  room.set_reserve("welsh", 1)
+  room.set_reserve(["welsh"], 1)
   room.add_request(Request { id: "r" }, at(0))
   expect why(room, "r") == "ann is reserved for welsh; bo is full"
 }
 
 test "each missing preference and each reserve is given, and not just the first" {
   var room = room_of([agent("ann", "german tax welsh")])
-  for skill in ["german", "tax", "welsh"] { room.set_reserve(skill, 1) }
+  for skill in ["german", "tax", "welsh"] { room.set_reserve([skill], 1) }
   preferred = [wish("french", 30s), wish("sales", 5s), wish("tax", 30s), wish("senior", 20s)]
   room.add_request(Request { id: "r", preferred }, at(0))
   expect room.explain("r", at(5)) == :held_up([
@@ -67,8 +63,8 @@ test "each missing preference and each reserve is given, and not just the first"
       obstacles: [
         :lacks_preferred("french", at(30)),
         :lacks_preferred("senior", at(20)),
-        :reserved("german", none),
-        :reserved("welsh", none),
+        :reserved(["german"], none),
+        :reserved(["welsh"], none),
       ],
     },
   ])

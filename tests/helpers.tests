@@ -19,3 +19,7 @@ pub fn room_of(agents: [Agent]) -> Room {
 pub fn assigned(edit room: Room, now: Moment = at(0)) -> Text {
   room.assign(now).map(made => "{made.request}:{made.agent}").join(" ")
 }
+
+pub fn why(room: Room, id: Str, now: Moment = at(0)) -> Text {
+  "{room.explain(id, now) else return "not waiting"}"
+}

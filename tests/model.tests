@@ -8,6 +8,7 @@ import ./helpers { assigned, at, wish }
 type Small = Int where 0 <= it <= 3
 type RequestId = Int where 0 <= it <= 7
 type Talent = red | green | blue
+type Talents = List<Talent> where not it.is_empty()
 
 data AgentPlan { id: Small, skills: List<Talent>, capacity: Small, rest: Small }
 
@@ -22,7 +23,7 @@ type Step =
   | set_agent(AgentPlan)
   | remove_agent(Small)
   | set_paused(Small, Bool)
-  | set_reserve(Talent, Small)
+  | set_reserve(Talents, Small)
   | add_request(RequestPlan, Small)  // With how long it has already waited.
   | finish(RequestId, Small?)        // With who reports it, or none for whoever is carrying it.
   | cancel(RequestId)
@@ -33,12 +34,14 @@ type Step =
 data Worker { plan: AgentPlan, is_paused: Bool = false, rest_ends: List<Int> = [] }
 data Job { plan: RequestPlan, since: Int, worker: Small? = none }
 
+data Kept { skills: Set<Talent>, places: Int }
+
 // The jobs are in the order that they were added. A worker moves to the end when it's given a job.
 data Model {
   now: Int = 0,
   workers: List<Worker> = [],
   jobs: List<Job> = [],
-  reserves: Map<Talent, Int> = Map(),
+  reserves: List<Kept> = [],
 }
 
 fn Model.load(self, worker: Worker) -> Int { @jobs.count(job => job.worker == worker.plan.id) }
@@ -48,12 +51,16 @@ fn Model.places(self, worker: Worker) -> Int {
   max(worker.plan.capacity - @load(worker), 0)
 }
 
-// Whether the skill's reserve keeps this job from taking one of its places.
-fn Model.is_reserved(self, skill: Talent, job: Job) -> Bool {
+fn Worker.has_all(self, skills: Set<Talent>) -> Bool { Set.of(@plan.skills).has_all(skills) }
+
+// Whether the reserve keeps this job from taking one of the worker's places.
+fn Model.is_reserved(self, kept: Kept, worker: Worker, job: Job) -> Bool {
+  if not worker.has_all(kept.skills) { return false }
   if job.plan.overflow_after is some(limit) and @now - job.since >= limit { return false }
-  if job.plan.required.has(skill) or job.plan.preferred.any(p => p.0 == skill) { return false }
-  left = @workers.filter(other => other.plan.skills.has(skill)).sum(other => @places(other)) - 1
-  left < (@reserves.get(skill) else 0)
+  asked = job.plan.required + job.plan.preferred.map(p => p.0)
+  if asked.any(skill => kept.skills.has(skill)) { return false }
+  left = @workers.filter(other => other.has_all(kept.skills)).sum(other => @places(other)) - 1
+  left < kept.places
 }
 
 fn Model.suits(self, worker: Worker, job: Job) -> Bool {
@@ -61,7 +68,7 @@ fn Model.suits(self, worker: Worker, job: Job) -> Bool {
   waited = @now - job.since
   needed = job.plan.required + job.plan.preferred.filter(p => waited < p.1).map(p => p.0)
   if @places(worker) == 0 or needed.any(skill => not skills.has(skill)) { return false }
-  not skills.any(skill => @is_reserved(skill, job))
+  not @reserves.any(kept => @is_reserved(kept, worker, job))
 }
 
 fn Model.obstacles(self, worker: Worker, job: Job) -> List<Obstacle> {
@@ -76,9 +83,10 @@ fn Model.obstacles(self, worker: Worker, job: Job) -> List<Obstacle> {
     }
   }
 
-  for skill in Talent.all {
-    if @places(worker) > 0 and worker.plan.skills.has(skill) and @is_reserved(skill, job) {
-      obstacles.push(:reserved(skill.name, job.plan.overflow_after.map(s => at(job.since + s))))
+  for kept in @reserves {
+    if @places(worker) > 0 and @is_reserved(kept, worker, job) {
+      skills = names(kept.skills.keys()).sorted()
+      obstacles.push(:reserved(skills, job.plan.overflow_after.map(s => at(job.since + s))))
     }
   }
 
@@ -157,7 +165,10 @@ fn Model.apply(edit self, step: Step) -> Bool {
       edit worker = @worker(id) else return false
       worker.is_paused = is_paused
     }
-    :set_reserve(skill, places) => @reserves[skill] = places
+    :set_reserve(skills, places) => {
+      @reserves.retain(kept => kept.skills != Set.of(skills))
+      @reserves.push(Kept { skills: Set.of(skills), places })
+    }
     :add_request(plan, waited) => {
       if @job(plan.id) is not none { return false }
       @jobs.push(Job { plan, since: @now - waited })
@@ -207,7 +218,7 @@ fn apply_to_room(edit room: Room, step: Step, model: Model) {
       expect taken_back == model.carried_by(id)
     }
     :set_paused(id, is_paused) => if is_paused { room.pause("{id}") } else { room.resume("{id}") }
-    :set_reserve(skill, places) => room.set_reserve(skill.name, places)
+    :set_reserve(skills, places) => room.set_reserve(names(skills), places)
     :add_request(plan, waited) => room.add_request(request_of(plan), at(model.now - waited))
     :finish(id, named) => _ = room.finish("{id}", "{model.reporter(id, named)}", at(model.now))
     :cancel(id) => _ = room.cancel("{id}")
@@ -215,7 +226,7 @@ fn apply_to_room(edit room: Room, step: Step, model: Model) {
   }
 }
 
-// Nothing says which of an agent's reserves is listed first.
+// The order of an agent's obstacles is left to the example tests.
 fn in_any_order(obstacles: [Obstacle]) -> List<Text> {
   obstacles.map(obstacle => "{obstacle}").sorted()
 }
@@ -316,7 +327,7 @@ fn draw_step(edit rng: random.Rng) -> Step {
     } else {
       :set_paused(small, rng.below(3) == 0)
     }
-    3 => :set_reserve(draw_talent(edit rng), small)
+    3 => :set_reserve([draw_talent(edit rng)] + draw_talents(edit rng, 2), small)
     4..=8 => {
       plan = RequestPlan {
         id,
