@@ -9,12 +9,27 @@ const now = Moment.epoch()
 // it.
 const allowed_ratio = 8
 
+// What each agent's own reserve is for.
+type Layout =
+  | own_skill
+  | own_and_common_skills  // Every reserve also names skills that everybody has.
+  | own_combination        // No skill is rare, but no two agents have the same ones.
+
+fn reserved_skills(layout: Layout, n: Int) -> List<Text> {
+  match layout {
+    :own_skill => ["rare{n}"]
+    :own_and_common_skills => ["common", "rare{n}", "universal"]
+    :own_combination => ["language{n % 20}", "product{n / 20}"]
+  }
+}
+
 // Either way, the reserves keep one of each agent's three places.
-fn reserved_room(has_many_reserves: Bool) -> Room {
+fn reserved_room(layout: Layout, has_many_reserves: Bool) -> Room {
   var room = Room.new()
   for n in 0..agent_count {
-    room.set_agent(Agent { id: "agent{n}", skills: Set.of(["common", "rare{n}"]), capacity: 3 })
-    if has_many_reserves { room.set_reserve(["rare{n}"], 1) }
+    skills = reserved_skills(layout, n)
+    room.set_agent(Agent { id: "agent{n}", skills: Set.of(skills + ["common"]), capacity: 3 })
+    if has_many_reserves { room.set_reserve(skills, 1) }
   }
 
   if not has_many_reserves { room.set_reserve(["common"], agent_count) }
@@ -43,8 +58,9 @@ fn keeps_pace(label: Str, one: Room, many: Room, work: fn(Room) -> Bool) -> Bool
 
 fn count_assigned(take room: Room) -> Int { room.assign(now).size }
 
-fn main() -> u8 {
-  var one = reserved_room(false), many = reserved_room(true)
+fn all_keep_pace(layout: Layout) -> Bool {
+  Console.print("{layout}")
+  var one = reserved_room(layout, false), many = reserved_room(layout, true)
   can_fill = keeps_pace("filling", one, many, room => count_assigned(room) == 2 * agent_count)
 
   // From here on, every agent has a free place that a reserve keeps from every request.
@@ -59,5 +75,7 @@ fn main() -> u8 {
     }),
   ]
 
-  if verdicts.has(false) { 1 } else { 0 }
+  not verdicts.has(false)
 }
+
+fn main() -> u8 { if Layout.all.map(layout => all_keep_pace(layout)).has(false) { 1 } else { 0 } }
