@@ -39,7 +39,7 @@ pub fn Room.explain(self, request_id: Str, now: Moment) -> Explanation? {
   if ticket.agent is not none { return none }
 
   waits = ticket.request.waits()
-  holds = @holds(now)
+  holds = @holds(@free_seats(now), now)
   var holdups = List<Holdup>()
   for id, seat in @seats {
     invariant every holdup in holdups { @is_true_holdup(ticket, holdup, now) }

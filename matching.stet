@@ -103,7 +103,7 @@ fn Room.next_match(self, line: [Text], start: Int, now: Moment) -> (Int, Text)? 
 
   free_seats = @free_seats(now)
   if free_seats.is_empty() { return none }
-  holds = @holds(now)
+  holds = @holds(free_seats, now)
   offered = all_skills(free_seats)
   for position in start..line.size {
     ticket = @tickets[line[position]]
@@ -122,7 +122,7 @@ fn Room.has_match(self, now: Moment) -> Bool {
 
   free_seats = @free_seats(now)
   if free_seats.is_empty() { return false }
-  holds = @holds(now)
+  holds = @holds(free_seats, now)
   offered = all_skills(free_seats)
   for _, ticket in @tickets {
     if ticket.agent is not none or not ticket.accepts(offered, now) { continue }

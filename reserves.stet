@@ -25,30 +25,37 @@ pub fn Room.set_reserve(edit self, skills: Reserve, places: Size) {
 }
 
 // The reserves with no place to spare, by the id of each free agent whose places they hold.
-type Holds = Map<Str, List<read Reserve>>
+type Holds = Map<Text, List<read Reserve>>
 
-// Each reserve only looks at the free agents who have its rarest skill, so that many reserves don't
-// mean many passes over all the agents.
-fn Room.holds(self, now: Moment) -> Holds {
+// The free agents who have each skill.
+type Groups = Map<Str, List<read Seat>>
+
+// A reserve with places to spare usually finds them among the first few agents, which is much
+// cheaper than grouping them all. Once the search has cost two passes, each further reserve only
+// looks at the agents who have its rarest skill, so that many reserves don't mean many passes.
+fn Room.holds(self, free_seats: [read Seat], now: Moment) -> Holds {
   claim @are_holds(result, now)
 
-  var holds = Holds()
-  if @reserves.is_empty() { return holds }
-  groups = group_by_skill(@free_seats(now))
+  var holds = Holds(), groups: Groups? = none, looks_left = 2 * free_seats.size
   for reserve, places in @reserves {
-    rarest = reserve.min_by(skill => groups.get(skill)?.size else 0) else panic("it has a skill")
-    candidates = groups.get(rarest) else continue
-    for seat in held_seats(candidates, reserve, places, now) {
-      holds.get_or_insert(seat.agent.id, []).push(reserve)
+    if groups is none and looks_left < 0 { groups = group_by_skill(free_seats) }
+    candidates = if groups is some(by_skill) {
+      smallest_group(by_skill, reserve)
+    } else {
+      free_seats
     }
+
+    (held, looks) = held_seats(candidates, reserve, places, now)
+    if groups is none { looks_left -= looks }
+    holds.reserve(held.size)
+    for seat in held { holds.get_or_insert(seat.agent.id, []).push(reserve) }
   }
 
   holds
 }
 
-// The agents who have each skill.
-fn group_by_skill(seats: [read Seat]) -> Map<Str, List<read Seat>> {
-  var groups = Map<Str, List<read Seat>>()
+fn group_by_skill(seats: [read Seat]) -> Groups {
+  var groups = Groups()
   for seat in seats {
     for skill in seat.agent.skills { groups.get_or_insert(skill, []).push(seat) }
   }
@@ -56,18 +63,30 @@ fn group_by_skill(seats: [read Seat]) -> Map<Str, List<read Seat>> {
   groups
 }
 
-// Those of the agents who have all of a reserve's skills, or nobody if they have a place to spare.
-fn held_seats(seats: [read Seat], reserve: Reserve, places: Size, now: Moment) -> List<read Seat> {
+// The agents who have the rarest of a reserve's skills.
+fn smallest_group(groups: Groups, reserve: Reserve) -> [read Seat] {
+  rarest = reserve.min_by(skill => groups.get(skill)?.size else 0) else panic("it has a skill")
+  groups.get(rarest) else []
+}
+
+// Returns those of the agents who have all of a reserve's skills, or nobody if they have a place to
+// spare, and how many agents it looked at.
+fn held_seats(
+  seats: [read Seat],
+  reserve: Reserve,
+  places: Size,
+  now: Moment,
+) -> (List<read Seat>, Size) {
   var held = List<read Seat>(), wanted = places
-  for seat in seats {
+  for at, seat in seats {
     if not reserve.all(skill => seat.agent.skills.has(skill)) { continue }
     free = seat.free_places(now)
-    if free > wanted { return [] }
+    if free > wanted { return ([], at + 1) }
     wanted -= free
     held.push(seat)
   }
 
-  held
+  (held, seats.size)
 }
 
 // Whether a reserve keeps the request from a free agent.

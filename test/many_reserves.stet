@@ -78,4 +78,6 @@ fn all_keep_pace(layout: Layout) -> Bool {
   not verdicts.has(false)
 }
 
-fn main() -> u8 { if Layout.all.map(layout => all_keep_pace(layout)).has(false) { 1 } else { 0 } }
+fn main() -> u8 {
+  if Layout.all.map(layout => all_keep_pace(layout)).has(false) { 1 } else { 0 }
+}
