@@ -126,11 +126,46 @@ fn Room.obstacles_for(
     }
   }
 
-  // An agent with no free place has none that a reserve could be holding.
-  held = holds.get(seat.agent.id) else return obstacles
+  obstacles + @reserves_in_the_way(ticket, seat, holds, now)
+}
+
+// An agent with no free place has none that a reserve could be holding, so it gets none of these.
+fn Room.reserves_in_the_way(
+  self,
+  ticket: Ticket,
+  seat: Seat,
+  holds: Holds,
+  now: Moment,
+) -> List<Obstacle> {
+  proved require @are_holds(holds, now) and identical(@seats.get(seat.agent.id), some(seat))
+  claim result.all_distinct(obstacle => obstacle)
+  claim every obstacle in result {
+    obstacle is :reserved(_, _) and @is_true_obstacle(ticket, seat, obstacle, now)
+  }
+
+  claim every reserve, _ in @reserves {
+    if @is_held_by(seat, reserve, now) and not is_entitled(ticket, reserve, now) {
+      result.has(:reserved(reserve, overflow_time(ticket)))
+    }
+  }
+
+  held = holds.get(seat.agent.id) else return []
   var in_the_way = held.filter(reserve => not ticket.may_take_reserved(reserve, now))
   in_the_way.sort_by(reserve => listing_order(reserve, seat.agent))
-  for reserve in in_the_way { obstacles.push(:reserved(reserve, ticket.overflows_at())) }
+  prove every reserve in held {
+    if not is_entitled(ticket, reserve, now) { in_the_way.has(reserve) }
+  }
+
+  obstacles: List<Obstacle> = in_the_way.map(reserve => :reserved(reserve, ticket.overflows_at()))
+  prove every at, reserve in in_the_way {
+    obstacles[at] == :reserved(reserve, overflow_time(ticket))
+  }
+
+  prove every reserve in in_the_way { obstacles.has(:reserved(reserve, overflow_time(ticket))) }
+  prove every reserve, _ in @reserves {
+    if @is_held_by(seat, reserve, now) { held.has(reserve) }
+  }
+
   obstacles
 }
 

@@ -106,11 +106,16 @@ fn Room.next_match(self, line: [Text], start: Int, now: Moment) -> (Int, Text)? 
   holds = @holds(free_seats, now)
   offered = all_skills(free_seats)
   for position in start..line.size {
+    invariant every i in start..position { not @can_serve(@tickets[line[i]], now) }
+
     ticket = @tickets[line[position]]
+    proof holds_decide(self, holds, ticket, now)
+    prove if @can_serve(ticket, now) { ticket.accepts(offered, now) }
 
     // A backlog is usually for a skill that no free agent has, so this saves trying each of them.
     if not ticket.accepts(offered, now) { continue }
     if best_seat(free_seats, holds, ticket, now) is some(seat) { return (position, seat.agent.id) }
+    prove not @can_serve(ticket, now)
   }
 
   none
@@ -143,8 +148,18 @@ fn Room.free_seats(self, now: Moment) -> List<read Seat> {
     }
   }
 
+  claim every reserve: Reserve { @are_candidates(result, reserve, now) }
+
   var free_seats = List<read Seat>()
   for _, seat in @seats {
+    invariant every found in free_seats { not _rest.has(found.agent.id) }
+    invariant free_seats.all_distinct(found => found.agent.id)
+    invariant every reserve: Reserve {
+      free_seats.sum(found => supply_of(found, reserve, now))
+        == supply(@seats, reserve, now)
+          - _rest.entry_list().sum(entry => supply_of(entry.value, reserve, now))
+    }
+
     if seat.free_places(now) > 0 { free_seats.push(seat) }
   }
 
@@ -191,6 +206,13 @@ spec fn may_go_to(ticket: Ticket, seat: Seat, holds: Holds, now: Moment) -> Bool
   has_required(seat.agent, ticket.request)
     and has_preferred(seat.agent, ticket, now)
     and every reserve in holds_on(holds, seat.agent.id) { is_entitled(ticket, reserve, now) }
+}
+
+proof fn holds_decide(room: Room, holds: Holds, ticket: Ticket, now: Moment) {
+  require room.are_holds(holds, now)
+  claim every _, seat in room.seats {
+    room.suits(seat, ticket, now) == (is_free(seat, now) and may_go_to(ticket, seat, holds, now))
+  }
 }
 
 // Lower is better. The least versatile agent comes first. A preference that has been dropped still

@@ -54,6 +54,8 @@ fn Ticket.accepts(self, skills: Set<Skill>, now: Moment) -> Bool {
 // Whether the request may take one of a reserve's places. A dropped preference still counts as
 // asking for its skill, or else waiting longer could narrow the group of agents.
 fn Ticket.may_take_reserved(self, reserve: Reserve, now: Moment) -> Bool {
+  claim result == is_entitled(self, reserve, now)
+
   @request.required.any(skill => reserve.has(skill))
     or @request.preferred.any(wish => reserve.has(wish.skill))
     or (@request.overflow_after is some(wait) and @has_waited(wait, now))

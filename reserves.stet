@@ -21,7 +21,21 @@ pub fn Room.set_reserve(edit self, skills: Reserve, places: Size) {
 
   var sorted = skills.sorted()
   sorted.dedup()
+  prove is_ascending(sorted) and are_same_skills(sorted, skills)
+  prove every reserve, _ in @reserves {
+    if are_same_skills(reserve, skills) { reserve == sorted }
+  } by {
+    one_spelling(reserve, sorted)
+  }
+
   if places == 0 { @reserves.swap_remove(sorted) } else { @reserves[sorted] = places }
+}
+
+proof fn one_spelling(reserve: [Skill], other: [Skill]) {
+  require is_ascending(reserve), is_ascending(other)
+  claim if are_same_skills(reserve, other) { reserve == other }
+
+  if are_same_skills(reserve, other) { same_members_sorted(reserve, other, (a, b) => a < b) }
 }
 
 // The reserves with no place to spare, by the id of each free agent whose places they hold.
@@ -34,10 +48,23 @@ type Groups = Map<Str, List<read Seat>>
 // cheaper than grouping them all. Once the search has cost two passes, each further reserve only
 // looks at the agents who have its rarest skill, so that many reserves don't mean many passes.
 fn Room.holds(self, free_seats: [read Seat], now: Moment) -> Holds {
+  proved require every reserve, _ in @reserves { @are_candidates(free_seats, reserve, now) }
   claim @are_holds(result, now)
 
   var holds = Holds(), groups: Groups? = none, looks_left = 2 * free_seats.size
   for reserve, places in @reserves {
+    invariant if groups is some(by_skill) { are_groups_of(free_seats, by_skill) }
+    invariant every id, _ in @seats { holds_on(holds, id).all_distinct(done => done) }
+    invariant every id, seat in @seats {
+      every done in holds_on(holds, id) { not _rest.has(done) and @is_held_by(seat, done, now) }
+    }
+
+    invariant every id, seat in @seats {
+      every done, _ in @reserves {
+        if not _rest.has(done) and @is_held_by(seat, done, now) { holds_on(holds, id).has(done) }
+      }
+    }
+
     if groups is none and looks_left < 0 { groups = group_by_skill(free_seats) }
     candidates = if groups is some(by_skill) {
       smallest_group(by_skill, reserve)
@@ -45,19 +72,65 @@ fn Room.holds(self, free_seats: [read Seat], now: Moment) -> Holds {
       free_seats
     }
 
+    prove every skill in reserve {
+      @are_candidates(with_skill(free_seats, skill), reserve, now)
+    } by {
+      any_group_will_do(self, free_seats, reserve, skill, now)
+    }
+
+    prove @are_candidates(candidates, reserve, now)
     (held, looks) = held_seats(candidates, reserve, places, now)
     if groups is none { looks_left -= looks }
-    holds.reserve(held.size)
-    for seat in held { holds.get_or_insert(seat.agent.id, []).push(reserve) }
+    prove every id, seat in @seats {
+      held.any(found => found.agent.id == id) == @is_held_by(seat, reserve, now)
+    }
+
+    add_holds(edit holds, held, reserve)
   }
 
   holds
 }
 
+fn add_holds(edit holds: Holds, seats: [read Seat], reserve: read Reserve) {
+  from reserve
+
+  proved require seats.all_distinct(seat => seat.agent.id)
+  claim every id: Text {
+    holds_on(holds, id)
+      == holds_on(old holds, id)
+        + if seats.any(seat => seat.agent.id == id) { [reserve] } else { [] }
+  }
+
+  holds.reserve(seats.size)
+  for at, seat in seats {
+    invariant every id: Text {
+      holds_on(holds, id)
+        == holds_on(old holds, id)
+          + if seats[..at].any(seat => seat.agent.id == id) { [reserve] } else { [] }
+    }
+
+    holds.get_or_insert(seat.agent.id, []).push(reserve)
+  }
+}
+
 fn group_by_skill(seats: [read Seat]) -> Groups {
+  claim are_groups_of(seats, result)
+
   var groups = Groups()
-  for seat in seats {
-    for skill in seat.agent.skills { groups.get_or_insert(skill, []).push(seat) }
+  for at, seat in seats {
+    invariant are_groups_of(seats[..at], groups)
+
+    for skill in seat.agent.skills {
+      invariant every other: Text {
+        identical(
+          group_of(groups, other),
+          with_skill(seats[..at], other)
+            + if seat.agent.skills.has(other) and not _rest.has(other) { [seat] } else { [] },
+        )
+      }
+
+      groups.get_or_insert(skill, []).push(seat)
+    }
   }
 
   groups
@@ -65,6 +138,8 @@ fn group_by_skill(seats: [read Seat]) -> Groups {
 
 // The agents who have the rarest of a reserve's skills.
 fn smallest_group(groups: Groups, reserve: Reserve) -> [read Seat] {
+  claim any skill in reserve { identical(result, group_of(groups, skill)) }
+
   rarest = reserve.min_by(skill => groups.get(skill)?.size else 0) else panic("it has a skill")
   groups.get(rarest) else []
 }
@@ -77,8 +152,18 @@ fn held_seats(
   places: Size,
   now: Moment,
 ) -> (List<read Seat>, Size) {
+  proved require every seat in seats { is_free(seat, now) }
+  claim if seats.sum(seat => supply_of(seat, reserve, now)) <= places {
+    identical(result.0, seats.filter(seat => has_all(seat.agent, reserve)))
+  } else {
+    result.0.is_empty()
+  }
+
   var held = List<read Seat>(), wanted = places
   for at, seat in seats {
+    invariant wanted == places - seats[..at].sum(done => supply_of(done, reserve, now))
+    invariant identical(held, seats[..at].filter(done => has_all(done.agent, reserve)))
+
     if not reserve.all(skill => seat.agent.skills.has(skill)) { continue }
     free = seat.free_places(now)
     if free > wanted { return ([], at + 1) }
@@ -87,6 +172,42 @@ fn held_seats(
   }
 
   (held, seats.size)
+}
+
+// These are free agents, once each, and include all that count toward the reserve.
+spec fn Room.are_candidates(self, seats: [read Seat], reserve: Reserve, now: Moment) -> Bool {
+  seats.all_distinct(seat => seat.agent.id)
+    and (every seat in seats {
+      is_free(seat, now) and identical(@seats.get(seat.agent.id), some(seat))
+    })
+    and (every id, seat in @seats {
+      if is_free(seat, now) and has_all(seat.agent, reserve) {
+        any found in seats { found.agent.id == id }
+      }
+    })
+    and seats.sum(seat => supply_of(seat, reserve, now)) == supply(@seats, reserve, now)
+}
+
+spec fn are_groups_of(seats: [read Seat], groups: Groups) -> Bool {
+  every skill: Text { identical(group_of(groups, skill), with_skill(seats, skill)) }
+}
+
+spec fn group_of(groups: Groups, skill: Str) -> [read Seat] { groups.get(skill) else [] }
+
+spec fn with_skill(seats: [read Seat], skill: Str) -> [read Seat] {
+  seats.filter(seat => seat.agent.skills.has(skill))
+}
+
+// Leaving out the agents who lack one of a reserve's skills loses none of its places.
+proof fn any_group_will_do(
+  room: Room,
+  seats: [read Seat],
+  reserve: Reserve,
+  skill: Skill,
+  now: Moment,
+) {
+  require room.are_candidates(seats, reserve, now), reserve.has(skill)
+  claim room.are_candidates(with_skill(seats, skill), reserve, now)
 }
 
 // Whether a reserve keeps the request from a free agent.
