@@ -214,3 +214,23 @@ proof fn any_group_will_do(
 fn Ticket.is_kept_from(self, agent: Agent, holds: Holds, now: Moment) -> Bool {
   holds.get(agent.id) is some(held) and held.any(reserve => not @may_take_reserved(reserve, now))
 }
+
+// A kept place is never idle while a caller who needs only the reserve's skills waits, whichever of
+// them it needs, unless another reserve covers the same agents.
+pub proof fn kept_place_serves_any_caller(
+  room: Room,
+  reserve: Reserve,
+  ticket: Ticket,
+  now: Moment,
+) {
+  require every other, _ in room.reserves {
+    other == reserve or every _, seat in room.seats {
+      not (has_all(seat.agent, reserve) and has_all(seat.agent, other))
+    }
+  }
+
+  require not (ticket.request.required.is_empty() and ticket.request.preferred.is_empty())
+  require every skill in ticket.request.required { reserve.has(skill) }
+  require every wish in ticket.request.preferred { reserve.has(wish.skill) }
+  claim if supply(room.seats, reserve, now) > 0 { room.can_serve(ticket, now) }
+}
