@@ -37,21 +37,21 @@ fn reserved_room(layout: Layout, has_many_reserves: Bool) -> Room {
   room
 }
 
-// The best of a few runs, so that a pause of the machine doesn't count.
 fn time_of(room: Room, work: fn(Room) -> Bool) -> Duration {
-  var best = 1h
-  for _ in 0..3 {
-    began = Clock.monotonic()
-    if not work(room) { panic("the room gave the wrong answer") }
-    best = min(best, Clock.monotonic() - began)
-  }
-
-  best
+  began = Clock.monotonic()
+  if not work(room) { panic("the room gave the wrong answer") }
+  Clock.monotonic() - began
 }
 
+// This takes the best of a few runs, so that a pause of the machine doesn't count. The rooms take
+// turns, so that a busy spell slows both.
 fn keeps_pace(label: Str, one: Room, many: Room, work: fn(Room) -> Bool) -> Bool {
-  with_one = time_of(one, work)
-  with_many = time_of(many, work)
+  var with_one = 1h, with_many = 1h
+  for _ in 0..5 {
+    with_one = min(with_one, time_of(one, work))
+    with_many = min(with_many, time_of(many, work))
+  }
+
   Console.print("{label}: {with_one} with one reserve, and {with_many} with {agent_count}")
   with_many <= with_one * allowed_ratio
 }
