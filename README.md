@@ -40,7 +40,7 @@ A `Room` is a plain value in memory, which reads no clock and does nothing by it
 | `set_agent(agent)` | Adds an agent, or updates its skills, capacity and rest period. |
 | `pause(agent_id)`, `resume(agent_id)` | Stops and starts giving an agent new requests. |
 | `remove_agent(agent_id)` | Removes an agent. Its requests go back to their old places in line, and their ids are returned. |
-| `set_reserve(skills, places)` | Keeps that many places free among the agents with a skill. Zero removes the reserve. |
+| `set_reserve(skills, places)` | Keeps that many places free among the agents who have all of the skills, which may be in any order. Setting it again replaces the number, and zero removes the reserve. |
 | `add_request(request, since)` | Adds a request that has been waiting since the given time. |
 | `assign(now)` | Gives out every request that can be served, and returns who got which. |
 | `finish(request_id, agent_id, now)` | Removes a request that the agent has finished, and starts the agent's rest. It's refused unless that agent is carrying the request. |
@@ -50,23 +50,37 @@ A `Room` is a plain value in memory, which reads no clock and does nothing by it
 | `waiting()`, `carried_by(agent_id)` | List requests' ids, longest waiting first. |
 | `ticket(request_id)`, `seat(agent_id)` | Return the state of a request or an agent. |
 
-A change that names a wrong or repeated id fails with a `Refusal`. A negative wait or capacity is the caller's bug, and its type stops it with a compile error or a panic.
+A change that names a wrong or repeated id fails with a `Refusal`. A negative wait or capacity, or a reserve with no skills, is the caller's bug, and its type stops it with a compile error or a panic.
 
 ## When an agent suits a request
 - It has every required skill, and every preferred skill whose `drop_after` hasn't passed.
 - It carries fewer requests than its capacity, and is neither resting nor paused.
-- Taking one of its places would break no reserve. A request may use the reserve for a skill that it requires or prefers, and may break any reserve once it has waited for its `overflow_after`. Without one, it never breaks a reserve, so give requests one if an agent has two reserved skills.
+- Taking one of its places would break no reserve. A request may use a reserve if it requires or prefers any of its skills, and may break any reserve once it has waited for its `overflow_after`. Without one, it never breaks a reserve.
 
-NOTES.md says how ties are settled, and lists the questions that the spec leaves open.
+NOTES.md says how ties are settled, and has the other rules.
+
+## One agent with two scarce skills
+If your only French speaker is also your only German speaker, let the two skills share a reserve:
+
+```stet fragment
+room.set_agent(Agent { id: "Ann", skills: Set.of(["billing", "French", "German"]) })
+room.set_reserve(["French", "German"], 1)
+```
+
+Ann's place now goes to a caller in either language, and a billing request is told that "Ann is reserved for French or German". An agent who has only one of the languages is neither counted nor held back.
+
+**Don't give each language a reserve of its own.** Reserves with different sets of skills are separate, even where they overlap, and a request has to get past each. The German reserve would keep French callers from Ann, and the French one German callers, so she would sit idle while both wait, for good if they have no `overflow_after`. Wherever reserves do overlap, give requests one.
 
 ## What's proved
 **Assigning.** Each assignment that `assign` returns is judged in the room as the earlier ones left it.
-- The agent suits the request, by the three rules above. So no required skill is missing, nobody is overloaded, no preference is dropped early and no reserve is broken early.
+- The agent suits the request, by the three rules above. So no required skill is missing, nobody is overloaded, no preference is dropped early and no reserve, shared or not, is broken early.
 - No suitable agent has fewer skills than the one chosen.
 - No request ahead of it in line could have been served then. The line is ordered by waiting time, and then by the order of adding.
 - After `assign`, no waiting request has a suitable agent. Its result lists just the requests that it gave out, once each, with their agents.
 
 **Waiting.** The group of agents that suit a request only widens as time passes, while the room isn't changed.
+
+**Reserves.** No two reserves have the same set of skills. If a reserve has a free place, and no other reserve covers any of its agents, an agent suits every request that asks for some of its skills and for no others.
 
 **What can change.** These are claimed of every method of `Room`, including any that's added later.
 - Only `set_reserve` changes a reserve. Only `set_agent` adds or updates an agent, and only `remove_agent` takes one out.
@@ -79,7 +93,7 @@ NOTES.md says how ties are settled, and lists the questions that the spec leaves
 - `set_reserve`, `set_agent`, `remove_agent`, `pause` and `resume` do as they're asked, and leave every other reserve and agent alone.
 - `finish` succeeds just when the named agent is carrying the request, and leaves every other agent and request alone. The agent's rest ends after exactly its rest period, unless one that ends later is under way.
 - `remove_agent` returns just the requests that the agent was carrying, once each and in the order of the line. `waiting` and `carried_by` are as exact, and `seat` and `ticket` return just what the room holds for that id.
-- Every waiting request has an explanation, which says `ready` exactly when an agent suits it. Otherwise it lists each agent with the required skills, in order of id, with each of that agent's obstacles once and no false one. A reserve only counts as an obstacle for an agent who has a free place, so one can appear when a rest ends. If there's no such agent, it lists just the required skills that nobody has, once each.
+- Every waiting request has an explanation, which says `ready` exactly when an agent suits it. Otherwise it lists each agent with the required skills, in order of id, with each of that agent's obstacles once and no false one. Each reserve in the way is one obstacle, with its skills sorted and not repeated. A reserve only counts as an obstacle for an agent who has a free place, so one can appear when a rest ends. If there's no such agent, it lists just the required skills that nobody has, once each.
 - `next_deadline` is now if an agent suits a waiting request. Otherwise it's the first time after now at which a rest or a waiting request's wait ends, and is none if there's no such time. Unless the room is changed, no waiting request can be served from now until then.
 
 The claims state these in the terms of rules.stet. They take the caller's times as given, and can't show that the caller runs `assign` when it should.
@@ -94,12 +108,14 @@ Besides the example tests, rooms are compared with a slow model over generated d
 Overflow of the room's two counters, for turns and loads, is checked at run time.
 
 ## Speed
-Adding, finishing and canceling take constant time on average. `assign` sorts the line, looks over the agents once for each assignment, and at worst tries each waiting request with each free agent. `next_deadline` goes through every request, and has the same worst case. So with a long line, make a batch of changes before calling them. test/many_reserves.stet checks that many reserves add little. bench/main.stet measured these times, with 1,000 agents and 100,000 waiting requests:
+Adding, finishing and canceling take constant time on average. `assign` sorts the line, looks over the agents once for each assignment, and at worst tries each waiting request with each free agent. `next_deadline` goes through every request, and has the same worst case. So with a long line, make a batch of changes before calling them. With many reserves, each only looks at the free agents who have its rarest skill, and test/many_reserves.stet checks that they add little. They cost most when there are very many shared ones, all made of common skills. bench/main.stet measured these times, with 1,000 agents, 20 skills and 100,000 waiting requests:
 
 | Call | Time |
 |-|-:|
 | `assign`, after one request is finished | 30 ms |
 | `assign`, filling 3,000 places | 0.2 s |
+| The same, with a reserve for each of the 190 pairs of skills | 0.5 s |
+| The same, with a reserve for each of the 1,140 sets of three | 7 s |
 | `assign`, when a reserve keeps every agent from every request | 4 s |
 | `assign`, giving out all 100,000 requests at once | 4 s |
 | `next_deadline`, with every agent full | 12 ms |

@@ -25,6 +25,16 @@ fn crowded_room(capacity: Size, preference_wait: Int) -> Room {
   room
 }
 
+// Every choice of that many skills.
+fn combinations(width: Int) -> List<List<Text>> {
+  var found: List<List<Text>> = [[]]
+  for n in 0..20 {
+    found += found.filter(skills => skills.size < width).map(skills => skills + ["skill{n}"])
+  }
+
+  found.filter(skills => skills.size == width)
+}
+
 fn timed(label: Str, work: fn() -> Int) {
   began = Clock.monotonic()
   count = work()
@@ -53,6 +63,13 @@ fn main() {
   }
 
   timed("assigned when a reserve holds every agent", () => room.assign(start).size)
+
+  // Nobody has a rare skill here, so each reserve has many agents to look at.
+  for width in 2..=3 {
+    room = crowded_room(3, 0)
+    for skills in combinations(width) { room.set_reserve(skills, 1) }
+    timed("assigned with a reserve for every {width} skills", () => room.assign(start).size)
+  }
 
   room = crowded_room(1000, 0)
   timed("assigned to empty the line", () => room.assign(start).size)
