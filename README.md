@@ -108,7 +108,7 @@ Besides the example tests, rooms are compared with a slow model over generated d
 Overflow of the room's two counters, for turns and loads, is checked at run time.
 
 ## Speed
-Adding, finishing and canceling take constant time on average. `assign` sorts the line, looks over the agents once for each assignment, and at worst tries each waiting request with each free agent. `next_deadline` goes through every request, and has the same worst case. So with a long line, make a batch of changes before calling them. With many reserves, each only looks at the free agents who have its rarest skill, and test/many_reserves.stet checks that they add little. They cost most when there are very many shared ones, all made of common skills. bench/main.stet measured these times, with 1,000 agents, 20 skills and 100,000 waiting requests:
+Adding, finishing and canceling take constant time on average. `assign` sorts the line, looks over the agents a few times for each assignment, and at worst tries each waiting request with each free agent. `next_deadline` goes through every request, and has the same worst case. So with a long line, make a batch of changes before calling them. With many reserves, each only looks at the free agents who have its rarest skill, and test/many_reserves.stet checks that they add little. They cost most when there are very many shared ones, all made of common skills. bench/main.stet measured these times, with 1,000 agents, 20 skills and 100,000 waiting requests:
 
 | Call | Time |
 |-|-:|
