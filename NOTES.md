@@ -12,10 +12,12 @@ None.
 6. No request is lost, given to two agents at once, or left waiting while an agent suits it.
 7. The reason given for a wait is true, and leaves out no obstacle. A reserve is only an obstacle for an agent who has a free place.
 8. Reserves, agents and requests stay as the caller gave them, until it changes or removes them.
-9. An agent only rests after it has finished a request, and is only paused when the caller pauses it.
-10. Removing an agent tells the caller exactly which requests were taken back.
-11. A caller who waits until the next deadline misses no chance to serve a request, even if the clock has moved since it last assigned.
-12. Only the agent who is carrying a request can finish it, and a refused report changes nothing.
+9. An agent only rests after it has finished a request, and is only paused by the caller, or by a miss that leaves its count at or above its miss limit.
+10. Removing an agent tells the caller exactly which requests went back in line, and so does taking back lapsed offers.
+11. A caller who waits until the next deadline misses no chance to serve a request or to take back an offer, even if the clock has moved since it last assigned.
+12. Only the agent who is carrying a request can finish it or decline it, and it can't finish an offer that it hasn't accepted. A refused report changes nothing.
+13. A request never goes back to an agent who passed on it until that retry wait is over.
+14. Only its own agent can accept an offer, and only before it lapses. Taking back touches no request that's accepted or hasn't lapsed.
 
 ## Other rules
 - An agent's versatility is its number of different skills. Among equally versatile agents, a request goes to the one that meets most of its preferences (even dropped ones), then to the one that carries the fewest requests, and then to the one that has gone longest without being given one.
@@ -23,18 +25,30 @@ None.
 - Ids and skills are compared exactly, so "French" isn't "french". An id can be used again once its request has left.
 - An agent whose skills or capacity are changed keeps what it's carrying. It gets nothing new until its load is below its capacity.
 - A wait is over at the very moment that it ends, so a preference with a wait of zero holds nothing up from the request's starting time on. Before that time no wait is over, though a request that needs none to end can be served.
-- A wait or a rest that would end after the last Moment, in the year 20237, is shown as ending then, in explanations and deadlines.
+- A wait or a rest that would end after the last Moment, in the year 20237, is shown as ending then, in explanations and deadlines. An offer that would lapse after it lapses then.
 - A skill that is both required and preferred is required. One that is preferred twice is kept for the longer wait. A skill that is listed twice counts once, in a tie and in an explanation.
-- A report of a request that is unknown or still waiting is refused for that reason, whichever agent it names. One of a request that is with another agent is refused in the same words whether or not the named agent is in the room.
+- A report (a finish, an accept or a decline) of a request that is unknown or still waiting is refused for that reason, whichever agent it names. One of a request that is with another agent is refused in the same words whether or not the named agent is in the room.
 - Canceling a request that is with an agent frees its place and starts no rest. Updating or resuming an agent doesn't end a rest, and updating one doesn't end a pause.
-- The room takes each call's time as given. If the clock is set back, waits and rests last that much longer.
+- The room takes each call's time as given. If the clock is set back, waits, rests and offers last that much longer. A second pass never cuts short the same agent's earlier retry wait.
 - A reserve names one skill or several, and keeps its places among the agents who have all of them. It neither counts nor holds back an agent who has only some.
 - A request may use a reserve if it requires or prefers any of its skills, even once the preference is dropped. Any other request has to be past its overflow time.
 - A reserve is known by its set of skills, in any order and with any repeats. Setting it again replaces its number of places, and zero removes it. One that names no skill is the caller's bug.
 - Reserves with different sets of skills are separate, even where they overlap, and a request has to get past each.
 - An explanation gives each reserve in the way as one obstacle, with all its skills, sorted as ids are. A shared one reads "reserved for French or German". An agent's reserves with fewer skills come first, and those with equally many follow the order of the agent's skills.
 - An overflowing request goes to the least versatile agent, even if that breaks a reserve.
-- The overflow time is the request's. It and the preferences' waits count from the starting time, including time with an agent who was then removed.
+- The overflow time is the request's. It and the preferences' waits count from the starting time, including time with an agent who then passed on it or was removed.
 - A rest follows each finished request, and covers all of an agent's places, even reserved ones.
 - A reserve counts free places and not agents. The places of an agent who is resting or paused don't count, and a reserve that is already short takes no request back.
-- An agent that is removed and added again starts afresh, with no rest or pause.
+- An agent that is removed and added again starts afresh, with no rest, pause or misses. Its retry waits belong to the requests, so they still hold.
+- An offer takes a place, and counts as given and carried everywhere, even once it has lapsed, until it's taken back.
+- An offer lapses at the very moment that its answer time has passed. Updating the agent doesn't move that moment, and a pause or a rest leaves the offer standing.
+- An agent's accept or decline of its own lapsed offer is refused because the offer has lapsed. Its finish is refused because the offer hasn't been accepted, whether or not it has lapsed.
+- Accepting what's already accepted succeeds and changes nothing, not even the count of misses. An agent may decline a request that it has accepted.
+- An agent passes on a request when it declines it, or when its offer is taken back. The request returns to its old place in line, and no rest starts. Canceling a request or removing its agent ends an offer, even a lapsed one, and is neither a pass nor a miss.
+- A retry wait counts from the decline or the taking back, and not from the lapse. Each agent who has passed has its own, which holds even past the overflow time, and is forgotten when the request leaves. With a retry wait of zero, a request can go straight back.
+- An agent who has passed on a request still suits others, and its free places still count toward reserves.
+- An explanation gives a pass after the agent's other obstacles, whether or not the agent is free.
+- Each offer taken back is a miss. Accepting an offer, declining, or being resumed (even when not paused) sets the count to zero. Nothing else does, not even being given a request that needs no answer.
+- Only a miss is compared with the miss limit, so lowering the limit pauses nobody until their next miss. Accepting or declining doesn't end the pause.
+- The next deadline counts each retry wait of a waiting request, even if that agent has left the room.
+- An answer time or a miss limit of zero or less, or a negative retry wait, is the caller's bug.
