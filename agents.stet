@@ -2,11 +2,16 @@
 
 part of waitingroom
 
+pub type AnswerTime = Duration where it > 0s
+
 pub data Agent {
   id: Text,
   skills: Set<Skill>,
   capacity: Size = 1,  // How many requests it can carry at once.
   rest: Wait = 0s,     // How long it gets nothing new after it finishes a request.
+
+  // How long it has to accept each request. Without this, it accepts each one at once.
+  answer_within: AnswerTime? = none,
 }
 
 // An agent in a room.

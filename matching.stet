@@ -7,6 +7,7 @@ pub data Assignment { request: Text, agent: Text }
 
 // Gives out every request that can be served, starting with the one that has waited longest, and
 // returns the assignments in that order. A request that can't be served holds up nobody behind it.
+// An assignment to an agent who has an answer time is an offer.
 pub fn Room.assign(edit self, now: Moment) -> List<Assignment> {
   // Each assignment follows the rules, in the room as the ones before it have left it.
   claim every at, made in result { (old self).may_follow(result[..at], made, now) }
@@ -80,7 +81,7 @@ pub fn Room.assign(edit self, now: Moment) -> List<Assignment> {
       Assignment { request: line[position], agent: agent_id },
       now,
     )
-    @hand_over(line[position], agent_id, proof_only(now))
+    @hand_over(line[position], agent_id, now)
     assignments.push(Assignment { request: line[position], agent: agent_id })
     start = position + 1
   }
@@ -224,7 +225,7 @@ fn rank(seat: Seat, preferred: Map<Skill, Wait>) -> (Int, Int, Int, Int) {
 
 // This is the only place where a request is given to an agent, so its conditions are the rules for
 // each assignment, in the room as it is at that moment.
-fn Room.hand_over(edit self, request_id: Str, agent_id: Str, now: ProofOnly<Moment>) {
+fn Room.hand_over(edit self, request_id: Str, agent_id: Str, now: Moment) {
   proved require @tickets.get(request_id) is some(ticket) and ticket.agent is none
   proved require @seats.get(agent_id) is some(seat)
     and @is_best_for(seat, @tickets[request_id], now)
@@ -257,7 +258,9 @@ fn Room.hand_over(edit self, request_id: Str, agent_id: Str, now: ProofOnly<Mome
   edit seat = @seats[agent_id]
   seat.load += 1
   seat.last_turn = turn
-  @tickets[request_id].agent = agent_id
+  edit ticket = @tickets[request_id]
+  ticket.agent = agent_id
+  ticket.lapses_at = seat.agent.answer_within.map(wait => now + wait)
 }
 
 // Counting the earlier assignments gives the same answers as looking at the room that they left.

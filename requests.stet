@@ -27,8 +27,9 @@ fn Request.waits(self) -> Map<Skill, Wait> {
 // A request in a room.
 pub type Ticket {
   pub readonly request: Request,
-  pub readonly since: Moment,        // When it began to wait.
-  pub readonly agent: Text? = none,  // Who is carrying it. This is none while it waits.
+  pub readonly since: Moment,              // When it began to wait.
+  pub readonly agent: Text? = none,        // Who is carrying it. This is none while it waits.
+  pub readonly lapses_at: Moment? = none,  // This is none unless it's an unaccepted offer.
   turn: Int,
 }
 
@@ -37,6 +38,14 @@ fn Ticket.place_in_line(self) -> (Moment, Int) { (@since, @turn) }
 
 // This subtracts the times, which is exact. Adding the wait to a time would be clamped.
 fn Ticket.has_waited(self, wait: Wait, now: Moment) -> Bool { now - @since >= wait }
+
+fn Ticket.has_lapsed(self, now: Moment) -> Bool { @lapses_at is some(end) and end <= now }
+
+// Ends its time with an agent, and any offer. It still has its place in line.
+fn Ticket.return_to_line(edit self) {
+  @agent = none
+  @lapses_at = none
+}
 
 fn Ticket.overflows_at(self) -> Moment? { @since + try @request.overflow_after }
 

@@ -3,9 +3,9 @@
 part of waitingroom
 
 // Returns when to call assign next. That's now if a request can be served already, since a wait may
-// have ended after the caller last assigned. Otherwise it's the next time at which a rest ends, or
-// a waiting request drops a preference or overflows. Until then, assigning is only useful if the
-// room has been changed.
+// have ended after the caller last assigned, or if an offer has lapsed. Otherwise it's the next
+// time at which a rest ends, an offer lapses, or a waiting request drops a preference or overflows.
+// Until then, assigning is only useful if the room has been changed.
 pub fn Room.next_deadline(self, now: Moment) -> Moment? {
   claim if @can_serve_any(now) { result == now } else { @is_next_expiry(result, now) }
 
@@ -18,7 +18,8 @@ pub fn Room.next_deadline(self, now: Moment) -> Moment? {
   if @has_match(now) { now } else { @next_expiry(now) }
 }
 
-// The first time after now at which a rest or a waiting request's wait ends.
+// The first time after now at which a rest, an offer or a waiting request's wait ends, or now if an
+// offer has lapsed.
 fn Room.next_expiry(self, now: Moment) -> Moment? {
   claim @is_next_expiry(result, now)
   claim every later: Moment {
@@ -32,7 +33,9 @@ fn Room.next_expiry(self, now: Moment) -> Moment? {
   var next: Moment? = none
   for _, seat in @seats { next = sooner(next, seat.rests_until, now) }
   for _, ticket in @tickets {
-    if ticket.agent is none { next = sooner(next, ticket.next_expiry(now), now) }
+    if ticket.has_lapsed(now) { return now }
+    expiry = if ticket.agent is none { ticket.next_expiry(now) } else { ticket.lapses_at }
+    next = sooner(next, expiry, now)
   }
 
   next

@@ -8,7 +8,7 @@ pub module
 
 must only panic explicitly
 
-part agents, explaining, matching, requests, reserves, rules, timing
+part agents, explaining, matching, offers, requests, reserves, rules, timing
 
 pub type Skill = Text
 pub type Wait = Duration where it >= 0s
@@ -112,6 +112,8 @@ pub type Refusal =
   | still_waiting(Text)
   | not_with_agent(Text, Text)  // The request is with another agent. The request's id comes first.
   | unknown_agent(Text)
+  | offer_lapsed(Text)
+  | not_accepted(Text)
 
 Refusal is Shown {
   fn text(self) -> Text {
@@ -121,6 +123,8 @@ Refusal is Shown {
       :still_waiting(id) => "request {id} hasn't been given to an agent"
       :not_with_agent(request_id, agent_id) => "request {request_id} isn't with agent {agent_id}"
       :unknown_agent(id) => "there is no agent {id}"
+      :offer_lapsed(id) => "the offer of request {id} has lapsed"
+      :not_accepted(id) => "request {id} hasn't been accepted"
     }
   }
 }
@@ -171,7 +175,7 @@ pub fn Room.remove_agent(edit self, agent_id: Str) -> List<Text> fails Refusal {
   if not @seats.has(agent_id) { fail Refusal.unknown_agent(agent_id) }
   carried = @carried_by(agent_id)
   for _, edit ticket in @tickets {
-    if ticket.agent == agent_id { ticket.agent = none }
+    if ticket.agent == agent_id { ticket.return_to_line() }
   }
 
   @seats.swap_remove(agent_id)
@@ -240,7 +244,7 @@ pub fn Room.add_request(edit self, take request: Request, since: Moment) fails R
 }
 
 // Removes a request that an agent has finished, starts that agent's rest, and returns the ticket.
-// It's refused unless that agent is carrying the request.
+// It's refused unless that agent is carrying the request, and has accepted it.
 pub fn Room.finish(edit self, request_id: Str, agent_id: Str, now: Moment) -> Ticket fails Refusal {
   claim succeeds == ((old @tickets).get(request_id)?.agent == agent_id)
   claim if fails {
@@ -273,11 +277,18 @@ pub fn Room.finish(edit self, request_id: Str, agent_id: Str, now: Moment) -> Ti
   claim other_seats_unchanged(old self, self, agent_id)
   claim every id, ticket in old @tickets { ticket.agent == agent_id or @tickets.get(id) == ticket }
 
+  ticket = @carried_ticket(request_id, agent_id)
+  if ticket.lapses_at is not none { fail Refusal.not_accepted(request_id) }
+  @seats[agent_id].start_rest(now)
+  @cancel(request_id)
+}
+
+// The ticket that an agent's report is about. This fails unless the agent is carrying it.
+fn Room.carried_ticket(self, request_id: Str, agent_id: Str) -> read Ticket fails Refusal {
   ticket = @tickets.get(request_id) else fail Refusal.unknown_request(request_id)
   carrier = ticket.agent else fail Refusal.still_waiting(request_id)
   if carrier != agent_id { fail Refusal.not_with_agent(request_id, agent_id) }
-  @seats[agent_id].start_rest(now)
-  @cancel(request_id)
+  ticket
 }
 
 // Removes a request, whether it's waiting or with an agent, and returns its ticket. It starts no

@@ -1,10 +1,15 @@
-import waitingroom { Agent, Preference, Room, Wait }
+import waitingroom { Agent, Preference, Request, Room, Wait }
 
 pub fn at(seconds: Int) -> Moment { Moment.from_seconds(seconds) }
 
 // The skills are separated by spaces.
 pub fn agent(id: Str, skills: Str, capacity: Size = 1) -> Agent {
   Agent { id, skills: Set.of(skills.words().map(skill => Text(skill))), capacity }
+}
+
+// An agent who has 20 s to answer each offer.
+pub fn billing_agent(id: Str, other_skills: Str = "") -> Agent {
+  Agent { ..agent(id, "billing {other_skills}"), answer_within: 20s }
 }
 
 pub fn wish(skill: Str, drop_after: Wait) -> Preference { Preference { skill, drop_after } }
@@ -22,4 +27,20 @@ pub fn assigned(edit room: Room, now: Moment = at(0)) -> Text {
 
 pub fn why(room: Room, id: Str, now: Moment = at(0)) -> Text {
   "{room.explain(id, now) else return "not waiting"}"
+}
+
+// Adds a request for billing.
+pub fn ask(edit room: Room, id: Str, second: Int) {
+  room.add_request(Request { id, required: ["billing"] }, at(second))
+}
+
+// These return "ok", or the words of the refusal.
+pub fn accept(edit room: Room, request_id: Str, agent_id: Str, second: Int) -> Text {
+  room.accept(request_id, agent_id, at(second)) catch refusal { return "{refusal}" }
+  "ok"
+}
+
+pub fn finish(edit room: Room, request_id: Str, agent_id: Str, second: Int) -> Text {
+  _ = room.finish(request_id, agent_id, at(second)) catch refusal { return "{refusal}" }
+  "ok"
 }

@@ -6,11 +6,18 @@ import ./helpers { assigned, at, wish }
 
 // Few values, so that steps often name the same agent, request or skill.
 type Small = Int where 0 <= it <= 3
+type Positive = Int where 1 <= it <= 3
 type RequestId = Int where 0 <= it <= 7
 type Talent = red | green | blue
 type Talents = List<Talent> where not it.is_empty()
 
-data AgentPlan { id: Small, skills: List<Talent>, capacity: Small, rest: Small }
+data AgentPlan {
+  id: Small,
+  skills: List<Talent>,
+  capacity: Small,
+  rest: Small,
+  answer_within: Positive? = none,
+}
 
 data RequestPlan {
   id: RequestId,
@@ -26,13 +33,14 @@ type Step =
   | set_reserve(Talents, Small)
   | add_request(RequestPlan, Small)  // With how long it has already waited.
   | finish(RequestId, Small?)        // With who reports it, or none for whoever is carrying it.
+  | accept(RequestId, Small?)
   | cancel(RequestId)
   | advance(Small)
   | set_clock_back
   | assign
 
 data Worker { plan: AgentPlan, is_paused: Bool = false, rest_ends: List<Int> = [] }
-data Job { plan: RequestPlan, since: Int, worker: Small? = none }
+data Job { plan: RequestPlan, since: Int, worker: Small? = none, lapses_at: Int? = none }
 
 data Kept { skills: Set<Talent>, places: Int }
 
@@ -98,6 +106,7 @@ fn Model.line(self) -> List<Job> {
 }
 
 fn Model.assign(edit self) -> Text {
+  now = @now
   var made = List<Text>()
   loop {
     line = @line()
@@ -110,7 +119,9 @@ fn Model.assign(edit self) -> Text {
 
     chosen = ranked[0]
     for edit other in @jobs {
-      if other.plan.id == job.plan.id { other.worker = chosen.plan.id }
+      if other.plan.id != job.plan.id { continue }
+      other.worker = chosen.plan.id
+      other.lapses_at = chosen.plan.answer_within.map(wait => now + wait)
     }
 
     @workers.retain(worker => worker.plan.id != chosen.plan.id)
@@ -121,9 +132,13 @@ fn Model.assign(edit self) -> Text {
   made.join(" ")
 }
 
+fn Model.has_lapsed(self, job: Job) -> Bool { job.lapses_at is some(end) and @now >= end }
+
 fn Model.next_deadline(self) -> Int? {
+  if @jobs.any(job => @has_lapsed(job)) { return @now }
   if @line().any(job => @workers.any(worker => @suits(worker, job))) { return @now }
   var ends = @workers.filter_map(worker => worker.rest_ends.max())
+  ends += @jobs.filter_map(job => job.lapses_at)
   for job in @line() {
     for (_, wait) in job.plan.preferred { ends.push(job.since + wait) }
     if job.plan.overflow_after is some(wait) { ends.push(job.since + wait) }
@@ -144,6 +159,10 @@ fn Model.reporter(self, job_id: Int, named: Small?) -> Int {
   named else @job(job_id)?.worker else 0
 }
 
+fn Model.may_answer(self, job_id: Int, named: Small?) -> Bool {
+  @job(job_id) is some(job) and job.worker == @reporter(job_id, named) and not @has_lapsed(job)
+}
+
 // Takes a step other than assigning, and returns whether it was allowed.
 fn Model.apply(edit self, step: Step) -> Bool {
   match step {
@@ -158,7 +177,7 @@ fn Model.apply(edit self, step: Step) -> Bool {
       if @worker(id) is none { return false }
       @workers.retain(worker => worker.plan.id != id)
       for edit job in @jobs {
-        if job.worker == id { job.worker = none }
+        if job.worker == id { job = Job { ..job, worker: none, lapses_at: none } }
       }
     }
     :set_paused(id, is_paused) => {
@@ -176,10 +195,15 @@ fn Model.apply(edit self, step: Step) -> Bool {
     :finish(id, named) => {
       now = @now
       worker_id = @reporter(id, named)
-      if @job(id)?.worker != worker_id { return false }
+      if @job(id)?.worker != worker_id or @job(id)?.lapses_at is not none { return false }
       edit worker = @worker(worker_id) else panic("a job's worker is in the model")
       if worker.plan.rest > 0 { worker.rest_ends.push(now + worker.plan.rest) }
       @jobs.retain(job => job.plan.id != id)
+    }
+    :accept(id, named) => {
+      if not @may_answer(id, named) { return false }
+      edit job = @job(id) else panic("it has a worker")
+      job.lapses_at = none
     }
     :cancel(id) => {
       if @job(id) is none { return false }
@@ -196,8 +220,13 @@ fn Model.apply(edit self, step: Step) -> Bool {
 fn names(talents: [Talent]) -> List<Text> { talents.map(talent => Text(talent.name)) }
 
 fn agent_of(plan: AgentPlan) -> Agent {
-  skills = Set.of(names(plan.skills))
-  Agent { id: "{plan.id}", skills, capacity: plan.capacity, rest: plan.rest * 1s }
+  Agent {
+    id: "{plan.id}",
+    skills: Set.of(names(plan.skills)),
+    capacity: plan.capacity,
+    rest: plan.rest * 1s,
+    answer_within: plan.answer_within.map(seconds => seconds * 1s),
+  }
 }
 
 fn request_of(plan: RequestPlan) -> Request {
@@ -221,6 +250,7 @@ fn apply_to_room(edit room: Room, step: Step, model: Model) {
     :set_reserve(skills, places) => room.set_reserve(names(skills), places)
     :add_request(plan, waited) => room.add_request(request_of(plan), at(model.now - waited))
     :finish(id, named) => _ = room.finish("{id}", "{model.reporter(id, named)}", at(model.now))
+    :accept(id, named) => room.accept("{id}", "{model.reporter(id, named)}", at(model.now))
     :cancel(id) => _ = room.cancel("{id}")
     :advance(_) | :set_clock_back | :assign => {}
   }
@@ -248,13 +278,14 @@ fn expect_true_explanation(room: Room, model: Model, job: Job) {
   }
 }
 
-// Nothing can be served before the next deadline, whether or not the caller has just assigned.
+// Nothing can be served or lapses before the next deadline, whether or not the caller has just
+// assigned.
 fn expect_quiet_until_deadline(room: Room, model: Model) {
   var later = copy model
   end = room.next_deadline(at(model.now))?.seconds() else model.now + 20
   for now in model.now..end {
     later.now = now
-    expect later.assign() == ""
+    expect later.assign() == "" and not later.jobs.any(job => later.has_lapsed(job))
   }
 }
 
@@ -280,6 +311,7 @@ fn expect_same_requests(room: Room, model: Model) {
       expect ticket?.request == request_of(job.plan)
       expect ticket?.since == at(job.since)
       expect ticket?.agent == job.worker.map(worker_id => "{worker_id}")
+      expect ticket?.lapses_at == job.lapses_at.map(end => at(end))
     } else {
       expect ticket is none
     }
@@ -294,7 +326,8 @@ fn expect_agreement(steps: [Step]) {
     expect is_allowed == model.apply(step)
     if step is :assign {
       expect assigned(edit room, at(model.now)) == model.assign()
-      expect room.next_deadline(at(model.now)) != at(model.now)
+      has_lapsed_offer = model.jobs.any(job => model.has_lapsed(job))
+      expect (room.next_deadline(at(model.now)) == at(model.now)) == has_lapsed_offer
     }
 
     expect_quiet_until_deadline(room, model)
@@ -346,8 +379,28 @@ fn draw_step(edit rng: random.Rng) -> Step {
   }
 }
 
+// Most agents have an answer time on such a day, and a third of its steps are about offers.
+fn draw_step_with_offers(edit rng: random.Rng) -> Step {
+  id = rng.below(8)
+  named: Small? = if rng.below(4) == 0 { rng.below(4) } else { none }
+  match rng.below(12) {
+    0..=3 => :accept(id, named)
+    else => match draw_step(edit rng) {
+      :set_agent(plan) => :set_agent(AgentPlan { ..plan, answer_within: draw_positive(edit rng) })
+      step => step
+    }
+  }
+}
+
+fn draw_positive(edit rng: random.Rng) -> Positive? { Positive.of(rng.below(4)) }
+
 // Generated lists of steps are short, and seldom fill a room.
 test "a room agrees with the model over a long, busy day" (seed: u64) {
   var rng = random.new(seed)
   expect_agreement(List.filled_by(300, _ => draw_step(edit rng)))
+}
+
+test "a room agrees with the model over a long day of offers" (seed: u64) {
+  var rng = random.new(seed)
+  expect_agreement(List.filled_by(400, _ => draw_step_with_offers(edit rng)))
 }

@@ -1,0 +1,76 @@
+import waitingroom { Agent, AnswerTime, Room }
+import ./helpers { accept, agent, ask, assigned, at, billing_agent, finish, room_of, why }
+
+// Bo is more versatile, so r1 is offered to Ann, until 20 s.
+fn ringing_desk() -> Room {
+  var room = room_of([billing_agent("Ann"), billing_agent("Bo", "tech")])
+  ask(edit room, "r1", 0)
+  expect assigned(edit room) == "r1:Ann"
+  room
+}
+
+test "an offer has to be accepted, by its own agent, before it can be finished" {
+  var room = ringing_desk()
+  expect room.ticket("r1")?.lapses_at == at(20)
+  expect room.next_deadline(at(0)) == at(20)
+  expect finish(edit room, "r1", "Ann", 5) == "request r1 hasn't been accepted"
+  expect accept(edit room, "r1", "Bo", 5) == "request r1 isn't with agent Bo"
+
+  expect accept(edit room, "r1", "Ann", 19) == "ok"
+  expect room.ticket("r1")?.lapses_at is none
+  expect room.next_deadline(at(19)) is none
+  expect accept(edit room, "r1", "Ann", 25) == "ok"
+  expect finish(edit room, "r1", "Ann", 30) == "ok"
+}
+
+test "an offer lapses at the very moment that its time has passed, and keeps its place" {
+  var room = ringing_desk()
+  expect room.next_deadline(at(20) - 1us) == at(20)
+  expect accept(edit room, "r1", "Ann", 20) == "the offer of request r1 has lapsed"
+  expect room.next_deadline(at(25)) == at(25)
+  expect assigned(edit room, at(25)) == ""
+  expect room.carried_by("Ann") == ["r1"]
+}
+
+test "a lapse comes last among the reasons for a refusal" {
+  var room = ringing_desk()
+  ask(edit room, "r2", 0)
+  expect accept(edit room, "r3", "Ann", 30) == "there is no request r3"
+  expect accept(edit room, "r2", "Ann", 30) == "request r2 hasn't been given to an agent"
+  expect accept(edit room, "r1", "Cy", 30) == "request r1 isn't with agent Cy"
+  expect finish(edit room, "r1", "Bo", 30) == "request r1 isn't with agent Bo"
+  expect finish(edit room, "r1", "Ann", 30) == "request r1 hasn't been accepted"
+}
+
+test "an agent with no answer time has accepted at once" {
+  var room = room_of([agent("Ann", "billing")])
+  ask(edit room, "r1", 0)
+  expect assigned(edit room) == "r1:Ann"
+  room.set_agent(billing_agent("Ann"))
+  expect room.ticket("r1")?.lapses_at is none
+  expect accept(edit room, "r1", "Ann", 99) == "ok"
+  expect finish(edit room, "r1", "Ann", 99) == "ok"
+}
+
+test "a rest, a pause or an update leaves an offer standing" {
+  var room = room_of([Agent { ..billing_agent("Ann"), capacity: 2, rest: 60s }])
+  for id in ["r1", "r2", "r3"] { ask(edit room, id, 0) }
+  expect assigned(edit room) == "r1:Ann r2:Ann"
+  expect why(room, "r3") == "Ann is full"
+  expect accept(edit room, "r1", "Ann", 1) == "ok"
+  expect finish(edit room, "r1", "Ann", 2) == "ok"
+  room.pause("Ann")
+  room.set_agent(agent("Ann", "tech"))
+  expect room.next_deadline(at(2)) == at(20)
+  expect accept(edit room, "r2", "Ann", 19) == "ok"
+}
+
+test "removing an agent ends its offer" {
+  var room = ringing_desk()
+  room.pause("Bo")
+  expect room.remove_agent("Ann") == ["r1"]
+  expect room.ticket("r1")?.lapses_at is none
+  expect room.next_deadline(at(30)) is none
+}
+
+expect AnswerTime.of(0s) is none and AnswerTime.of(1us) is not none
