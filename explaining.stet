@@ -24,6 +24,7 @@ pub type Obstacle =
   // With the reserve's skills, sorted, and the time at which the request overflows, if it ever
   // does.
   | reserved(Reserve, Moment?)
+  | passed(Moment)  // With the end of the retry wait.
 
 // Says why a request is waiting. Returns none if no waiting request has this id.
 pub fn Room.explain(self, request_id: Str, now: Moment) -> Explanation? {
@@ -126,7 +127,9 @@ fn Room.obstacles_for(
     }
   }
 
-  obstacles + @reserves_in_the_way(ticket, seat, holds, now)
+  obstacles += @reserves_in_the_way(ticket, seat, holds, now)
+  if ticket.passed_until(seat.agent.id, now) is some(end) { obstacles.push(:passed(end)) }
+  obstacles
 }
 
 // An agent with no free place has none that a reserve could be holding, so it gets none of these.
@@ -200,6 +203,7 @@ Obstacle is Shown {
       :lacks_preferred(skill, end) => "lacks {skill} (preferred until {end})"
       :reserved(skills, some(end)) => "is reserved for {skills.join(" or ")} until {end}"
       :reserved(skills, none) => "is reserved for {skills.join(" or ")}"
+      :passed(end) => "passed on it until {end}"
     }
   }
 }

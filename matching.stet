@@ -195,6 +195,7 @@ fn best_seat(free_seats: [read Seat], holds: Holds, ticket: Ticket, now: Moment)
     if best is some(rival) and rival.agent.skills.size < skills.size { continue }
     if not ticket.accepts(skills, now) { continue }
     if ticket.is_kept_from(seat.agent, holds, now) { continue }
+    if ticket.passed_until(seat.agent.id, now) is not none { continue }
     if best is some(rival) and rank(rival, waits) <= rank(seat, waits) { continue }
     best = seat
   }

@@ -1,4 +1,4 @@
-// Lets an agent answer an offer.
+// Lets an agent answer an offer, and moves on when it doesn't take the request.
 
 part of waitingroom
 
@@ -8,4 +8,23 @@ pub fn Room.accept(edit self, request_id: Str, agent_id: Str, now: Moment) fails
   ticket = @carried_ticket(request_id, agent_id)
   if ticket.has_lapsed(now) { fail Refusal.offer_lapsed(request_id) }
   @tickets[request_id].lapses_at = none
+}
+
+// Puts a request back in its old place in line, and keeps it from that agent for its retry wait. An
+// agent may decline an offer that hasn't lapsed, or a request that it has accepted.
+pub fn Room.decline(edit self, request_id: Str, agent_id: Str, now: Moment) fails Refusal {
+  ticket = @carried_ticket(request_id, agent_id)
+  if ticket.has_lapsed(now) { fail Refusal.offer_lapsed(request_id) }
+  @pass_on(request_id, agent_id, now)
+}
+
+fn Room.pass_on(edit self, request_id: Str, agent_id: Str, now: Moment) {
+  proved require @tickets.get(request_id)?.agent == agent_id
+
+  edit ticket = @tickets[request_id]
+  ticket.return_to_line()
+
+  // A retry wait is never cut short, even if the clock has been set back.
+  ticket.passes[agent_id] = max(now, ticket.passes.get(agent_id) else now)
+  @seats[agent_id].load -= 1
 }

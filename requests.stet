@@ -7,6 +7,7 @@ pub data Request {
   required: List<Skill> = [],
   preferred: List<Preference> = [],
   overflow_after: Wait? = none,  // How long it waits before it may break a reserve, if it ever may.
+  retry_after: Wait = 60s,       // How long it's kept from an agent who has passed on it.
 }
 
 // A skill that is as good as required until the request has waited for the given time.
@@ -30,6 +31,7 @@ pub type Ticket {
   pub readonly since: Moment,              // When it began to wait.
   pub readonly agent: Text? = none,        // Who is carrying it. This is none while it waits.
   pub readonly lapses_at: Moment? = none,  // This is none unless it's an unaccepted offer.
+  passes: Map<Text, Moment> = Map(),       // When each agent who has passed on it last did so.
   turn: Int,
 }
 
@@ -40,6 +42,12 @@ fn Ticket.place_in_line(self) -> (Moment, Int) { (@since, @turn) }
 fn Ticket.has_waited(self, wait: Wait, now: Moment) -> Bool { now - @since >= wait }
 
 fn Ticket.has_lapsed(self, now: Moment) -> Bool { @lapses_at is some(end) and end <= now }
+
+// When the agent's retry wait ends, if it has passed on the request and that wait isn't over.
+fn Ticket.passed_until(self, agent_id: Str, now: Moment) -> Moment? {
+  passed_at = try @passes.get(agent_id)
+  if now - passed_at >= @request.retry_after { none } else { passed_at + @request.retry_after }
+}
 
 // Ends its time with an agent, and any offer. It still has its place in line.
 fn Ticket.return_to_line(edit self) {

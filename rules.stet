@@ -14,6 +14,11 @@ spec fn has_preferred(agent: Agent, ticket: Ticket, now: Moment) -> Bool {
   }
 }
 
+// The agent has passed on the request, and that retry wait isn't over.
+spec fn is_in_retry_wait(ticket: Ticket, agent_id: Str, now: Moment) -> Bool {
+  ticket.passes.get(agent_id) is some(passed_at) and now - passed_at < ticket.request.retry_after
+}
+
 spec fn is_free(seat: Seat, now: Moment) -> Bool {
   seat.load < seat.agent.capacity
     and not seat.is_paused
@@ -336,6 +341,8 @@ spec fn Room.is_true_obstacle(
         and not is_entitled(ticket, reserve, now)
         and end == overflow_time(ticket)
     }
+    :passed(end) =>
+      is_in_retry_wait(ticket, seat.agent.id, now) and retry_time(ticket, seat.agent.id) == end
   }
 }
 
@@ -363,6 +370,14 @@ spec fn is_preferred_until(ticket: Ticket, skill: Skill, end: Moment, now: Momen
 
 spec fn overflow_time(ticket: Ticket) -> Moment? {
   if ticket.request.overflow_after is some(wait) { ticket.since + wait } else { none }
+}
+
+spec fn retry_time(ticket: Ticket, agent_id: Str) -> Moment? {
+  if ticket.passes.get(agent_id) is some(passed_at) {
+    passed_at + ticket.request.retry_after
+  } else {
+    none
+  }
 }
 
 // A caller who sleeps until the deadline doesn't sleep past this time.

@@ -4,8 +4,8 @@ part of waitingroom
 
 // Returns when to call assign next. That's now if a request can be served already, since a wait may
 // have ended after the caller last assigned, or if an offer has lapsed. Otherwise it's the next
-// time at which a rest ends, an offer lapses, or a waiting request drops a preference or overflows.
-// Until then, assigning is only useful if the room has been changed.
+// time at which a rest ends, an offer lapses, or a waiting request drops a preference, overflows or
+// ends a retry wait. Until then, assigning is only useful if the room has been changed.
 pub fn Room.next_deadline(self, now: Moment) -> Moment? {
   claim if @can_serve_any(now) { result == now } else { @is_next_expiry(result, now) }
 
@@ -47,6 +47,7 @@ fn Ticket.next_expiry(self, now: Moment) -> Moment? {
 
   var next = sooner(none, @overflows_at(), now)
   for wish in @request.preferred { next = sooner(next, @since + wish.drop_after, now) }
+  for _, passed_at in @passes { next = sooner(next, passed_at + @request.retry_after, now) }
   next
 }
 

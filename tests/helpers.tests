@@ -40,6 +40,11 @@ pub fn accept(edit room: Room, request_id: Str, agent_id: Str, second: Int) -> T
   "ok"
 }
 
+pub fn decline(edit room: Room, request_id: Str, agent_id: Str, second: Int) -> Text {
+  room.decline(request_id, agent_id, at(second)) catch refusal { return "{refusal}" }
+  "ok"
+}
+
 pub fn finish(edit room: Room, request_id: Str, agent_id: Str, second: Int) -> Text {
   _ = room.finish(request_id, agent_id, at(second)) catch refusal { return "{refusal}" }
   "ok"

@@ -24,6 +24,7 @@ data RequestPlan {
   required: List<Talent>,
   preferred: List<(Talent, Small)>,
   overflow_after: Small?,
+  retry_after: Small = 3,
 }
 
 type Step =
@@ -34,13 +35,21 @@ type Step =
   | add_request(RequestPlan, Small)  // With how long it has already waited.
   | finish(RequestId, Small?)        // With who reports it, or none for whoever is carrying it.
   | accept(RequestId, Small?)
+  | decline(RequestId, Small?)
   | cancel(RequestId)
   | advance(Small)
   | set_clock_back
   | assign
 
 data Worker { plan: AgentPlan, is_paused: Bool = false, rest_ends: List<Int> = [] }
-data Job { plan: RequestPlan, since: Int, worker: Small? = none, lapses_at: Int? = none }
+
+data Job {
+  plan: RequestPlan,
+  since: Int,
+  worker: Small? = none,
+  lapses_at: Int? = none,
+  retries: List<(Small, Int)> = [],  // Every pass, with its worker and the end of its wait.
+}
 
 data Kept { skills: Set<Talent>, places: Int }
 
@@ -71,7 +80,18 @@ fn Model.is_reserved(self, kept: Kept, worker: Worker, job: Job) -> Bool {
   left < kept.places
 }
 
+fn Job.retry_end(self, worker_id: Int) -> Int? {
+  @retries.filter(retry => retry.0 == worker_id).map(retry => retry.1).max()
+}
+
+fn Job.pass(edit self, now: Int) {
+  @retries.push((@worker else panic("it has a worker"), now + @plan.retry_after))
+  @worker = none
+  @lapses_at = none
+}
+
 fn Model.suits(self, worker: Worker, job: Job) -> Bool {
+  if job.retries.any(((id, end)) => id == worker.plan.id and @now < end) { return false }
   skills = worker.plan.skills
   waited = @now - job.since
   needed = job.plan.required + job.plan.preferred.filter(p => waited < p.1).map(p => p.0)
@@ -98,6 +118,7 @@ fn Model.obstacles(self, worker: Worker, job: Job) -> List<Obstacle> {
     }
   }
 
+  if job.retry_end(worker.plan.id) is some(end) and @now < end { obstacles.push(:passed(at(end))) }
   obstacles
 }
 
@@ -142,6 +163,7 @@ fn Model.next_deadline(self) -> Int? {
   for job in @line() {
     for (_, wait) in job.plan.preferred { ends.push(job.since + wait) }
     if job.plan.overflow_after is some(wait) { ends.push(job.since + wait) }
+    ends += job.retries.filter_map(((id, _)) => job.retry_end(id))
   }
 
   ends.filter(end => end > @now).min()
@@ -205,6 +227,12 @@ fn Model.apply(edit self, step: Step) -> Bool {
       edit job = @job(id) else panic("it has a worker")
       job.lapses_at = none
     }
+    :decline(id, named) => {
+      if not @may_answer(id, named) { return false }
+      now = @now
+      edit job = @job(id) else panic("it has a worker")
+      job.pass(now)
+    }
     :cancel(id) => {
       if @job(id) is none { return false }
       @jobs.retain(job => job.plan.id != id)
@@ -235,6 +263,7 @@ fn request_of(plan: RequestPlan) -> Request {
     required: names(plan.required),
     preferred: plan.preferred.map(((skill, seconds)) => wish(skill.name, seconds * 1s)),
     overflow_after: plan.overflow_after.map(seconds => seconds * 1s),
+    retry_after: plan.retry_after * 1s,
   }
 }
 
@@ -251,6 +280,7 @@ fn apply_to_room(edit room: Room, step: Step, model: Model) {
     :add_request(plan, waited) => room.add_request(request_of(plan), at(model.now - waited))
     :finish(id, named) => _ = room.finish("{id}", "{model.reporter(id, named)}", at(model.now))
     :accept(id, named) => room.accept("{id}", "{model.reporter(id, named)}", at(model.now))
+    :decline(id, named) => room.decline("{id}", "{model.reporter(id, named)}", at(model.now))
     :cancel(id) => _ = room.cancel("{id}")
     :advance(_) | :set_clock_back | :assign => {}
   }
@@ -384,9 +414,12 @@ fn draw_step_with_offers(edit rng: random.Rng) -> Step {
   id = rng.below(8)
   named: Small? = if rng.below(4) == 0 { rng.below(4) } else { none }
   match rng.below(12) {
-    0..=3 => :accept(id, named)
+    0 | 1 => :accept(id, named)
+    2 | 3 => :decline(id, named)
     else => match draw_step(edit rng) {
       :set_agent(plan) => :set_agent(AgentPlan { ..plan, answer_within: draw_positive(edit rng) })
+      :add_request(plan, waited) =>
+        :add_request(RequestPlan { ..plan, retry_after: rng.below(4) }, waited)
       step => step
     }
   }
