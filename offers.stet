@@ -18,6 +18,20 @@ pub fn Room.decline(edit self, request_id: Str, agent_id: Str, now: Moment) fail
   @pass_on(request_id, agent_id, now)
 }
 
+// Takes back every offer that has lapsed, as if its agent had declined it now. Returns each request
+// with that agent, in the order of the line. Call this before assigning, since a lapsed offer keeps
+// its place until then.
+pub fn Room.take_back(edit self, now: Moment) -> List<Assignment> {
+  var taken_back = List<Assignment>()
+  for id in @requests_where(ticket => ticket.has_lapsed(now)) {
+    agent_id: Text = @tickets[id].agent else panic("an offer has an agent")
+    @pass_on(id, agent_id, now)
+    taken_back.push(Assignment { request: id, agent: agent_id })
+  }
+
+  taken_back
+}
+
 fn Room.pass_on(edit self, request_id: Str, agent_id: Str, now: Moment) {
   proved require @tickets.get(request_id)?.agent == agent_id
 

@@ -88,14 +88,16 @@ spec fn is_ahead(ticket: Ticket, other: Ticket) -> Bool {
   ticket.since < other.since or (ticket.since == other.since and ticket.turn < other.turn)
 }
 
-// These are the requests that the agent carries, or with none, those that are waiting. Each is
-// listed once, and in order.
+// These are the requests that the agent carries, or with none, those that are waiting.
 spec fn Room.is_line_of(self, agent_id: Str?, ids: [Text]) -> Bool {
-  (every id in ids {
-    @tickets.get(id) is some(ticket) and ticket.agent == agent_id
-  })
+  @is_line_where(ticket => ticket.agent == agent_id, ids)
+}
+
+// These are just the wanted requests. Each is listed once, and in order.
+spec fn Room.is_line_where(self, is_wanted: pure fn(Ticket) -> Bool, ids: [Text]) -> Bool {
+  (every id in ids { @tickets.get(id) is some(ticket) and is_wanted(ticket) })
     and (every id, ticket in @tickets {
-      if ticket.agent == agent_id { ids.has(id) }
+      if is_wanted(ticket) { ids.has(id) }
     })
     and every j in 0..ids.size {
       every i in 0..j {

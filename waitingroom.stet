@@ -325,18 +325,18 @@ pub fn Room.ticket(self, request_id: Str) -> read Ticket? {
 pub fn Room.waiting(self) -> List<Text> {
   claim @is_line_of(none, result)
 
-  @requests_with(none)
+  @requests_where(ticket => ticket.agent is none)
 }
 
 // Returns the ids of the requests that an agent is carrying, in the order that they began to wait.
 pub fn Room.carried_by(self, agent_id: Str) -> List<Text> {
   claim @is_line_of(agent_id, result)
 
-  @requests_with(agent_id)
+  @requests_where(ticket => ticket.agent == agent_id)
 }
 
-fn Room.requests_with(self, agent_id: Str?) -> List<Text> {
-  claim @is_line_of(agent_id, result)
+fn Room.requests_where(self, is_wanted: pure fn(Ticket) -> Bool) -> List<Text> {
+  claim @is_line_where(is_wanted, result)
 
   var line = List<((Moment, Int), Text)>()
   for id, ticket in @tickets {
@@ -346,14 +346,14 @@ fn Room.requests_with(self, agent_id: Str?) -> List<Text> {
     }
 
     invariant every other, t in @tickets {
-      _rest.has(other) or t.agent != agent_id or line.any(entry => entry.1 == other)
+      _rest.has(other) or not is_wanted(t) or line.any(entry => entry.1 == other)
     }
 
     invariant every j in 0..line.size {
       every i in 0..j { line[i].1 != line[j].1 }
     }
 
-    if ticket.agent == agent_id { line.push((ticket.place_in_line(), id)) }
+    if is_wanted(ticket) { line.push((ticket.place_in_line(), id)) }
   }
 
   line.sort_by(((place, _)) => place)

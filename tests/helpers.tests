@@ -25,6 +25,11 @@ pub fn assigned(edit room: Room, now: Moment = at(0)) -> Text {
   room.assign(now).map(made => "{made.request}:{made.agent}").join(" ")
 }
 
+// Takes back the lapsed offers, and describes them in the same way.
+pub fn taken_back(edit room: Room, second: Int) -> Text {
+  room.take_back(at(second)).map(offer => "{offer.request}:{offer.agent}").join(" ")
+}
+
 pub fn why(room: Room, id: Str, now: Moment = at(0)) -> Text {
   "{room.explain(id, now) else return "not waiting"}"
 }

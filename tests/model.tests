@@ -36,6 +36,7 @@ type Step =
   | finish(RequestId, Small?)        // With who reports it, or none for whoever is carrying it.
   | accept(RequestId, Small?)
   | decline(RequestId, Small?)
+  | take_back
   | cancel(RequestId)
   | advance(Small)
   | set_clock_back
@@ -155,6 +156,10 @@ fn Model.assign(edit self) -> Text {
 
 fn Model.has_lapsed(self, job: Job) -> Bool { job.lapses_at is some(end) and @now >= end }
 
+fn Model.lapsed_offers(self) -> List<Job> {
+  @jobs.filter(job => @has_lapsed(job)).sorted_by(job => job.since)
+}
+
 fn Model.next_deadline(self) -> Int? {
   if @jobs.any(job => @has_lapsed(job)) { return @now }
   if @line().any(job => @workers.any(worker => @suits(worker, job))) { return @now }
@@ -233,6 +238,13 @@ fn Model.apply(edit self, step: Step) -> Bool {
       edit job = @job(id) else panic("it has a worker")
       job.pass(now)
     }
+    :take_back => {
+      now = @now
+      for offer in @lapsed_offers() {
+        edit job = @job(offer.plan.id) else panic("it has lapsed")
+        job.pass(now)
+      }
+    }
     :cancel(id) => {
       if @job(id) is none { return false }
       @jobs.retain(job => job.plan.id != id)
@@ -281,6 +293,11 @@ fn apply_to_room(edit room: Room, step: Step, model: Model) {
     :finish(id, named) => _ = room.finish("{id}", "{model.reporter(id, named)}", at(model.now))
     :accept(id, named) => room.accept("{id}", "{model.reporter(id, named)}", at(model.now))
     :decline(id, named) => room.decline("{id}", "{model.reporter(id, named)}", at(model.now))
+    :take_back => {
+      offers = room.take_back(at(model.now)).map(offer => (offer.request, some(offer.agent)))
+      expect offers
+        == model.lapsed_offers().map(job => ("{job.plan.id}", job.worker.map(id => "{id}")))
+    }
     :cancel(id) => _ = room.cancel("{id}")
     :advance(_) | :set_clock_back | :assign => {}
   }
@@ -409,13 +426,15 @@ fn draw_step(edit rng: random.Rng) -> Step {
   }
 }
 
-// Most agents have an answer time on such a day, and a third of its steps are about offers.
+// Most agents have an answer time on such a day, and many of its steps are about offers.
 fn draw_step_with_offers(edit rng: random.Rng) -> Step {
   id = rng.below(8)
   named: Small? = if rng.below(4) == 0 { rng.below(4) } else { none }
   match rng.below(12) {
     0 | 1 => :accept(id, named)
-    2 | 3 => :decline(id, named)
+    2 => :decline(id, named)
+    3 => :take_back
+    4 => :advance(1)
     else => match draw_step(edit rng) {
       :set_agent(plan) => :set_agent(AgentPlan { ..plan, answer_within: draw_positive(edit rng) })
       :add_request(plan, waited) =>

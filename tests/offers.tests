@@ -1,5 +1,7 @@
 import waitingroom { Agent, AnswerTime, Room }
-import ./helpers { accept, agent, ask, assigned, at, billing_agent, finish, room_of, why }
+import ./helpers {
+  accept, agent, ask, assigned, at, billing_agent, decline, finish, room_of, taken_back, why,
+}
 
 // Bo is more versatile, so r1 is offered to Ann, until 20 s.
 fn ringing_desk() -> Room {
@@ -16,20 +18,41 @@ test "an offer has to be accepted, by its own agent, before it can be finished" 
   expect finish(edit room, "r1", "Ann", 5) == "request r1 hasn't been accepted"
   expect accept(edit room, "r1", "Bo", 5) == "request r1 isn't with agent Bo"
 
+  expect taken_back(edit room, 19) == ""
   expect accept(edit room, "r1", "Ann", 19) == "ok"
   expect room.ticket("r1")?.lapses_at is none
   expect room.next_deadline(at(19)) is none
   expect accept(edit room, "r1", "Ann", 25) == "ok"
+  expect taken_back(edit room, 30) == ""
   expect finish(edit room, "r1", "Ann", 30) == "ok"
 }
 
-test "an offer lapses at the very moment that its time has passed, and keeps its place" {
+test "an offer lapses on the very moment, and keeps its place until it's taken back" {
   var room = ringing_desk()
   expect room.next_deadline(at(20) - 1us) == at(20)
   expect accept(edit room, "r1", "Ann", 20) == "the offer of request r1 has lapsed"
+  expect decline(edit room, "r1", "Ann", 20) == "the offer of request r1 has lapsed"
   expect room.next_deadline(at(25)) == at(25)
   expect assigned(edit room, at(25)) == ""
   expect room.carried_by("Ann") == ["r1"]
+
+  expect taken_back(edit room, 25) == "r1:Ann"
+  expect assigned(edit room, at(25)) == "r1:Bo"
+  expect room.next_deadline(at(25)) == at(45)
+  expect accept(edit room, "r1", "Ann", 26) == "request r1 isn't with agent Ann"
+}
+
+test "offers are taken back in the order of the line, and retry waits count from then" {
+  var room = room_of([Agent { ..billing_agent("Ann"), capacity: 4, rest: 99s }])
+  for (id, since, offered) in [("c", 2, 5), ("a", 0, 6), ("b", 1, 7), ("d", 0, 20)] {
+    ask(edit room, id, since)
+    expect assigned(edit room, at(offered)) == "{id}:Ann"
+  }
+
+  expect taken_back(edit room, 30) == "a:Ann b:Ann c:Ann"
+  expect room.waiting() == ["a", "b", "c"]
+  expect room.carried_by("Ann") == ["d"]
+  expect why(room, "a", at(30)) == "Ann passed on it until 1970-01-01T00:01:30.000Z"
 }
 
 test "a lapse comes last among the reasons for a refusal" {
