@@ -3,6 +3,7 @@
 part of waitingroom
 
 pub type AnswerTime = Duration where it > 0s
+pub type MissLimit = Int where it > 0
 
 pub data Agent {
   id: Text,
@@ -12,6 +13,7 @@ pub data Agent {
 
   // How long it has to accept each request. Without this, it accepts each one at once.
   answer_within: AnswerTime? = none,
+  miss_limit: MissLimit? = none,  // How many misses in a row pause it, if any do.
 }
 
 // An agent in a room.
@@ -20,7 +22,8 @@ pub type Seat {
   pub readonly load: Size = 0,  // How many requests it's carrying.
   pub readonly is_paused: Bool = false,
   pub readonly rests_until: Moment? = none,  // When its latest rest ends, which may be in the past.
-  last_turn: Int,                            // When it joined, or was last given a request.
+  pub readonly misses: Size = 0,  // Offers taken back since it last answered or was resumed.
+  last_turn: Int,  // When it joined, or was last given a request.
 }
 
 fn Seat.is_resting(self, now: Moment) -> Bool { @rests_until is some(end) and now < end }
@@ -36,4 +39,9 @@ fn Seat.start_rest(edit self, now: Moment) {
   if @agent.rest == 0s { return }
   end = now + @agent.rest
   if not @is_resting(end) { @rests_until = end }
+}
+
+fn Seat.count_miss(edit self) {
+  @misses += 1
+  if @agent.miss_limit is some(limit) and @misses >= limit { @is_paused = true }
 }

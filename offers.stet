@@ -7,7 +7,9 @@ part of waitingroom
 pub fn Room.accept(edit self, request_id: Str, agent_id: Str, now: Moment) fails Refusal {
   ticket = @carried_ticket(request_id, agent_id)
   if ticket.has_lapsed(now) { fail Refusal.offer_lapsed(request_id) }
+  if ticket.lapses_at is none { return }
   @tickets[request_id].lapses_at = none
+  @seats[agent_id].misses = 0
 }
 
 // Puts a request back in its old place in line, and keeps it from that agent for its retry wait. An
@@ -16,16 +18,18 @@ pub fn Room.decline(edit self, request_id: Str, agent_id: Str, now: Moment) fail
   ticket = @carried_ticket(request_id, agent_id)
   if ticket.has_lapsed(now) { fail Refusal.offer_lapsed(request_id) }
   @pass_on(request_id, agent_id, now)
+  @seats[agent_id].misses = 0
 }
 
-// Takes back every offer that has lapsed, as if its agent had declined it now. Returns each request
-// with that agent, in the order of the line. Call this before assigning, since a lapsed offer keeps
-// its place until then.
+// Takes back every offer that has lapsed, which is both a pass and a miss for its agent. Returns
+// each request with that agent, in the order of the line. Call this before assigning, since a
+// lapsed offer keeps its place until then.
 pub fn Room.take_back(edit self, now: Moment) -> List<Assignment> {
   var taken_back = List<Assignment>()
   for id in @requests_where(ticket => ticket.has_lapsed(now)) {
     agent_id: Text = @tickets[id].agent else panic("an offer has an agent")
     @pass_on(id, agent_id, now)
+    @seats[agent_id].count_miss()
     taken_back.push(Assignment { request: id, agent: agent_id })
   }
 

@@ -196,7 +196,7 @@ pub fn Room.pause(edit self, agent_id: Str) fails Refusal {
   seat.is_paused = true
 }
 
-// Ends a pause, but not a rest.
+// Ends a pause, but not a rest, and sets the agent's count of misses to zero.
 pub fn Room.resume(edit self, agent_id: Str) fails Refusal {
   claim if (old @seats).has(agent_id) {
     succeeds and not @seats[agent_id].is_paused
@@ -208,6 +208,7 @@ pub fn Room.resume(edit self, agent_id: Str) fails Refusal {
 
   edit seat = @seats.get(agent_id) else fail Refusal.unknown_agent(agent_id)
   seat.is_paused = false
+  seat.misses = 0
 }
 
 // Adds a request that began to wait at the given time. That's usually now, but a request that was

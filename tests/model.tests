@@ -17,6 +17,7 @@ data AgentPlan {
   capacity: Small,
   rest: Small,
   answer_within: Positive? = none,
+  miss_limit: Positive? = none,
 }
 
 data RequestPlan {
@@ -42,7 +43,7 @@ type Step =
   | set_clock_back
   | assign
 
-data Worker { plan: AgentPlan, is_paused: Bool = false, rest_ends: List<Int> = [] }
+data Worker { plan: AgentPlan, is_paused: Bool = false, rest_ends: List<Int> = [], misses: Int = 0 }
 
 data Job {
   plan: RequestPlan,
@@ -182,6 +183,10 @@ fn Model.carried_by(self, worker_id: Int) -> List<Text> {
 fn Model.worker(self, id: Int) -> edit Worker? { @workers.first_where(w => w.plan.id == id) }
 fn Model.job(self, id: Int) -> edit Job? { @jobs.first_where(job => job.plan.id == id) }
 
+fn Model.carrier(self, job_id: Int) -> edit Worker {
+  @worker(@reporter(job_id, none)) else panic("a job's worker is in the model")
+}
+
 fn Model.reporter(self, job_id: Int, named: Small?) -> Int {
   named else @job(job_id)?.worker else 0
 }
@@ -210,6 +215,7 @@ fn Model.apply(edit self, step: Step) -> Bool {
     :set_paused(id, is_paused) => {
       edit worker = @worker(id) else return false
       worker.is_paused = is_paused
+      if not is_paused { worker.misses = 0 }
     }
     :set_reserve(skills, places) => {
       @reserves.retain(kept => kept.skills != Set.of(skills))
@@ -229,11 +235,13 @@ fn Model.apply(edit self, step: Step) -> Bool {
     }
     :accept(id, named) => {
       if not @may_answer(id, named) { return false }
+      if @job(id)?.lapses_at is not none { @carrier(id).misses = 0 }
       edit job = @job(id) else panic("it has a worker")
       job.lapses_at = none
     }
     :decline(id, named) => {
       if not @may_answer(id, named) { return false }
+      @carrier(id).misses = 0
       now = @now
       edit job = @job(id) else panic("it has a worker")
       job.pass(now)
@@ -241,6 +249,12 @@ fn Model.apply(edit self, step: Step) -> Bool {
     :take_back => {
       now = @now
       for offer in @lapsed_offers() {
+        edit worker = @carrier(offer.plan.id)
+        worker.misses += 1
+        if worker.plan.miss_limit is some(limit) and worker.misses >= limit {
+          worker.is_paused = true
+        }
+
         edit job = @job(offer.plan.id) else panic("it has lapsed")
         job.pass(now)
       }
@@ -266,6 +280,7 @@ fn agent_of(plan: AgentPlan) -> Agent {
     capacity: plan.capacity,
     rest: plan.rest * 1s,
     answer_within: plan.answer_within.map(seconds => seconds * 1s),
+    miss_limit: plan.miss_limit,
   }
 }
 
@@ -344,6 +359,7 @@ fn expect_same_agents(room: Room, model: Model) {
       expect seat?.agent == agent_of(worker.plan)
       expect seat?.load == model.load(worker)
       expect seat?.is_paused == worker.is_paused
+      expect seat?.misses == worker.misses
       expect seat?.rests_until == worker.rest_ends.max().map(end => at(end))
     } else {
       expect seat is none
@@ -436,7 +452,10 @@ fn draw_step_with_offers(edit rng: random.Rng) -> Step {
     3 => :take_back
     4 => :advance(1)
     else => match draw_step(edit rng) {
-      :set_agent(plan) => :set_agent(AgentPlan { ..plan, answer_within: draw_positive(edit rng) })
+      :set_agent(plan) => {
+        answer_within = draw_positive(edit rng)
+        :set_agent(AgentPlan { ..plan, answer_within, miss_limit: draw_positive(edit rng) })
+      }
       :add_request(plan, waited) =>
         :add_request(RequestPlan { ..plan, retry_after: rng.below(4) }, waited)
       step => step

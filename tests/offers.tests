@@ -37,6 +37,7 @@ test "an offer lapses on the very moment, and keeps its place until it's taken b
   expect room.carried_by("Ann") == ["r1"]
 
   expect taken_back(edit room, 25) == "r1:Ann"
+  expect room.seat("Ann")?.misses == 1
   expect assigned(edit room, at(25)) == "r1:Bo"
   expect room.next_deadline(at(25)) == at(45)
   expect accept(edit room, "r1", "Ann", 26) == "request r1 isn't with agent Ann"

@@ -1,0 +1,103 @@
+import waitingroom { Agent, Holdup, MissLimit, Room }
+import ./helpers { accept, ask, assigned, at, billing_agent, decline, room_of, taken_back }
+
+fn ann(miss_limit: MissLimit?, capacity: Size = 1) -> Agent {
+  Agent { ..billing_agent("Ann"), miss_limit, capacity }
+}
+
+fn state(room: Room) -> Text {
+  seat = room.seat("Ann") else return "gone"
+  "{seat.misses} missed{if seat.is_paused { ", paused" } else { "" }}"
+}
+
+// Adds a request, offers it to Ann, and takes it back 20 s later.
+fn miss(edit room: Room, id: Str, second: Int) {
+  ask(edit room, id, second)
+  expect assigned(edit room, at(second)) == "{id}:Ann"
+  expect taken_back(edit room, second + 20) == "{id}:Ann"
+}
+
+test "an agent who reaches its miss limit is paused until it's resumed" {
+  var room = room_of([ann(3, capacity: 2)])
+  for id in ["r1", "r2"] { ask(edit room, id, 0) }
+  expect assigned(edit room) == "r1:Ann r2:Ann"
+  expect taken_back(edit room, 20) == "r1:Ann r2:Ann"
+  expect state(room) == "2 missed"
+
+  miss(edit room, "r3", 20)
+  expect room.explain("r1", at(40))
+    == :held_up([Holdup { agent: "Ann", obstacles: [:paused, :passed(at(80))] }])
+
+  room.resume("Ann")
+  expect state(room) == "0 missed"
+  expect assigned(edit room, at(50)) == ""
+  expect room.next_deadline(at(50)) == at(80)
+  expect assigned(edit room, at(80)) == "r1:Ann r2:Ann"
+}
+
+test "declining sets the count to zero" {
+  var room = room_of([ann(2)])
+  for id in ["r1", "r2", "r3"] { ask(edit room, id, 0) }
+  expect assigned(edit room) == "r1:Ann"
+  expect taken_back(edit room, 20) == "r1:Ann"
+  expect assigned(edit room, at(20)) == "r2:Ann"
+  expect decline(edit room, "r2", "Ann", 25) == "ok"
+  expect assigned(edit room, at(25)) == "r3:Ann"
+  expect taken_back(edit room, 45) == "r3:Ann"
+  expect state(room) == "1 missed"
+  expect room.next_deadline(at(45)) == at(80)
+}
+
+test "canceling a request or removing its agent is neither a pass nor a miss" {
+  var room = room_of([ann(1)])
+  ask(edit room, "r1", 0)
+  expect assigned(edit room) == "r1:Ann"
+  _ = room.cancel("r1")
+  expect taken_back(edit room, 20) == ""
+  expect state(room) == "0 missed"
+
+  ask(edit room, "r2", 20)
+  expect assigned(edit room, at(20)) == "r2:Ann"
+  room.set_agent(Agent { ..ann(1), answer_within: 5s })
+  expect room.next_deadline(at(21)) == at(40)
+  expect room.remove_agent("Ann") == ["r2"]
+  room.set_agent(ann(1))
+  expect assigned(edit room, at(30)) == "r2:Ann"
+}
+
+test "accepting an offer sets the count to zero, but accepting again doesn't" {
+  var room = room_of([ann(none, capacity: 2)])
+  miss(edit room, "r1", 0)
+  ask(edit room, "r2", 20)
+  expect assigned(edit room, at(20)) == "r2:Ann"
+  expect accept(edit room, "r2", "Ann", 20) == "ok"
+  expect state(room) == "0 missed"
+
+  miss(edit room, "r3", 20)
+  expect accept(edit room, "r2", "Ann", 40) == "ok"
+  expect state(room) == "1 missed"
+}
+
+test "an update keeps the count, and a lowered limit waits for the next miss" {
+  var room = room_of([ann(none)])
+  miss(edit room, "r1", 0)
+  miss(edit room, "r2", 20)
+  room.set_agent(ann(1))
+  expect state(room) == "2 missed"
+  miss(edit room, "r3", 40)
+  expect state(room) == "3 missed, paused"
+}
+
+test "answering a later offer doesn't end the pause" {
+  var room = room_of([ann(1, capacity: 2)])
+  for (id, second) in [("r1", 0), ("r2", 10)] {
+    ask(edit room, id, second)
+    expect assigned(edit room, at(second)) == "{id}:Ann"
+  }
+
+  expect taken_back(edit room, 20) == "r1:Ann"
+  expect accept(edit room, "r2", "Ann", 21) == "ok"
+  expect state(room) == "0 missed, paused"
+}
+
+expect MissLimit.of(0) is none and MissLimit.of(1) is not none
