@@ -1,6 +1,6 @@
 // Times a large room: 1,000 agents with 20 skills between them, and 100,000 waiting requests.
 import random
-import waitingroom { Agent, Preference, Request, Room }
+import waitingroom { Agent, AnswerTime, Preference, Request, Room }
 
 const agent_count = 1000
 const request_count = 100_000
@@ -8,11 +8,11 @@ const start = Moment.epoch()
 
 fn draw_skill(edit rng: random.Rng) -> Text { "skill{rng.below(20)}" }
 
-fn crowded_room(capacity: Size, preference_wait: Int) -> Room {
+fn crowded_room(capacity: Size, preference_wait: Int, answer_within: AnswerTime? = none) -> Room {
   var room = Room.new(), rng = random.new(1)
   for n in 0..agent_count {
     skills = Set.of(List.filled_by(1 + rng.below(5), _ => draw_skill(edit rng)))
-    room.set_agent(Agent { id: "agent{n}", skills, capacity })
+    room.set_agent(Agent { id: "agent{n}", skills, capacity, answer_within })
   }
 
   for n in 0..3 { room.set_reserve(["skill{n}"], 10) }
@@ -73,4 +73,10 @@ fn main() {
 
   room = crowded_room(1000, 0)
   timed("assigned to empty the line", () => room.assign(start).size)
+
+  room = crowded_room(1000, 0, answer_within: 20s)
+  timed("offered to empty the line", () => room.assign(start).size)
+  timed("taken back before any has lapsed", () => room.take_back(start).size)
+  timed("taken back when all have lapsed", () => room.take_back(start + 20s).size)
+  timed("offered again, to other agents", () => room.assign(start + 20s).size)
 }
