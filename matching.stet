@@ -26,7 +26,7 @@ pub fn Room.assign(edit self, now: Moment) -> List<Assignment> {
   // Nothing else is touched, and no request is left waiting while an agent suits it.
   claim only_assigned(old self, self)
   claim every id, ticket in old @tickets {
-    @tickets.get(id) == ticket or any made in result { made.request == id }
+    identical(@tickets.get(id), some(ticket)) or any made in result { made.request == id }
   }
 
   claim every _, ticket in @tickets {
@@ -66,7 +66,7 @@ pub fn Room.assign(edit self, now: Moment) -> List<Assignment> {
     }
 
     invariant every id, ticket in old @tickets {
-      @tickets.get(id) == ticket or any made in assignments { made.request == id }
+      identical(@tickets.get(id), some(ticket)) or any made in assignments { made.request == id }
     }
 
     invariant every reserve, places in @reserves {
@@ -207,6 +207,7 @@ fn best_seat(free_seats: [read Seat], holds: Holds, ticket: Ticket, now: Moment)
 spec fn may_go_to(ticket: Ticket, seat: Seat, holds: Holds, now: Moment) -> Bool {
   has_required(seat.agent, ticket.request)
     and has_preferred(seat.agent, ticket, now)
+    and not is_in_retry_wait(ticket, seat.agent.id, now)
     and every reserve in holds_on(holds, seat.agent.id) { is_entitled(ticket, reserve, now) }
 }
 

@@ -216,7 +216,7 @@ fn Ticket.is_kept_from(self, agent: Agent, holds: Holds, now: Moment) -> Bool {
 }
 
 // A kept place is never idle while a caller who needs only the reserve's skills waits, whichever of
-// them it needs, unless another reserve covers the same agents.
+// them it needs, unless another reserve covers the same agents or that agent has passed on it.
 pub proof fn kept_place_serves_any_caller(
   room: Room,
   reserve: Reserve,
@@ -232,5 +232,9 @@ pub proof fn kept_place_serves_any_caller(
   require not (ticket.request.required.is_empty() and ticket.request.preferred.is_empty())
   require every skill in ticket.request.required { reserve.has(skill) }
   require every wish in ticket.request.preferred { reserve.has(wish.skill) }
-  claim if supply(room.seats, reserve, now) > 0 { room.can_serve(ticket, now) }
+  claim every id, seat in room.seats {
+    if supply_of(seat, reserve, now) > 0 and not is_in_retry_wait(ticket, id, now) {
+      room.suits(seat, ticket, now)
+    }
+  }
 }

@@ -19,6 +19,14 @@ spec fn is_in_retry_wait(ticket: Ticket, agent_id: Str, now: Moment) -> Bool {
   ticket.passes.get(agent_id) is some(passed_at) and now - passed_at < ticket.request.retry_after
 }
 
+spec fn is_lapsed(ticket: Ticket, now: Moment) -> Bool {
+  ticket.lapses_at is some(end) and now >= end
+}
+
+spec fn Room.has_lapsed_offer(self, now: Moment) -> Bool {
+  any _, ticket in @tickets { is_lapsed(ticket, now) }
+}
+
 spec fn is_free(seat: Seat, now: Moment) -> Bool {
   seat.load < seat.agent.capacity
     and not seat.is_paused
@@ -64,6 +72,7 @@ spec fn Room.spares_reserves(self, agent: Agent, ticket: Ticket, now: Moment) ->
 spec fn Room.suits(self, seat: Seat, ticket: Ticket, now: Moment) -> Bool {
   has_required(seat.agent, ticket.request)
     and has_preferred(seat.agent, ticket, now)
+    and not is_in_retry_wait(ticket, seat.agent.id, now)
     and is_free(seat, now)
     and @spares_reserves(seat.agent, ticket, now)
 }
@@ -136,6 +145,7 @@ spec fn Room.suits_after(
 ) -> Bool {
   has_required(seat.agent, ticket.request)
     and has_preferred(seat.agent, ticket, now)
+    and not is_in_retry_wait(ticket, seat.agent.id, now)
     and is_free(seat, now)
     and seat.load + given_to(earlier, seat.agent.id) < seat.agent.capacity
     and every reserve, places in @reserves {
@@ -165,13 +175,14 @@ spec fn Room.may_follow(self, earlier: [Assignment], made: Assignment, now: Mome
     }
 }
 
-// The request was waiting, and the agent was free and had the skills.
+// The request was waiting, and the agent was free, had the skills and was in no retry wait for it.
 spec fn was_allowed(before: Room, made: Assignment, now: Moment) -> Bool {
   before.tickets.get(made.request) is some(ticket)
     and before.seats.get(made.agent) is some(seat)
     and ticket.agent is none
     and has_required(seat.agent, ticket.request)
     and has_preferred(seat.agent, ticket, now)
+    and not is_in_retry_wait(ticket, made.agent, now)
     and is_free(seat, now)
 }
 
@@ -207,6 +218,7 @@ spec fn only_assigned(before: Room, after: Room) -> Bool {
         and identical(ticket.request, was.request)
         and ticket.since == was.since
         and ticket.turn == was.turn
+        and identical(ticket.passes, was.passes)
         and (was.agent is none or ticket.agent == was.agent)
     }
 }
@@ -316,6 +328,11 @@ spec fn Room.lists_every_obstacle(
         }
       }
     })
+    and (if is_in_retry_wait(ticket, seat.agent.id, now) {
+      retry_time(ticket, seat.agent.id) is some(end) and obstacles.has(:passed(end))
+    } else {
+      true
+    })
     and every reserve, _ in @reserves {
       if @is_held_by(seat, reserve, now) and not is_entitled(ticket, reserve, now) {
         obstacles.has(:reserved(reserve, overflow_time(ticket)))
@@ -391,6 +408,9 @@ spec fn misses_no_wait(ticket: Ticket, deadline: Moment?, now: Moment) -> Bool {
   (every wish in ticket.request.preferred {
     is_not_missed(ticket.since + wish.drop_after, deadline, now)
   })
+    and (every _, passed_at in ticket.passes {
+      is_not_missed(passed_at + ticket.request.retry_after, deadline, now)
+    })
     and if ticket.request.overflow_after is some(wait) {
       is_not_missed(ticket.since + wait, deadline, now)
     } else {
@@ -398,25 +418,31 @@ spec fn misses_no_wait(ticket: Ticket, deadline: Moment?, now: Moment) -> Bool {
     }
 }
 
-// It's the first time after now at which a rest or a waiting request's wait ends, if there is one.
+// It's the first time after now at which a rest, an offer or a waiting request's wait ends, if
+// there is one.
 spec fn Room.is_next_expiry(self, time: Moment?, now: Moment) -> Bool {
   (if time is some(first) { first > now and @is_deadline(first) } else { true })
     and (every _, seat in @seats {
       if seat.rests_until is some(end) { is_not_missed(end, time, now) }
+    })
+    and (every _, ticket in @tickets {
+      if ticket.lapses_at is some(end) { is_not_missed(end, time, now) }
     })
     and every _, ticket in @tickets {
       if ticket.agent is none { misses_no_wait(ticket, time, now) }
     }
 }
 
-// A rest ends at this time, or one of a waiting request's waits does.
+// A rest or an offer ends at this time, or one of a waiting request's waits does.
 spec fn Room.is_deadline(self, time: Moment) -> Bool {
   (any _, seat in @seats { seat.rests_until == time })
+    or (any _, ticket in @tickets { ticket.lapses_at == time })
     or any _, ticket in @tickets { ticket.agent is none and ends_a_wait(ticket, time) }
 }
 
 spec fn ends_a_wait(ticket: Ticket, time: Moment) -> Bool {
   overflow_time(ticket) == time
+    or (any _, passed_at in ticket.passes { passed_at + ticket.request.retry_after == time })
     or any wish in ticket.request.preferred { ticket.since + wish.drop_after == time }
 }
 

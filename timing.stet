@@ -7,12 +7,18 @@ part of waitingroom
 // time at which a rest ends, an offer lapses, or a waiting request drops a preference, overflows or
 // ends a retry wait. Until then, assigning is only useful if the room has been changed.
 pub fn Room.next_deadline(self, now: Moment) -> Moment? {
-  claim if @can_serve_any(now) { result == now } else { @is_next_expiry(result, now) }
+  claim if @can_serve_any(now) or @has_lapsed_offer(now) {
+    result == now
+  } else {
+    @is_next_expiry(result, now)
+  }
 
-  // A caller who sleeps until then leaves nobody waiting beside an agent who suits them, whenever
-  // it last assigned.
+  // A caller who sleeps until then leaves nobody waiting beside an agent who suits them, or on an
+  // offer that has lapsed, whenever it last assigned.
   claim every later: Moment {
-    if is_before_deadline(later, result, now) { not @can_serve_any(later) }
+    if is_before_deadline(later, result, now) {
+      not @can_serve_any(later) and not @has_lapsed_offer(later)
+    }
   }
 
   if @has_match(now) { now } else { @next_expiry(now) }
@@ -21,7 +27,7 @@ pub fn Room.next_deadline(self, now: Moment) -> Moment? {
 // The first time after now at which a rest, an offer or a waiting request's wait ends, or now if an
 // offer has lapsed.
 fn Room.next_expiry(self, now: Moment) -> Moment? {
-  claim @is_next_expiry(result, now)
+  claim if @has_lapsed_offer(now) { result == now } else { @is_next_expiry(result, now) }
   claim every later: Moment {
     if is_before_deadline(later, result, now) {
       every _, ticket in @tickets {

@@ -29,6 +29,9 @@ pub type Room {
   }
   claim every id, seat in @seats { seat.load == @tickets.values().count(t => t.agent == id) }
 
+  // An offer is always with an agent.
+  claim every _, ticket in @tickets { ticket.lapses_at is none or ticket.agent is not none }
+
   // A reserve's skills are sorted and don't repeat, so no two reserves have the same set of them.
   claim every reserve, _ in @reserves { is_ascending(reserve) }
 
@@ -46,12 +49,12 @@ pub type Room {
     every id, _ in old @seats { @seats.has(id) }
   }
 
-  // Only finishing starts a rest, and only pause starts a pause. A new agent has neither.
+  // Only finishing starts a rest, and only pause or a miss starts a pause. A new agent has neither.
   claim every method except [finish] {
     every id, seat in @seats { seat.rests_until == (old @seats).get(id)?.rests_until }
   }
 
-  claim every method except [pause] {
+  claim every method except [pause, take_back] {
     every id, seat in @seats {
       if seat.is_paused { (old @seats).get(id) is some(was) and was.is_paused }
     }
@@ -92,14 +95,15 @@ pub type Room {
     every id, _ in old @tickets { @tickets.has(id) }
   }
 
-  // Only assigning gives a request to an agent, and only removing the agent takes it back.
+  // Only assigning gives a request to an agent, and only a pass or removing the agent puts it back
+  // in line.
   claim every method except [assign, hand_over] {
     every id, ticket in @tickets {
       ticket.agent is none or (old @tickets).get(id)?.agent == ticket.agent
     }
   }
 
-  claim every method except [remove_agent] {
+  claim every method except [remove_agent, decline, take_back, pass_on] {
     every id, ticket in @tickets {
       if (old @tickets).get(id)?.agent is some(agent_id) { ticket.agent == agent_id }
     }
@@ -236,7 +240,7 @@ pub fn Room.add_request(edit self, take request: Request, since: Moment) fails R
   }
 
   claim every other: Text {
-    other == new_id or @tickets.get(other) == (old @tickets).get(other)
+    other == new_id or identical(@tickets.get(other), (old @tickets).get(other))
   }
 
   id = request.id
@@ -247,9 +251,13 @@ pub fn Room.add_request(edit self, take request: Request, since: Moment) fails R
 // Removes a request that an agent has finished, starts that agent's rest, and returns the ticket.
 // It's refused unless that agent is carrying the request, and has accepted it.
 pub fn Room.finish(edit self, request_id: Str, agent_id: Str, now: Moment) -> Ticket fails Refusal {
-  claim succeeds == ((old @tickets).get(request_id)?.agent == agent_id)
+  spec before = (old @tickets).get(request_id)
+
+  claim succeeds == (before?.agent == agent_id and before?.lapses_at is none)
   claim if fails {
-    if (old @tickets).get(request_id)?.agent is not none {
+    if before?.agent == agent_id {
+      fails :not_accepted(id) and id == request_id
+    } else if before?.agent is not none {
       fails :not_with_agent(id, named) and id == request_id and named == agent_id
     } else if (old @tickets).has(request_id) {
       fails :still_waiting(id) and id == request_id
@@ -260,10 +268,10 @@ pub fn Room.finish(edit self, request_id: Str, agent_id: Str, now: Moment) -> Ti
 
   claim if fails { identical(self, old self) } else { not @tickets.has(request_id) }
   claim every other: Text {
-    other == request_id or @tickets.get(other) == (old @tickets).get(other)
+    other == request_id or identical(@tickets.get(other), (old @tickets).get(other))
   }
 
-  claim if succeeds { (old @tickets).get(request_id) == result }
+  claim if succeeds { identical((old @tickets).get(request_id), some(result)) }
   claim if succeeds and result.agent is some(id) and (old @seats)[id].agent.rest > 0s {
     @seats[id].rests_until is some(end) and end >= now + (old @seats)[id].agent.rest
   }
@@ -276,7 +284,9 @@ pub fn Room.finish(edit self, request_id: Str, agent_id: Str, now: Moment) -> Ti
 
   // Whatever an agent reports, every other agent keeps its load, its rest and its requests.
   claim other_seats_unchanged(old self, self, agent_id)
-  claim every id, ticket in old @tickets { ticket.agent == agent_id or @tickets.get(id) == ticket }
+  claim every id, ticket in old @tickets {
+    ticket.agent == agent_id or identical(@tickets.get(id), some(ticket))
+  }
 
   ticket = @carried_ticket(request_id, agent_id)
   if ticket.lapses_at is not none { fail Refusal.not_accepted(request_id) }
@@ -297,10 +307,10 @@ fn Room.carried_ticket(self, request_id: Str, agent_id: Str) -> read Ticket fail
 pub fn Room.cancel(edit self, request_id: Str) -> Ticket fails Refusal {
   claim succeeds == (old @tickets).has(request_id)
   claim if fails { fails :unknown_request(id) and id == request_id }
-  claim if succeeds { (old @tickets).get(request_id) == result }
+  claim if succeeds { identical((old @tickets).get(request_id), some(result)) }
   claim if fails { identical(self, old self) } else { not @tickets.has(request_id) }
   claim every other: Text {
-    other == request_id or @tickets.get(other) == (old @tickets).get(other)
+    other == request_id or identical(@tickets.get(other), (old @tickets).get(other))
   }
 
   ticket = @tickets.swap_remove(request_id) else fail Refusal.unknown_request(request_id)
