@@ -5,6 +5,22 @@ part of waitingroom
 // Accepts an offer that hasn't lapsed. It's refused unless that agent is carrying the request.
 // Accepting what's already accepted changes nothing.
 pub fn Room.accept(edit self, request_id: Str, agent_id: Str, now: Moment) fails Refusal {
+  spec before = (old @tickets).get(request_id)
+
+  claim succeeds == (old self).may_answer(request_id, agent_id, now)
+  claim if fails {
+    fails refusal and (old self).is_reason_to_refuse(refusal, request_id, agent_id)
+  }
+
+  claim if fails or before?.lapses_at is none {
+    identical(self, old self)
+  } else {
+    @tickets[request_id].lapses_at is none and @seats[agent_id].misses == 0
+  }
+
+  claim other_seats_unchanged(old self, self, agent_id)
+  claim other_tickets_unchanged(old self, self, request_id)
+
   ticket = @carried_ticket(request_id, agent_id)
   if ticket.has_lapsed(now) { fail Refusal.offer_lapsed(request_id) }
   if ticket.lapses_at is none { return }
@@ -15,6 +31,21 @@ pub fn Room.accept(edit self, request_id: Str, agent_id: Str, now: Moment) fails
 // Puts a request back in its old place in line, and keeps it from that agent for its retry wait. An
 // agent may decline an offer that hasn't lapsed, or a request that it has accepted.
 pub fn Room.decline(edit self, request_id: Str, agent_id: Str, now: Moment) fails Refusal {
+  claim succeeds == (old self).may_answer(request_id, agent_id, now)
+  claim if fails {
+    fails refusal and (old self).is_reason_to_refuse(refusal, request_id, agent_id)
+  }
+
+  claim if fails {
+    identical(self, old self)
+  } else {
+    was_passed_on((old @tickets)[request_id], @tickets[request_id], agent_id, now)
+      and @seats[agent_id].misses == 0
+  }
+
+  claim other_seats_unchanged(old self, self, agent_id)
+  claim other_tickets_unchanged(old self, self, request_id)
+
   ticket = @carried_ticket(request_id, agent_id)
   if ticket.has_lapsed(now) { fail Refusal.offer_lapsed(request_id) }
   @pass_on(request_id, agent_id, now)
@@ -25,8 +56,44 @@ pub fn Room.decline(edit self, request_id: Str, agent_id: Str, now: Moment) fail
 // each request with that agent, in the order of the line. Call this before assigning, since a
 // lapsed offer keeps its place until then.
 pub fn Room.take_back(edit self, now: Moment) -> List<Assignment> {
+  claim (old self).is_line_where(
+    ticket => is_lapsed(ticket, now),
+    result.map(offer => offer.request),
+  )
+  claim every offer in result {
+    was_passed_on((old @tickets)[offer.request], @tickets[offer.request], offer.agent, now)
+  }
+
+  claim every id, seat in @seats { has_missed((old @seats)[id], seat, given_to(result, id)) }
+
+  // No agent loses work that it has accepted, or an offer that it still has time to answer.
+  claim every id, ticket in old @tickets {
+    is_lapsed(ticket, now) or identical(@tickets.get(id), some(ticket))
+  }
+
+  // No request is left with an agent who can no longer accept it.
+  claim not @has_lapsed_offer(now)
+
+  lapsed = @requests_where(ticket => ticket.has_lapsed(now))
   var taken_back = List<Assignment>()
-  for id in @requests_where(ticket => ticket.has_lapsed(now)) {
+  for at, id in lapsed {
+    invariant taken_back.map(offer => offer.request) == lapsed[..at]
+    invariant identical(@reserves, old @reserves)
+    invariant every other: Text { @seats.has(other) == (old @seats).has(other) }
+    invariant every other: Text {
+      lapsed[..at].has(other) or identical(@tickets.get(other), (old @tickets).get(other))
+    }
+
+    invariant every offer in taken_back {
+      (old @tickets).get(offer.request) is some(was)
+        and @tickets.get(offer.request) is some(ticket)
+        and was_passed_on(was, ticket, offer.agent, now)
+    }
+
+    invariant every other, seat in @seats {
+      (old @seats).get(other) is some(was) and has_missed(was, seat, given_to(taken_back, other))
+    }
+
     agent_id: Text = @tickets[id].agent else panic("an offer has an agent")
     @pass_on(id, agent_id, now)
     @seats[agent_id].count_miss()
@@ -38,6 +105,8 @@ pub fn Room.take_back(edit self, now: Moment) -> List<Assignment> {
 
 fn Room.pass_on(edit self, request_id: Str, agent_id: Str, now: Moment) {
   proved require @tickets.get(request_id)?.agent == agent_id
+  claim was_passed_on((old @tickets)[request_id], @tickets[request_id], agent_id, now)
+  claim other_tickets_unchanged(old self, self, request_id)
 
   edit ticket = @tickets[request_id]
   ticket.return_to_line()

@@ -229,6 +229,51 @@ spec fn other_seats_unchanged(before: Room, after: Room, agent_id: Str) -> Bool 
   }
 }
 
+spec fn other_tickets_unchanged(before: Room, after: Room, request_id: Str) -> Bool {
+  every other: Text {
+    other == request_id or identical(after.tickets.get(other), before.tickets.get(other))
+  }
+}
+
+// The agent is carrying the request, and has either accepted it or still has time to.
+spec fn Room.may_answer(self, request_id: Str, agent_id: Str, now: Moment) -> Bool {
+  @tickets.get(request_id) is some(ticket)
+    and ticket.agent == agent_id
+    and not is_lapsed(ticket, now)
+}
+
+// Why an accept or a decline is refused, given that it is.
+spec fn Room.is_reason_to_refuse(self, refusal: Refusal, request_id: Str, agent_id: Str) -> Bool {
+  ticket = @tickets.get(request_id) else return refusal is :unknown_request(id) and id == request_id
+  if ticket.agent is none {
+    refusal is :still_waiting(id) and id == request_id
+  } else if ticket.agent != agent_id {
+    refusal is :not_with_agent(id, named) and id == request_id and named == agent_id
+  } else {
+    refusal is :offer_lapsed(id) and id == request_id
+  }
+}
+
+// The agent had the request, which is now back in its old place. That agent's retry wait counts
+// from now, unless one that ends later is under way, and no other agent's has changed.
+spec fn was_passed_on(before: Ticket, after: Ticket, agent_id: Str, now: Moment) -> Bool {
+  before.agent == agent_id
+    and identical(after, Ticket { ..before, agent: none, lapses_at: none, passes: after.passes })
+    and after.passes.get(agent_id) == max(now, before.passes.get(agent_id) else now)
+    and every other: Text {
+      other == agent_id or after.passes.get(other) == before.passes.get(other)
+    }
+}
+
+// The agent has had this many offers taken back. It's newly paused just if one reached its limit.
+spec fn has_missed(before: Seat, after: Seat, count: Int) -> Bool {
+  is_at_limit = before.agent.miss_limit is some(limit) and before.misses + count >= limit
+  identical(after.agent, before.agent)
+    and after.rests_until == before.rests_until
+    and after.misses == before.misses + count
+    and after.is_paused == (before.is_paused or (count > 0 and is_at_limit))
+}
+
 // When the agent's latest rest ends, once it has finished a request.
 spec fn rest_after_finishing(seat: Seat, now: Moment) -> Moment? {
   end = now + seat.agent.rest

@@ -203,7 +203,7 @@ pub fn Room.pause(edit self, agent_id: Str) fails Refusal {
 // Ends a pause, but not a rest, and sets the agent's count of misses to zero.
 pub fn Room.resume(edit self, agent_id: Str) fails Refusal {
   claim if (old @seats).has(agent_id) {
-    succeeds and not @seats[agent_id].is_paused
+    succeeds and not @seats[agent_id].is_paused and @seats[agent_id].misses == 0
   } else {
     fails :unknown_agent(id) and id == agent_id and identical(self, old self)
   }
