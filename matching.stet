@@ -18,6 +18,16 @@ pub fn Room.assign(edit self, now: Moment) -> List<Assignment> {
   claim every made in result { @tickets.get(made.request)?.agent == made.agent }
   claim result.all_distinct(made => made.request)
 
+  // Each is an offer just if its agent has an answer time, and lapses when that has passed.
+  claim every made in result { @has_its_answer_time(made, now) }
+
+  // No request goes back to an agent who passed on it until that retry wait is over.
+  claim every made in result {
+    @tickets.get(made.request) is some(ticket) and every agent_id, passed_at in ticket.passes {
+      agent_id != made.agent or now - passed_at >= ticket.request.retry_after
+    }
+  }
+
   // Nobody is overloaded.
   claim every made in result {
     @seats.get(made.agent) is some(seat) and seat.load <= seat.agent.capacity
@@ -60,6 +70,7 @@ pub fn Room.assign(edit self, now: Moment) -> List<Assignment> {
     invariant every at, made in assignments { (old self).may_follow(assignments[..at], made, now) }
     invariant every made in assignments { was_allowed(old self, made, now) }
     invariant every made in assignments { @tickets.get(made.request)?.agent == made.agent }
+    invariant every made in assignments { @has_its_answer_time(made, now) }
     invariant assignments.all_distinct(made => made.request)
     invariant every made in assignments {
       @seats.get(made.agent) is some(seat) and seat.load <= seat.agent.capacity
@@ -237,6 +248,7 @@ fn Room.hand_over(edit self, request_id: Str, agent_id: Str, now: Moment) {
 
   claim only_assigned(old self, self)
   claim @tickets.get(request_id)?.agent == agent_id
+  claim @has_its_answer_time(Assignment { request: request_id, agent: agent_id }, now)
   claim every other: Text {
     other == request_id or identical(@tickets.get(other), (old @tickets).get(other))
   }

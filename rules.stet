@@ -186,6 +186,16 @@ spec fn was_allowed(before: Room, made: Assignment, now: Moment) -> Bool {
     and is_free(seat, now)
 }
 
+spec fn Room.has_its_answer_time(self, made: Assignment, now: Moment) -> Bool {
+  @tickets.get(made.request) is some(ticket)
+    and @seats.get(made.agent) is some(seat)
+    and if seat.agent.answer_within is some(wait) {
+      ticket.lapses_at == now + wait
+    } else {
+      ticket.lapses_at is none
+    }
+}
+
 spec fn kept_reserve(
   before: Room,
   after: Room,

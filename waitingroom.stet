@@ -109,6 +109,52 @@ pub type Room {
     }
   }
 
+  // Only assigning makes an offer, and nothing moves its lapse.
+  claim every method except [assign, hand_over] {
+    every id, ticket in @tickets {
+      ticket.lapses_at is none or (old @tickets).get(id)?.lapses_at == ticket.lapses_at
+    }
+  }
+
+  // An offer that stays with its agent only stops being one when it's accepted.
+  claim every method except [accept] {
+    every id, ticket in @tickets {
+      if (old @tickets).get(id) is some(was)
+          and was.agent is not none
+          and ticket.agent is not none {
+        ticket.agent == was.agent and ticket.lapses_at == was.lapses_at
+      }
+    }
+  }
+
+  // Only declining or taking back is a pass. A new request has none.
+  claim every method except [decline, take_back, pass_on] {
+    every id, ticket in @tickets {
+      if (old @tickets).get(id) is some(was) {
+        identical(ticket.passes, was.passes)
+      } else {
+        ticket.passes.is_empty()
+      }
+    }
+  }
+
+  // Nothing cuts a retry wait short while the request is in the room, not even removing the agent.
+  claim every method {
+    every id, ticket in @tickets {
+      if (old @tickets).get(id) is some(was) {
+        every agent_id, passed_at in was.passes {
+          ticket.passes.get(agent_id) is some(latest) and latest >= passed_at
+        }
+      }
+    }
+  }
+
+  // Only taking back counts a miss, and only answering or resuming clears them. A new agent has
+  // none.
+  claim every method except [take_back, accept, decline, resume] {
+    every id, seat in @seats { seat.misses == ((old @seats).get(id)?.misses else 0) }
+  }
+
 // A call that fails with one of these has changed nothing. Each holds ids that the call was given.
 pub type Refusal =
   | duplicate_request(Text)
