@@ -1,5 +1,5 @@
 # waitingroom
-A Stet package that matches waiting requests to free agents by skill, for a help desk or a pool of specialized machines. The longest waiting request that can be served goes to the least versatile agent that suits it. Requests give up preferred skills as they wait, agents rest between requests, scarce skills can have reserves, and the room says why any request is still waiting.
+A Stet package that matches waiting requests to free agents by skill, for a help desk or a pool of specialized machines. The longest waiting request that can be served goes to the least versatile agent that suits it. Requests give up preferred skills as they wait, agents rest between requests and can turn one down, scarce skills can have reserves, and the room says why any request is still waiting.
 
 Add it to your project with `stet add PATH_TO_THIS_FOLDER desk/waitingroom`.
 
@@ -37,27 +37,49 @@ A `Room` is a plain value in memory, which reads no clock and does nothing by it
 
 | Call | What it does |
 |-|-|
-| `set_agent(agent)` | Adds an agent, or updates its skills, capacity and rest period. |
-| `pause(agent_id)`, `resume(agent_id)` | Stops and starts giving an agent new requests. |
+| `set_agent(agent)` | Adds an agent, or updates its skills, capacity, rest period, answer time and miss limit. |
+| `pause(agent_id)`, `resume(agent_id)` | Stops and starts giving an agent new requests. Resuming also clears its misses. |
 | `remove_agent(agent_id)` | Removes an agent. Its requests go back to their old places in line, and their ids are returned. |
 | `set_reserve(skills, places)` | Keeps that many places free among the agents who have all of the skills, which may be in any order. Setting it again replaces the number, and zero removes the reserve. |
 | `add_request(request, since)` | Adds a request that has been waiting since the given time. |
 | `assign(now)` | Gives out every request that can be served, and returns who got which. |
-| `finish(request_id, agent_id, now)` | Removes a request that the agent has finished, and starts the agent's rest. It's refused unless that agent is carrying the request. |
+| `accept(request_id, agent_id, now)` | Accepts an offer that hasn't lapsed. Accepting again changes nothing. |
+| `decline(request_id, agent_id, now)` | Puts an offer that hasn't lapsed, or an accepted request, back in its old place in line. |
+| `take_back(now)` | Puts every lapsed offer back in line, and returns each request with the agent who missed it. |
+| `finish(request_id, agent_id, now)` | Removes a request that the agent has finished, and starts the agent's rest. It's refused unless that agent is carrying the request, and has accepted it. |
 | `cancel(request_id)` | Removes a request, whether it's waiting or with an agent. |
 | `explain(request_id, now)` | Says why a request is waiting, as an `Explanation` that you can print or match on. |
-| `next_deadline(now)` | Returns when to assign next: `now` if a request can be served already, or else when a rest, a preference's wait or an overflow time next ends. |
+| `next_deadline(now)` | Returns when to assign next: `now` if a request can be served already or an offer has lapsed, or else when a rest, an offer, a preference's wait, an overflow time or a retry wait next ends. |
 | `waiting()`, `carried_by(agent_id)` | List requests' ids, longest waiting first. |
 | `ticket(request_id)`, `seat(agent_id)` | Return the state of a request or an agent. |
 
-A change that names a wrong or repeated id fails with a `Refusal`. A negative wait or capacity, or a reserve with no skills, is the caller's bug, and its type stops it with a compile error or a panic.
+A change that names a wrong or repeated id fails with a `Refusal`. A negative wait or capacity, an answer time or a miss limit of zero or less, or a reserve with no skills, is the caller's bug, and its type stops it with a compile error or a panic.
 
 ## When an agent suits a request
 - It has every required skill, and every preferred skill whose `drop_after` hasn't passed.
 - It carries fewer requests than its capacity, and is neither resting nor paused.
 - Taking one of its places would break no reserve. A request may use a reserve if it requires or prefers any of its skills, and may break any reserve once it has waited for its `overflow_after`. Without one, it never breaks a reserve.
+- It hasn't passed on the request within the request's `retry_after`.
 
 NOTES.md says how ties are settled, and has the other rules.
+
+## Offers
+Real agents step away, or can't help. Give one an `answer_within`, and each request that's assigned to it is an offer, which it has to `accept` before it can finish. **Once any agent has an answer time, call `take_back` before each `assign`.** A lapsed offer keeps its place until then, and `next_deadline` stays at now.
+
+```stet fragment
+room.set_agent(Agent { id: "Cy", skills: Set.of(["tech"]), answer_within: 20s, miss_limit: 3 })
+room.add_request(Request { id: "outage", required: ["tech"], retry_after: 30s }, Clock.now())
+
+// Do this after each change, such as an accept or a decline, and whenever the timer fires.
+now = Clock.now()
+for lapsed in room.take_back(now) { stop_ringing(lapsed.agent, lapsed.request) }
+for made in room.assign(now) { ring(made.agent, made.request) }
+set_timer(room.next_deadline(now))
+```
+
+- An offer takes a place like any other request. Its ticket's `lapses_at` says when it lapses, and is none once it's accepted.
+- An agent *passes* on a request when it declines it, or when its offer is taken back. The request returns to its old place in line, and is kept from that agent for its `retry_after`, which is 60 s unless given.
+- Each offer taken back is also a *miss*, which the seat's `misses` counts. A miss that leaves the count at or above the agent's `miss_limit` pauses it until you `resume` it. Accepting an offer, declining or being resumed sets the count to zero.
 
 ## One agent with two scarce skills
 If your only French speaker is also your only German speaker, let the two skills share a reserve:
@@ -73,42 +95,49 @@ Ann's place now goes to a caller in either language, and a billing request is to
 
 ## What's proved
 **Assigning.** Each assignment that `assign` returns is judged in the room as the earlier ones left it.
-- The agent suits the request, by the three rules above. So no required skill is missing, nobody is overloaded, no preference is dropped early and no reserve, shared or not, is broken early.
+- The agent suits the request, by the four rules above. So no required skill is missing, nobody is overloaded, no preference is dropped early, no reserve, shared or not, is broken early, and no request goes back to an agent before its retry wait is over.
+- It's an offer just if the agent has an answer time, and lapses that long after now.
 - No suitable agent has fewer skills than the one chosen.
 - No request ahead of it in line could have been served then. The line is ordered by waiting time, and then by the order of adding.
 - After `assign`, no waiting request has a suitable agent. Its result lists just the requests that it gave out, once each, with their agents.
 
 **Waiting.** The group of agents that suit a request only widens as time passes, while the room isn't changed.
 
-**Reserves.** No two reserves have the same set of skills. If a reserve has a free place, and no other reserve covers any of its agents, an agent suits every request that asks for some of its skills and for no others.
+**Reserves.** No two reserves have the same set of skills. If no other reserve covers any of a reserve's agents, each of them who is free suits every request that asks for some of its skills and for no others, unless that agent is in a retry wait for it.
 
 **What can change.** These are claimed of every method of `Room`, including any that's added later.
 - Only `set_reserve` changes a reserve. Only `set_agent` adds or updates an agent, and only `remove_agent` takes one out.
 - Only `add_request` puts a request in the room, and only finishing or canceling takes one out. Nothing changes its skills, waits or starting time.
-- Only assigning gives a request to an agent, and only removing the agent puts it back in line. An agent's load is the number of requests that it carries.
-- Only `finish` starts a rest, and only `pause` starts a pause. While an agent is in the room, nothing cuts its rest short, and only `resume` ends its pause.
+- Only assigning gives a request to an agent, and only declining, taking back or removing the agent puts it back in line. An agent's load is the number of requests that it carries.
+- Only `finish` starts a rest, and only `pause` or `take_back` starts a pause. While an agent is in the room, nothing cuts its rest short, and only `resume` ends its pause.
+- Only assigning makes an offer, and nothing moves its lapse. Only `accept` makes it an accepted request.
+- Only `decline` and `take_back` start a retry wait, and nothing cuts one short while the request is in the room. A new request has none.
+- Only `take_back`, `accept`, `decline` and `resume` change an agent's count of misses. A new agent has none.
 
 **Each call.**
-- A call is refused just when its id is wrong or repeated, or `finish` names a request that is still waiting or is with another agent. Its `Refusal` gives that reason and the ids that it's about, and the call changes nothing.
+- A call is refused just when its id is wrong or repeated, when `finish`, `accept` or `decline` names a request that is still waiting or is with another agent, when `finish` names an offer, or when `accept` or `decline` names one that has lapsed. Its `Refusal` gives that reason and the ids that it's about, and the call changes nothing.
 - `set_reserve`, `set_agent`, `remove_agent`, `pause` and `resume` do as they're asked, and leave every other reserve and agent alone.
-- `finish` succeeds just when the named agent is carrying the request, and leaves every other agent and request alone. The agent's rest ends after exactly its rest period, unless one that ends later is under way.
+- `finish` succeeds just when the named agent is carrying the request and has accepted it, and leaves every other agent and request alone. The agent's rest ends after exactly its rest period, unless one that ends later is under way.
+- `accept` and `decline` succeed just when the named agent is carrying the request and it isn't a lapsed offer, and leave every other agent and request alone. Accepting what's already accepted changes nothing. Otherwise they set the agent's misses to zero.
+- `take_back` returns just the lapsed offers, once each and in the order of the line, with their agents. It leaves none behind, and touches no other request. Each adds one to its agent's misses, and it pauses an agent just if a miss leaves the count at or above the limit.
+- A request that's declined or taken back is in its old place in line. That agent's retry wait counts from then, unless one that ends later is under way, and no other agent's changes.
 - `remove_agent` returns just the requests that the agent was carrying, once each and in the order of the line. `waiting` and `carried_by` are as exact, and `seat` and `ticket` return just what the room holds for that id.
 - Every waiting request has an explanation, which says `ready` exactly when an agent suits it. Otherwise it lists each agent with the required skills, in order of id, with each of that agent's obstacles once and no false one. Each reserve in the way is one obstacle, with its skills sorted and not repeated. A reserve only counts as an obstacle for an agent who has a free place, so one can appear when a rest ends. If there's no such agent, it lists just the required skills that nobody has, once each.
-- `next_deadline` is now if an agent suits a waiting request. Otherwise it's the first time after now at which a rest or a waiting request's wait ends, and is none if there's no such time. Unless the room is changed, no waiting request can be served from now until then.
+- `next_deadline` is now if an agent suits a waiting request, or an offer has lapsed. Otherwise it's the first time after now at which a rest, an offer or a waiting request's wait ends, including a retry wait, and is none if there's no such time. Unless the room is changed, no waiting request can be served and no offer lapses from now until then.
 
-The claims state these in the terms of rules.stet. They take the caller's times as given, and can't show that the caller runs `assign` when it should.
+The claims state these in the terms of rules.stet. They take the caller's times as given, and can't show that the caller runs `take_back` and `assign` when it should.
 
 ## What's only tested
 - Which of several equally versatile agents is chosen.
 - The order of one agent's obstacles and of the missing skills.
-- The wording of messages.
+- The wording of messages, and that a retry wait is 60 s unless given.
 
 Besides the example tests, rooms are compared with a slow model over generated days of events. After each event that covers every agent, request and explanation, and the next deadline.
 
-Overflow of the room's two counters, for turns and loads, is checked at run time.
+Overflow of the room's counters, for turns, loads and misses, is checked at run time.
 
 ## Speed
-Adding, finishing and canceling take constant time on average. `assign` sorts the line, looks over the agents a few times for each assignment, and at worst tries each waiting request with each free agent. `next_deadline` goes through every request, and has the same worst case. So with a long line, make a batch of changes before calling them. With many reserves, each only looks at the free agents who have its rarest skill, and test/many_reserves.stet checks that they add little. They cost most when there are very many shared ones, all made of common skills. bench/main.stet measured these times, with 1,000 agents, 20 skills and 100,000 waiting requests:
+Adding, accepting, declining, finishing and canceling take constant time on average. `take_back` goes through every request, and sorts the lapsed ones. `assign` sorts the line, looks over the agents a few times for each assignment, and at worst tries each waiting request with each free agent. `next_deadline` goes through every request and each waiting one's passes, and has the same worst case. So with a long line, make a batch of changes before calling them. With many reserves, each only looks at the free agents who have its rarest skill, and test/many_reserves.stet checks that they add little. They cost most when there are very many shared ones, all made of common skills. bench/main.stet measured these times, with 1,000 agents, 20 skills and 100,000 waiting requests:
 
 | Call | Time |
 |-|-:|
@@ -118,5 +147,7 @@ Adding, finishing and canceling take constant time on average. `assign` sorts th
 | The same, with a reserve for each of the 1,140 sets of three | 7 s |
 | `assign`, when a reserve keeps every agent from every request | 4 s |
 | `assign`, giving out all 100,000 requests at once | 4 s |
+| `take_back`, of none of 100,000 offers | 1 ms |
+| `take_back`, of all of them | 25 ms |
 | `next_deadline`, with every agent full | 12 ms |
 | `explain` | 0.04 ms |
