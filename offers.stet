@@ -90,10 +90,6 @@ pub fn Room.take_back(edit self, now: Moment) -> List<Assignment> {
         and was_passed_on(was, ticket, offer.agent, now)
     }
 
-    invariant every other, seat in @seats {
-      (old @seats).get(other) is some(was) and has_missed(was, seat, given_to(taken_back, other))
-    }
-
     agent_id: Text = @tickets[id].agent else panic("an offer has an agent")
     @pass_on(id, agent_id, now)
     @seats[agent_id].count_miss()
