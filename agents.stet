@@ -34,6 +34,14 @@ fn Seat.free_places(self, now: Moment) -> Size {
   if @is_paused or @is_resting(now) { 0 } else { max(@agent.capacity - @load, 0) }
 }
 
+// Starts carrying a request, which is an offer if the agent has an answer time.
+fn Seat.take_on(edit self, edit ticket: Ticket, turn: Int, now: Moment) {
+  @load += 1
+  @last_turn = turn
+  ticket.agent = @agent.id
+  ticket.lapses_at = @agent.answer_within.map(wait => now + wait)
+}
+
 // A rest that is under way is never cut short, even if the agent's rest period has been shortened.
 fn Seat.start_rest(edit self, now: Moment) {
   if @agent.rest == 0s { return }

@@ -236,8 +236,8 @@ fn rank(seat: Seat, preferred: Map<Skill, Wait>) -> (Int, Int, Int, Int) {
   (seat.agent.skills.size, unmet, seat.load, seat.last_turn)
 }
 
-// This is the only place where a request is given to an agent, so its conditions are the rules for
-// each assignment, in the room as it is at that moment.
+// This is the only place where a request leaves the line for an agent, so its conditions are the
+// rules for each assignment, in the room as it is at that moment.
 fn Room.hand_over(edit self, request_id: Str, agent_id: Str, now: Moment) {
   proved require @tickets.get(request_id) is some(ticket) and ticket.agent is none
   proved require @seats.get(agent_id) is some(seat)
@@ -269,12 +269,7 @@ fn Room.hand_over(edit self, request_id: Str, agent_id: Str, now: Moment) {
   }
 
   turn = @take_turn()
-  edit seat = @seats[agent_id]
-  seat.load += 1
-  seat.last_turn = turn
-  edit ticket = @tickets[request_id]
-  ticket.agent = agent_id
-  ticket.lapses_at = seat.agent.answer_within.map(wait => now + wait)
+  @seats[agent_id].take_on(edit @tickets[request_id], turn, now)
 }
 
 // Counting the earlier assignments gives the same answers as looking at the room that they left.

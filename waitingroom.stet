@@ -8,7 +8,7 @@ pub module
 
 must only panic explicitly
 
-part agents, explaining, matching, offers, requests, reserves, rules, timing
+part agents, explaining, matching, offers, requests, reserves, rules, timing, transfers
 
 pub type Skill = Text
 pub type Wait = Duration where it >= 0s
@@ -164,6 +164,7 @@ pub type Refusal =
   | unknown_agent(Text)
   | offer_lapsed(Text)
   | not_accepted(Text)
+  | cannot_take(Text, Text)  // A transfer's colleague can't take it. The request's id comes first.
 
 Refusal is Shown {
   fn text(self) -> Text {
@@ -175,6 +176,7 @@ Refusal is Shown {
       :unknown_agent(id) => "there is no agent {id}"
       :offer_lapsed(id) => "the offer of request {id} has lapsed"
       :not_accepted(id) => "request {id} hasn't been accepted"
+      :cannot_take(request_id, agent_id) => "agent {agent_id} can't take request {request_id}"
     }
   }
 }
@@ -262,7 +264,7 @@ pub fn Room.resume(edit self, agent_id: Str) fails Refusal {
 }
 
 // Adds a request that began to wait at the given time. That's usually now, but a request that was
-// transferred from another queue can keep its earlier time, and with it its place in line.
+// moved from another queue can keep its earlier time, and with it its place in line.
 pub fn Room.add_request(edit self, take request: Request, since: Moment) fails Refusal {
   spec new_id = (old request).id
 

@@ -54,3 +54,15 @@ pub fn finish(edit room: Room, request_id: Str, agent_id: Str, second: Int) -> T
   _ = room.finish(request_id, agent_id, at(second)) catch refusal { return "{refusal}" }
   "ok"
 }
+
+pub fn transfer(
+  edit room: Room,
+  request_id: Str,
+  agent_id: Str,
+  colleague_id: Str,
+  second: Int,
+) -> Text {
+  room.transfer(request_id, agent_id, colleague_id, at(second)) catch refusal { return "{refusal}" }
+
+  "ok"
+}

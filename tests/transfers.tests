@@ -1,0 +1,118 @@
+import waitingroom { Agent, Request, Room }
+import ./helpers {
+  accept, agent, ask, assigned, at, billing_agent, finish, room_of, taken_back, transfer, why, wish,
+}
+
+// r1 goes to Ann at 0 s.
+fn desk_of(agents: [Agent]) -> Room {
+  var room = room_of(agents)
+  ask(edit room, "r1", 0)
+  expect assigned(edit room) == "r1:Ann"
+  room
+}
+
+test "a transfer goes to the chosen colleague, and starts no rest" {
+  ann = Agent { ..agent("Ann", "billing"), rest: 20s }
+  var room = desk_of([ann, agent("Bo", "billing tech"), agent("Cy", "billing")])
+  expect transfer(edit room, "r1", "Ann", "Bo", 10) == "ok"
+  expect room.carried_by("Bo") == ["r1"]
+  expect room.carried_by("Ann") == []
+  expect room.seat("Ann")?.load == 0 and room.seat("Ann")?.rests_until is none
+  expect finish(edit room, "r1", "Ann", 15) == "request r1 isn't with agent Ann"
+  expect finish(edit room, "r1", "Bo", 15) == "ok"
+}
+
+test "a transfer goes ahead of the line, and frees the first agent's place at once" {
+  var room = room_of([agent("Ann", "billing")])
+  room.add_request(Request { id: "r1", required: ["tech"] }, at(0))
+  ask(edit room, "r2", 1)
+  expect assigned(edit room, at(1)) == "r2:Ann"
+  ask(edit room, "r3", 2)
+
+  room.set_agent(agent("Bo", "billing tech"))
+  expect transfer(edit room, "r2", "Ann", "Bo", 5) == "ok"
+  expect room.next_deadline(at(5)) == at(5)
+  expect assigned(edit room, at(5)) == "r3:Ann"
+  expect why(room, "r1", at(5)) == "Bo is full"
+}
+
+test "a transfer to a colleague who has an answer time is an offer like any other" {
+  var room = desk_of([agent("Ann", "billing"), billing_agent("Bo", "tech")])
+  expect transfer(edit room, "r1", "Ann", "Bo", 10) == "ok"
+  expect room.next_deadline(at(10)) == at(30)
+  expect transfer(edit room, "r1", "Bo", "Ann", 15) == "request r1 hasn't been accepted"
+
+  ask(edit room, "r2", 30)
+  expect taken_back(edit room, 30) == "r1:Bo"
+  expect room.seat("Bo")?.misses == 1
+  expect room.waiting() == ["r1", "r2"]
+  expect assigned(edit room, at(30)) == "r1:Ann r2:Bo"
+  expect room.ticket("r2")?.lapses_at == at(50)
+}
+
+test "a transfer is refused as a finish would be, and then for its colleague" {
+  var room = desk_of([agent("Ann", "billing", capacity: 2)])
+  room.add_request(Request { id: "r2", required: ["tech"] }, at(0))
+  expect transfer(edit room, "r9", "Ann", "Cy", 5) == "there is no request r9"
+  expect transfer(edit room, "r2", "Ann", "Cy", 5) == "request r2 hasn't been given to an agent"
+  expect transfer(edit room, "r1", "Ann", "Cy", 5) == "there is no agent Cy"
+  expect transfer(edit room, "r1", "Bo", "Cy", 5) == "request r1 isn't with agent Bo"
+  expect transfer(edit room, "r1", "Ann", "Ann", 5) == "agent Ann can't take request r1"
+  expect room.carried_by("Ann") == ["r1"]
+}
+
+test "an offer can't be transferred to anyone, whether or not it has lapsed" {
+  var room = desk_of([billing_agent("Ann"), agent("Bo", "billing")])
+  expect transfer(edit room, "r1", "Ann", each("Ann", "Bo", "Cy"), each(19, 20))
+    == "request r1 hasn't been accepted"
+}
+
+test "the colleague needs the required skills and a free place" {
+  bo = Agent { ..agent("Bo", "billing"), rest: 20s }
+  var room = room_of([agent("Ann", "billing"), bo, agent("Cy", "tech"), agent("Di", "billing")])
+  room.pause("Di")
+  for id in ["r1", "r2"] { ask(edit room, id, 0) }
+  expect assigned(edit room) == "r1:Ann r2:Bo"
+  for id in ["Bo", "Cy", "Di"] {
+    expect transfer(edit room, "r1", "Ann", id, 5) == "agent {id} can't take request r1"
+  }
+
+  expect finish(edit room, "r2", "Bo", 10) == "ok"
+  expect transfer(edit room, "r1", "Ann", "Bo", 29) == "agent Bo can't take request r1"
+  expect transfer(edit room, "r1", "Ann", "Bo", 30) == "ok"
+}
+
+test "the colleague needs a preferred skill until its wait is over" {
+  var room = room_of([agent("Ann", "billing senior"), agent("Bo", "billing")])
+  request = Request { id: "r1", required: ["billing"], preferred: [wish("senior", 45s)] }
+  room.add_request(request, at(0))
+  expect assigned(edit room) == "r1:Ann"
+  expect transfer(edit room, "r1", "Ann", "Bo", 44) == "agent Bo can't take request r1"
+  expect transfer(edit room, "r1", "Ann", "Bo", 45) == "ok"
+  expect transfer(edit room, "r1", "Bo", "Ann", 46) == "ok"
+}
+
+test "the colleague counts as just given a request in later ties" {
+  var room = desk_of([agent("Ann", "billing"), agent("Bo", "billing"), agent("Cy", "billing")])
+  expect transfer(edit room, "r1", "Ann", "Bo", 5) == "ok"
+  expect finish(edit room, "r1", "Bo", 10) == "ok"
+  for id in ["r2", "r3", "r4"] { ask(edit room, id, 10) }
+  expect assigned(edit room, at(10)) == "r2:Cy r3:Ann r4:Bo"
+}
+
+test "a transfer changes nobody's count of misses" {
+  var room = room_of([billing_agent("Ann"), billing_agent("Bo")])
+  for id in ["m1", "m2"] { ask(edit room, id, 0) }
+  expect assigned(edit room) == "m1:Ann m2:Bo"
+  expect taken_back(edit room, 20) == "m1:Ann m2:Bo"
+  for id in ["m1", "m2"] { _ = room.cancel(id) }
+
+  room.set_agent(agent("Ann", "billing"))
+  ask(edit room, "r1", 20)
+  expect assigned(edit room, at(20)) == "r1:Ann"
+  expect transfer(edit room, "r1", "Ann", "Bo", 25) == "ok"
+  expect room.seat("Ann")?.misses == 1 and room.seat("Bo")?.misses == 1
+  expect accept(edit room, "r1", "Bo", 30) == "ok"
+  expect transfer(edit room, "r1", "Bo", "Ann", 35) == "ok"
+  expect room.seat("Ann")?.misses == 1 and room.seat("Bo")?.misses == 0
+}
