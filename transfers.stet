@@ -4,13 +4,13 @@ part of waitingroom
 
 // Moves a request that an agent has accepted to a colleague of its choice, and frees the agent's
 // place with no rest. It's an offer if the colleague has an answer time. The colleague needs the
-// skills that the request still insists on, and a free place.
+// skills that the request still insists on, and a free place. Reserves and retry waits hold too.
 pub fn Room.transfer(edit self, request_id: Str, agent_id: Str, colleague_id: Str, now: Moment)
     fails Refusal {
   ticket = @carried_ticket(request_id, agent_id)
   if ticket.lapses_at is not none { fail Refusal.not_accepted(request_id) }
   colleague = @seats.get(colleague_id) else fail Refusal.unknown_agent(colleague_id)
-  if colleague_id == agent_id or not can_take_over(colleague, ticket, now) {
+  if not @can_take_over(colleague, @seats[agent_id], ticket, now) {
     fail Refusal.cannot_take(request_id, colleague_id)
   }
 
@@ -19,6 +19,34 @@ pub fn Room.transfer(edit self, request_id: Str, agent_id: Str, colleague_id: St
   @seats[colleague_id].take_on(edit @tickets[request_id], turn, now)
 }
 
-fn can_take_over(colleague: Seat, ticket: Ticket, now: Moment) -> Bool {
-  ticket.accepts(colleague.agent.skills, now) and colleague.free_places(now) > 0
+fn Room.can_take_over(self, colleague: Seat, carrier: Seat, ticket: Ticket, now: Moment) -> Bool {
+  colleague.agent.id != carrier.agent.id
+    and ticket.accepts(colleague.agent.skills, now)
+    and colleague.free_places(now) > 0
+    and ticket.passed_until(colleague.agent.id, now) is none
+    and not @would_break_reserve(colleague, carrier, ticket, now)
+}
+
+// Whether the transfer would cost a reserve a place that it can't spare. It costs none if the
+// carrier's freed place makes up for the colleague's.
+fn Room.would_break_reserve(
+  self,
+  colleague: Seat,
+  carrier: Seat,
+  ticket: Ticket,
+  now: Moment,
+) -> Bool {
+  holds = @holds(@free_seats(now), now)
+  held = holds.get(colleague.agent.id) else return false
+  held.any(reserve => {
+    not ticket.may_take_reserved(reserve, now) and not carrier.frees_place_for(reserve, now)
+  })
+}
+
+// Whether a reserve would gain a free place if the agent carried one request fewer.
+fn Seat.frees_place_for(self, reserve: Reserve, now: Moment) -> Bool {
+  not @is_paused
+    and not @is_resting(now)
+    and @load <= @agent.capacity
+    and reserve.all(skill => @agent.skills.has(skill))
 }

@@ -1,6 +1,7 @@
 import waitingroom { Agent, Request, Room }
 import ./helpers {
-  accept, agent, ask, assigned, at, billing_agent, finish, room_of, taken_back, transfer, why, wish,
+  accept, agent, ask, assigned, at, billing_agent, decline, finish, room_of, taken_back, transfer,
+  why, wish,
 }
 
 // r1 goes to Ann at 0 s.
@@ -115,4 +116,67 @@ test "a transfer changes nobody's count of misses" {
   expect accept(edit room, "r1", "Bo", 30) == "ok"
   expect transfer(edit room, "r1", "Bo", "Ann", 35) == "ok"
   expect room.seat("Ann")?.misses == 1 and room.seat("Bo")?.misses == 0
+}
+
+test "a transfer doesn't go back to an agent who declined until that retry wait is over" {
+  var room = desk_of([agent("Ann", "billing"), agent("Bo", "billing")])
+  expect decline(edit room, "r1", "Ann", 10) == "ok"
+  expect assigned(edit room, at(10)) == "r1:Bo"
+  expect transfer(edit room, "r1", "Bo", "Ann", 69) == "agent Ann can't take request r1"
+  expect transfer(edit room, "r1", "Bo", "Ann", 70) == "ok"
+}
+
+test "a transfer takes a reserve's last place only once the request overflows" {
+  var room = room_of([agent("Ann", "billing"), agent("Bo", "billing French")])
+  room.set_reserve(["French"], 1)
+  room.add_request(Request { id: "r1", required: ["billing"], overflow_after: 120s }, at(0))
+  expect assigned(edit room) == "r1:Ann"
+  expect transfer(edit room, "r1", "Ann", "Bo", 119) == "agent Bo can't take request r1"
+  expect transfer(edit room, "r1", "Ann", "Bo", 120) == "ok"
+}
+
+test "a transfer may take a place that a reserve can spare, or one that's kept for the request" {
+  var room = desk_of([agent("Ann", "billing", capacity: 3), agent("Bo", "billing French", 2)])
+  room.set_reserve(["French"], 1)
+  ask(edit room, "r2", 0)
+  room.add_request(Request { id: "r3", preferred: [wish("French", 0s)] }, at(0))
+  expect assigned(edit room) == "r2:Ann r3:Ann"
+  expect transfer(edit room, "r1", "Ann", "Bo", 5) == "ok"
+  expect transfer(edit room, "r2", "Ann", "Bo", 5) == "agent Bo can't take request r2"
+  expect transfer(edit room, "r3", "Ann", "Bo", 5) == "ok"
+}
+
+// Ann carries r1 and r2, and Bo has the only free place among the French speakers.
+fn french_desk(reserved_places: Size) -> Room {
+  var room = desk_of([Agent { ..agent("Ann", "billing French", capacity: 2), rest: 20s }])
+  ask(edit room, "r2", 0)
+  expect assigned(edit room) == "r2:Ann"
+  room.set_agent(agent("Bo", "billing French German"))
+  room.set_reserve(["French"], reserved_places)
+  room
+}
+
+test "the first agent's freed place makes up for the colleague's, even in a reserve that's short" {
+  var room = french_desk(each(1, 2, 9))
+  expect transfer(edit room, "r1", "Ann", "Bo", 5) == "ok"
+}
+
+test "a freed place makes up for nothing if the reserve can't count it" {
+  var room = french_desk(1)
+  match each("paused", "resting", "still full", "outside a second reserve") {
+    "paused" => room.pause("Ann")
+    "resting" => expect finish(edit room, "r2", "Ann", 1) == "ok"
+    "still full" => room.set_agent(agent("Ann", "billing French", capacity: 1))
+    else => room.set_reserve(["French", "German"], 1)
+  }
+
+  expect transfer(edit room, "r1", "Ann", "Bo", 5) == "agent Bo can't take request r1"
+}
+
+test "an agent who is paused, resting and has lost the skills can still transfer" {
+  var room = french_desk(0)
+  expect finish(edit room, "r2", "Ann", 1) == "ok"
+  room.pause("Ann")
+  room.set_agent(agent("Ann", "tech"))
+  expect transfer(edit room, "r1", "Ann", "Bo", 5) == "ok"
 }
