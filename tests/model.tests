@@ -37,6 +37,7 @@ type Step =
   | finish(RequestId, Small?)        // With who reports it, or none for whoever is carrying it.
   | accept(RequestId, Small?)
   | decline(RequestId, Small?)
+  | transfer(RequestId, Small?, Small)  // With the colleague last.
   | take_back
   | cancel(RequestId)
   | advance(Small)
@@ -72,14 +73,19 @@ fn Model.places(self, worker: Worker) -> Int {
 
 fn Worker.has_all(self, skills: Set<Talent>) -> Bool { Set.of(@plan.skills).has_all(skills) }
 
+fn Model.supply(self, kept: Kept) -> Int {
+  @workers.filter(worker => worker.has_all(kept.skills)).sum(worker => @places(worker))
+}
+
+fn Model.may_use(self, kept: Kept, job: Job) -> Bool {
+  if job.plan.overflow_after is some(limit) and @now - job.since >= limit { return true }
+  asked = job.plan.required + job.plan.preferred.map(p => p.0)
+  asked.any(skill => kept.skills.has(skill))
+}
+
 // Whether the reserve keeps this job from taking one of the worker's places.
 fn Model.is_reserved(self, kept: Kept, worker: Worker, job: Job) -> Bool {
-  if not worker.has_all(kept.skills) { return false }
-  if job.plan.overflow_after is some(limit) and @now - job.since >= limit { return false }
-  asked = job.plan.required + job.plan.preferred.map(p => p.0)
-  if asked.any(skill => kept.skills.has(skill)) { return false }
-  left = @workers.filter(other => other.has_all(kept.skills)).sum(other => @places(other)) - 1
-  left < kept.places
+  worker.has_all(kept.skills) and not @may_use(kept, job) and @supply(kept) - 1 < kept.places
 }
 
 fn Job.retry_end(self, worker_id: Int) -> Int? {
@@ -92,13 +98,17 @@ fn Job.pass(edit self, now: Int) {
   @lapses_at = none
 }
 
-fn Model.suits(self, worker: Worker, job: Job) -> Bool {
+// This leaves out the reserves.
+fn Model.can_carry(self, worker: Worker, job: Job) -> Bool {
   if job.retries.any(((id, end)) => id == worker.plan.id and @now < end) { return false }
   skills = worker.plan.skills
   waited = @now - job.since
   needed = job.plan.required + job.plan.preferred.filter(p => waited < p.1).map(p => p.0)
-  if @places(worker) == 0 or needed.any(skill => not skills.has(skill)) { return false }
-  not @reserves.any(kept => @is_reserved(kept, worker, job))
+  @places(worker) > 0 and needed.all(skill => skills.has(skill))
+}
+
+fn Model.suits(self, worker: Worker, job: Job) -> Bool {
+  @can_carry(worker, job) and not @reserves.any(kept => @is_reserved(kept, worker, job))
 }
 
 fn Model.obstacles(self, worker: Worker, job: Job) -> List<Obstacle> {
@@ -128,8 +138,16 @@ fn Model.line(self) -> List<Job> {
   @jobs.filter(job => job.worker is none).sorted_by(j => j.since)
 }
 
-fn Model.assign(edit self) -> Text {
+fn Model.give(edit self, job_id: Int, worker: Worker) {
   now = @now
+  edit job = @job(job_id) else panic("it's in the model")
+  job.worker = worker.plan.id
+  job.lapses_at = worker.plan.answer_within.map(wait => now + wait)
+  @workers.retain(other => other.plan.id != worker.plan.id)
+  @workers.push(worker)
+}
+
+fn Model.assign(edit self) -> Text {
   var made = List<Text>()
   loop {
     line = @line()
@@ -141,14 +159,7 @@ fn Model.assign(edit self) -> Text {
     })
 
     chosen = ranked[0]
-    for edit other in @jobs {
-      if other.plan.id != job.plan.id { continue }
-      other.worker = chosen.plan.id
-      other.lapses_at = chosen.plan.answer_within.map(wait => now + wait)
-    }
-
-    @workers.retain(worker => worker.plan.id != chosen.plan.id)
-    @workers.push(chosen)
+    @give(job.plan.id, chosen)
     made.push("{job.plan.id}:{chosen.plan.id}")
   }
 
@@ -193,6 +204,24 @@ fn Model.reporter(self, job_id: Int, named: Small?) -> Int {
 
 fn Model.may_answer(self, job_id: Int, named: Small?) -> Bool {
   @job(job_id) is some(job) and job.worker == @reporter(job_id, named) and not @has_lapsed(job)
+}
+
+// Tries the transfer on a copy, and keeps that unless a reserve has suffered.
+fn Model.transfer(edit self, job_id: Int, worker_id: Int, colleague_id: Int) -> Bool {
+  job = @job(job_id) else return false
+  if job.worker != worker_id or job.lapses_at is not none { return false }
+  colleague = @worker(colleague_id) else return false
+  if colleague_id == worker_id or not @can_carry(colleague, job) { return false }
+
+  var after = copy self
+  after.give(job_id, colleague)
+  for kept in @reserves {
+    is_broken = after.supply(kept) < kept.places and after.supply(kept) < @supply(kept)
+    if is_broken and not @may_use(kept, job) { return false }
+  }
+
+  self = after
+  true
 }
 
 // Takes a step other than assigning, and returns whether it was allowed.
@@ -246,6 +275,7 @@ fn Model.apply(edit self, step: Step) -> Bool {
       edit job = @job(id) else panic("it has a worker")
       job.pass(now)
     }
+    :transfer(id, named, colleague) => return @transfer(id, @reporter(id, named), colleague)
     :take_back => {
       now = @now
       for offer in @lapsed_offers() {
@@ -308,6 +338,8 @@ fn apply_to_room(edit room: Room, step: Step, model: Model) {
     :finish(id, named) => _ = room.finish("{id}", "{model.reporter(id, named)}", at(model.now))
     :accept(id, named) => room.accept("{id}", "{model.reporter(id, named)}", at(model.now))
     :decline(id, named) => room.decline("{id}", "{model.reporter(id, named)}", at(model.now))
+    :transfer(id, named, colleague) =>
+      room.transfer("{id}", "{model.reporter(id, named)}", "{colleague}", at(model.now))
     :take_back => {
       offers = room.take_back(at(model.now)).map(offer => (offer.request, some(offer.agent)))
       expect offers
@@ -463,6 +495,20 @@ fn draw_step_with_offers(edit rng: random.Rng) -> Step {
   }
 }
 
+// Agents have many skills on such a day, so that reserves often cover both ends of a transfer.
+fn draw_step_with_transfers(edit rng: random.Rng) -> Step {
+  if rng.below(3) == 0 {
+    named: Small? = if rng.below(8) == 0 { rng.below(4) } else { none }
+    return :transfer(rng.below(8), named, rng.below(4))
+  }
+
+  match if rng.below(2) == 0 { draw_step(edit rng) } else { draw_step_with_offers(edit rng) } {
+    :set_agent(plan) =>
+      :set_agent(AgentPlan { ..plan, skills: plan.skills + draw_talents(edit rng, 3) })
+    step => step
+  }
+}
+
 fn draw_positive(edit rng: random.Rng) -> Positive? { Positive.of(rng.below(4)) }
 
 // Generated lists of steps are short, and seldom fill a room.
@@ -474,4 +520,9 @@ test "a room agrees with the model over a long, busy day" (seed: u64) {
 test "a room agrees with the model over a long day of offers" (seed: u64) {
   var rng = random.new(seed)
   expect_agreement(List.filled_by(400, _ => draw_step_with_offers(edit rng)))
+}
+
+test "a room agrees with the model over a long day of transfers" (seed: u64) {
+  var rng = random.new(seed)
+  expect_agreement(List.filled_by(400, _ => draw_step_with_transfers(edit rng)))
 }
