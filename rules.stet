@@ -264,6 +264,57 @@ spec fn Room.is_reason_to_refuse(self, refusal: Refusal, request_id: Str, agent_
   }
 }
 
+spec fn Room.has_accepted(self, request_id: Str, agent_id: Str) -> Bool {
+  @tickets.get(request_id) is some(ticket) and ticket.agent == agent_id and ticket.lapses_at is none
+}
+
+// The colleague is someone else, who has the skills and a free place, and is in no retry wait for
+// the request. No reserve is left both short and worse off, unless the request is entitled to it.
+spec fn Room.may_take_over(
+  self,
+  colleague: Seat,
+  carrier: Seat,
+  ticket: Ticket,
+  now: Moment,
+) -> Bool {
+  colleague.agent.id != carrier.agent.id
+    and has_required(colleague.agent, ticket.request)
+    and has_preferred(colleague.agent, ticket, now)
+    and not is_in_retry_wait(ticket, colleague.agent.id, now)
+    and is_free(colleague, now)
+    and every reserve, places in @reserves {
+      is_entitled(ticket, reserve, now)
+        or supply(@seats, reserve, now)
+            + supply_gained(carrier, carrier.load - 1, reserve, now)
+            + supply_gained(colleague, colleague.load + 1, reserve, now)
+          >= min(places, supply(@seats, reserve, now))
+    }
+}
+
+// How many free places a reserve would gain if the agent had this load instead.
+spec fn supply_gained(seat: Seat, load: Int, reserve: Reserve, now: Moment) -> Int {
+  supply_of(Seat { ..seat, load }, reserve, now) - supply_of(seat, reserve, now)
+}
+
+// Why a transfer is refused, given that it is.
+spec fn Room.is_reason_not_to_transfer(
+  self,
+  refusal: Refusal,
+  request_id: Str,
+  agent_id: Str,
+  colleague_id: Str,
+) -> Bool {
+  if @tickets.get(request_id)?.agent != agent_id {
+    @is_reason_to_refuse(refusal, request_id, agent_id)
+  } else if not @has_accepted(request_id, agent_id) {
+    refusal is :not_accepted(id) and id == request_id
+  } else if not @seats.has(colleague_id) {
+    refusal is :unknown_agent(id) and id == colleague_id
+  } else {
+    refusal is :cannot_take(id, named) and id == request_id and named == colleague_id
+  }
+}
+
 // The agent had the request, which is now back in its old place. That agent's retry wait counts
 // from now, unless one that ends later is under way, and no other agent's has changed.
 spec fn was_passed_on(before: Ticket, after: Ticket, agent_id: Str, now: Moment) -> Bool {

@@ -7,6 +7,59 @@ part of waitingroom
 // skills that the request still insists on, and a free place. Reserves and retry waits hold too.
 pub fn Room.transfer(edit self, request_id: Str, agent_id: Str, colleague_id: Str, now: Moment)
     fails Refusal {
+  spec before = old self
+
+  claim succeeds
+    == (before.has_accepted(request_id, agent_id)
+      and before.seats.get(colleague_id) is some(seat)
+      and before.may_take_over(seat, before.seats[agent_id], before.tickets[request_id], now))
+
+  claim if fails {
+    fails refusal
+      and before.is_reason_not_to_transfer(refusal, request_id, agent_id, colleague_id)
+      and identical(self, before)
+  }
+
+  // The colleague has the request, as an offer just if it has an answer time.
+  claim if succeeds {
+    @tickets.get(request_id)?.agent == colleague_id
+      and @has_its_answer_time(Assignment { request: request_id, agent: colleague_id }, now)
+  }
+
+  // No other request changes, and no other agent. The Room's claims keep the rest of this request.
+  claim other_tickets_unchanged(before, self, request_id)
+  claim every other: Text {
+    other == agent_id
+      or other == colleague_id
+      or identical(@seats.get(other), before.seats.get(other))
+  }
+
+  // The first agent gets its place back, and nothing else happens to it.
+  claim if succeeds {
+    before.seats.get(agent_id) is some(was)
+      and identical(@seats[agent_id], Seat { ..was, load: was.load - 1 })
+  }
+
+  // Nobody is overloaded, or made to take back what it has just turned down.
+  claim if succeeds {
+    @seats[colleague_id].load <= @seats[colleague_id].agent.capacity
+      and every passer, passed_at in @tickets[request_id].passes {
+        passer != colleague_id or now - passed_at >= @tickets[request_id].request.retry_after
+      }
+  }
+
+  // A caller who needs a scarce skill loses no kept place, unless this request is entitled to it.
+  claim every reserve, places in @reserves {
+    kept_reserve(
+      before,
+      self,
+      [Assignment { request: request_id, agent: colleague_id }],
+      reserve,
+      places,
+      now,
+    )
+  }
+
   ticket = @carried_ticket(request_id, agent_id)
   if ticket.lapses_at is not none { fail Refusal.not_accepted(request_id) }
   colleague = @seats.get(colleague_id) else fail Refusal.unknown_agent(colleague_id)
@@ -20,6 +73,9 @@ pub fn Room.transfer(edit self, request_id: Str, agent_id: Str, colleague_id: St
 }
 
 fn Room.can_take_over(self, colleague: Seat, carrier: Seat, ticket: Ticket, now: Moment) -> Bool {
+  proved require identical(@seats.get(colleague.agent.id), some(colleague)) and carrier.load > 0
+  claim result == @may_take_over(colleague, carrier, ticket, now)
+
   colleague.agent.id != carrier.agent.id
     and ticket.accepts(colleague.agent.skills, now)
     and colleague.free_places(now) > 0

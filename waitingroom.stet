@@ -95,29 +95,30 @@ pub type Room {
     every id, _ in old @tickets { @tickets.has(id) }
   }
 
-  // Only assigning gives a request to an agent, and only a pass or removing the agent puts it back
-  // in line.
-  claim every method except [assign, hand_over] {
+  // Only assigning or a transfer gives a request to an agent, and only a transfer, a pass or
+  // removing the agent takes it away.
+  claim every method except [assign, hand_over, transfer] {
     every id, ticket in @tickets {
       ticket.agent is none or (old @tickets).get(id)?.agent == ticket.agent
     }
   }
 
-  claim every method except [remove_agent, decline, take_back, pass_on] {
+  claim every method except [remove_agent, decline, take_back, pass_on, transfer] {
     every id, ticket in @tickets {
       if (old @tickets).get(id)?.agent is some(agent_id) { ticket.agent == agent_id }
     }
   }
 
-  // Only assigning makes an offer, and nothing moves its lapse.
-  claim every method except [assign, hand_over] {
+  // Only assigning or a transfer makes an offer, and nothing moves its lapse.
+  claim every method except [assign, hand_over, transfer] {
     every id, ticket in @tickets {
       ticket.lapses_at is none or (old @tickets).get(id)?.lapses_at == ticket.lapses_at
     }
   }
 
-  // An offer that stays with its agent only stops being one when it's accepted.
-  claim every method except [accept] {
+  // An offer that stays with its agent only stops being one when it's accepted. A transfer's own
+  // claims say that it touches no offer.
+  claim every method except [accept, transfer] {
     every id, ticket in @tickets {
       if (old @tickets).get(id) is some(was)
           and was.agent is not none
