@@ -41,6 +41,20 @@ fn timed(label: Str, work: fn() -> Int) {
   Console.print("{label}: {count} in {(Clock.monotonic() - began).ms()} ms")
 }
 
+// Moves the first thousand requests to one new colleague, while every agent has free places.
+fn time_transfers(label: Str, take room: Room) {
+  skills = Set.of(List.filled_by(20, n => "skill{n}"))
+  room.set_agent(Agent { id: "colleague", skills, capacity: request_count })
+  timed(label, () => {
+    for n in 0..1000 {
+      carrier: Text = room.ticket("request{n}")?.agent else panic("every request was served")
+      room.transfer("request{n}", carrier, "colleague", start) catch _ { panic("it has room") }
+    }
+
+    1000
+  })
+}
+
 fn main() {
   var room = crowded_room(3, 0)
   timed("assigned to fill every agent", () => room.assign(start).size)
@@ -73,6 +87,9 @@ fn main() {
 
   room = crowded_room(1000, 0)
   timed("assigned to empty the line", () => room.assign(start).size)
+  time_transfers("transferred", room)
+  for skills in combinations(3) { room.set_reserve(skills, 1) }
+  time_transfers("transferred with a reserve for every 3 skills", room)
 
   room = crowded_room(1000, 0, answer_within: 20s)
   timed("offered to empty the line", () => room.assign(start).size)
