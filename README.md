@@ -1,5 +1,5 @@
 # waitingroom
-A Stet package that matches waiting requests to free agents by skill, for a help desk or a pool of specialized machines. The longest waiting request that can be served goes to the least versatile agent that suits it. Requests give up preferred skills as they wait, agents rest between requests and can turn one down, scarce skills can have reserves, and the room says why any request is still waiting.
+A Stet package that matches waiting requests to free agents by skill, for a help desk or a pool of specialized machines. The longest waiting request that can be served goes to the least versatile agent that suits it. Requests give up preferred skills as they wait, agents rest between requests and can turn one down or transfer it to a colleague, scarce skills can have reserves, and the room says why any request is still waiting.
 
 Add it to your project with `stet add PATH_TO_THIS_FOLDER desk/waitingroom`.
 
@@ -45,6 +45,7 @@ A `Room` is a plain value in memory, which reads no clock and does nothing by it
 | `assign(now)` | Gives out every request that can be served, and returns who got which. |
 | `accept(request_id, agent_id, now)` | Accepts an offer that hasn't lapsed. Accepting again changes nothing. |
 | `decline(request_id, agent_id, now)` | Puts an offer that hasn't lapsed, or an accepted request, back in its old place in line. |
+| `transfer(request_id, agent_id, colleague_id, now)` | Moves a request that the agent has accepted straight to a colleague. |
 | `take_back(now)` | Puts every lapsed offer back in line, and returns each request with the agent who missed it. |
 | `finish(request_id, agent_id, now)` | Removes a request that the agent has finished, and starts the agent's rest. It's refused unless that agent is carrying the request, and has accepted it. |
 | `cancel(request_id)` | Removes a request, whether it's waiting or with an agent. |
@@ -81,6 +82,21 @@ set_timer(room.next_deadline(now))
 - An agent *passes* on a request when it declines it, or when its offer is taken back. The request returns to its old place in line, and is kept from that agent for its `retry_after`, which is 60 s unless given.
 - Each offer taken back is also a *miss*, which the seat's `misses` counts. A miss that leaves the count at or above the agent's `miss_limit` pauses it until you `resume` it. Accepting an offer, declining or being resumed sets the count to zero.
 
+## Transfers
+An agent who has accepted a request can hand it to a colleague of its choice, such as the one who dealt with that customer yesterday.
+
+```stet fragment
+room.transfer("refund", "Ann", "Bo", now) catch refusal { Console.print("{refusal}") }
+```
+
+- The request goes straight to the colleague, even if a less versatile agent is free or other requests have waited longer. It keeps its starting time, and its old place should it return to the line.
+- The colleague needs the required skills, each preferred skill whose wait isn't over, and a free place. One who is resting or paused has none.
+- **Retry waits and reserves still hold.** The colleague mustn't be in a retry wait for the request, and the transfer mustn't break a reserve that the request may not use. It breaks one if it leaves it short and with fewer free places than before, counting the place that the first agent gets back.
+- If the colleague has an answer time, the request becomes an offer, which lapses that long after the transfer. Otherwise it's accepted at once. Either way, the colleague counts as just given a request when ties are settled. `assign` won't list it, so tell the colleague yourself.
+- The first agent's place is freed at once, so call `assign` afterward. No rest starts, and a transfer is neither a pass nor a miss.
+
+A transfer is first refused as that agent's `finish` would be, and next for an unknown colleague. Any other that can't be made, such as one to oneself, is refused with `:cannot_take`, which reads "agent Bo can't take request refund".
+
 ## One agent with two scarce skills
 If your only French speaker is also your only German speaker, let the two skills share a reserve:
 
@@ -101,6 +117,12 @@ Ann's place now goes to a caller in either language, and a billing request is to
 - No request ahead of it in line could have been served then. The line is ordered by waiting time, and then by the order of adding.
 - After `assign`, no waiting request has a suitable agent. Its result lists just the requests that it gave out, once each, with their agents.
 
+**Transferring.**
+- `transfer` succeeds just when the named agent is carrying the request and has accepted it, and the colleague is another agent in the room who has the skills and a free place, is in no retry wait for it, and can take it without breaking a reserve, as above.
+- The colleague alone then carries it, and isn't overloaded. It's an offer just if the colleague has an answer time, and lapses that long after now.
+- No other request changes, and no third agent. The first agent carries one request fewer, and is otherwise as it was.
+- Each reserve that the request may not use or break is left with all its places, or with at least as many as it had.
+
 **Waiting.** The group of agents that suit a request only widens as time passes, while the room isn't changed.
 
 **Reserves.** No two reserves have the same set of skills. If no other reserve covers any of a reserve's agents, each of them who is free suits every request that asks for some of its skills and for no others, unless that agent is in a retry wait for it.
@@ -108,14 +130,14 @@ Ann's place now goes to a caller in either language, and a billing request is to
 **What can change.** These are claimed of every method of `Room`, including any that's added later.
 - Only `set_reserve` changes a reserve. Only `set_agent` adds or updates an agent, and only `remove_agent` takes one out.
 - Only `add_request` puts a request in the room, and only finishing or canceling takes one out. Nothing changes its skills, waits or starting time.
-- Only assigning gives a request to an agent, and only declining, taking back or removing the agent puts it back in line. An agent's load is the number of requests that it carries.
+- Only assigning or a transfer gives a request to an agent, only a transfer moves it from one to another, and only declining, taking back or removing the agent puts it back in line. An agent's load is the number of requests that it carries.
 - Only `finish` starts a rest, and only `pause` or `take_back` starts a pause. While an agent is in the room, nothing cuts its rest short, and only `resume` ends its pause.
-- Only assigning makes an offer, and nothing moves its lapse. Only `accept` makes it an accepted request.
+- Only assigning or a transfer makes an offer, and nothing moves its lapse. Only `accept` makes it an accepted request.
 - Only `decline` and `take_back` start a retry wait, and nothing cuts one short while the request is in the room. A new request has none.
 - Only `take_back`, `accept`, `decline` and `resume` change an agent's count of misses. A new agent has none.
 
 **Each call.**
-- A call is refused just when its id is wrong or repeated, when `finish`, `accept` or `decline` names a request that is still waiting or is with another agent, when `finish` names an offer, or when `accept` or `decline` names one that has lapsed. Its `Refusal` gives that reason and the ids that it's about, and the call changes nothing.
+- A call is refused just when its id is wrong or repeated, when `finish`, `accept`, `decline` or `transfer` names a request that is still waiting or is with another agent, when `finish` or `transfer` names an offer, when `accept` or `decline` names one that has lapsed, or when a transfer's colleague can't take the request. Its `Refusal` gives that reason and the ids that it's about, and the call changes nothing.
 - `set_reserve`, `set_agent`, `remove_agent`, `pause` and `resume` do as they're asked, and leave every other reserve and agent alone.
 - `finish` succeeds just when the named agent is carrying the request and has accepted it, and leaves every other agent and request alone. The agent's rest ends after exactly its rest period, unless one that ends later is under way.
 - `accept` and `decline` succeed just when the named agent is carrying the request and it isn't a lapsed offer, and leave every other agent and request alone. Accepting what's already accepted changes nothing. Otherwise they set the agent's misses to zero.
@@ -128,7 +150,7 @@ Ann's place now goes to a caller in either language, and a billing request is to
 The claims state these in the terms of rules.stet. They take the caller's times as given, and can't show that the caller runs `take_back` and `assign` when it should.
 
 ## What's only tested
-- Which of several equally versatile agents is chosen.
+- Which of several equally versatile agents is chosen, and that a transfer's colleague counts as just given a request.
 - The order of one agent's obstacles and of the missing skills.
 - The wording of messages, and that a retry wait is 60 s unless given.
 
@@ -137,7 +159,7 @@ Besides the example tests, rooms are compared with a slow model over generated d
 Overflow of the room's counters, for turns, loads and misses, is checked at run time.
 
 ## Speed
-Adding, accepting, declining, finishing and canceling take constant time on average. `take_back` goes through every request, and sorts the lapsed ones. `assign` sorts the line, looks over the agents a few times for each assignment, and at worst tries each waiting request with each free agent. `next_deadline` goes through every request and each waiting one's passes, and has the same worst case. So with a long line, make a batch of changes before calling them. With many reserves, each only looks at the free agents who have its rarest skill, and test/many_reserves.stet checks that they add little. They cost most when there are very many shared ones, all made of common skills. bench/main.stet measured these times, with 1,000 agents, 20 skills and 100,000 waiting requests:
+Adding, accepting, declining, finishing and canceling take constant time on average. `transfer` looks over the agents and the reserves, as one assignment does. `take_back` goes through every request, and sorts the lapsed ones. `assign` sorts the line, looks over the agents a few times for each assignment, and at worst tries each waiting request with each free agent. `next_deadline` goes through every request and each waiting one's passes, and has the same worst case. So with a long line, make a batch of changes before calling them. With many reserves, each only looks at the free agents who have its rarest skill, and test/many_reserves.stet checks that they add little. They cost most when there are very many shared ones, all made of common skills. bench/main.stet measured these times, with 1,000 agents, 20 skills and 100,000 waiting requests:
 
 | Call | Time |
 |-|-:|
@@ -149,5 +171,7 @@ Adding, accepting, declining, finishing and canceling take constant time on aver
 | `assign`, giving out all 100,000 requests at once | 4 s |
 | `take_back`, of none of 100,000 offers | 1 ms |
 | `take_back`, of all of them | 25 ms |
+| `transfer` | 0.002 ms |
+| The same, with a reserve for each of the 1,140 sets of three | 2 ms |
 | `next_deadline`, with every agent full | 12 ms |
 | `explain` | 0.04 ms |
