@@ -59,7 +59,7 @@ A change that names a wrong or repeated id fails with a `Refusal`. A negative wa
 ## When an agent suits a request
 - It has every required skill, and every preferred skill whose `drop_after` hasn't passed.
 - It carries fewer requests than its capacity, and is neither resting nor paused.
-- Taking one of its places would break no reserve. A request may use a reserve if it requires or prefers any of its skills, and may break any reserve once it has waited for its `overflow_after`. Without one, it never breaks a reserve.
+- Taking one of its places would break no reserve. A request may use a reserve if it requires or prefers any of its skills, even once that preference is dropped. It may break any reserve once it has waited for its `overflow_after`, and without one it never does.
 - It hasn't passed on the request within the request's `retry_after`.
 
 NOTES.md says how ties are settled, and has the other rules.
@@ -110,8 +110,10 @@ Ann's place now goes to a caller in either language, and a billing request is to
 **Don't give each language a reserve of its own.** Reserves with different sets of skills are separate, even where they overlap, and a request has to get past each. The German reserve would keep French callers from Ann, and the French one German callers, so she would sit idle while both wait, for good if they have no `overflow_after`. Wherever reserves do overlap, give requests one.
 
 ## What's proved
+Skills, free places and reserves are judged at the moment that a request is assigned or transferred. A later update can leave an agent carrying more than its capacity, or a request whose skills it has lost. A rest, a pause, or updating or removing an agent can leave a reserve short.
+
 **Assigning.** Each assignment that `assign` returns is judged in the room as the earlier ones left it.
-- The agent suits the request, by the four rules above. So no required skill is missing, nobody is overloaded, no preference is dropped early, no reserve, shared or not, is broken early, and no request goes back to an agent before its retry wait is over.
+- The agent [suits the request](#when-an-agent-suits-a-request). So no required skill is missing, nobody is overloaded, no preference is dropped early, no reserve is broken early, and no request goes back to an agent before its retry wait is over.
 - It's an offer just if the agent has an answer time, and lapses that long after now.
 - No suitable agent has fewer skills than the one chosen.
 - No request ahead of it in line could have been served then. The line is ordered by waiting time, and then by the order of adding.
@@ -121,11 +123,11 @@ Ann's place now goes to a caller in either language, and a billing request is to
 - `transfer` succeeds just when the named agent is carrying the request and has accepted it, and the colleague is another agent in the room who has the skills and a free place, is in no retry wait for it, and can take it without breaking a reserve, as above.
 - The colleague alone then carries it, and isn't overloaded. It's an offer just if the colleague has an answer time, and lapses that long after now.
 - No other request changes, and no third agent. The first agent carries one request fewer, and is otherwise as it was.
-- Each reserve that the request may not use or break is left with all its places, or with at least as many as it had.
+- Each reserve keeps all its places, or loses none if it was already short, unless the request may use that reserve or is past its overflow time.
 
 **Waiting.** The group of agents that suit a request only widens as time passes, while the room isn't changed.
 
-**Reserves.** No two reserves have the same set of skills. If no other reserve covers any of a reserve's agents, each of them who is free suits every request that asks for some of its skills and for no others, unless that agent is in a retry wait for it.
+**Reserves.** No two reserves have the same set of skills. A kept place can serve any of the callers that it's kept for: a free agent who has all of a reserve's skills suits every request that asks only for one or more of them. The exceptions are a retry wait, and a reserve that shares an agent with another reserve.
 
 **What can change.** These are claimed of every method of `Room`, including any that's added later.
 - Only `set_reserve` changes a reserve. Only `set_agent` adds or updates an agent, and only `remove_agent` takes one out.
@@ -137,17 +139,26 @@ Ann's place now goes to a caller in either language, and a billing request is to
 - Only `take_back`, `accept`, `decline` and `resume` change an agent's count of misses. A new agent has none.
 
 **Each call.**
-- A call is refused just when its id is wrong or repeated, when `finish`, `accept`, `decline` or `transfer` names a request that is still waiting or is with another agent, when `finish` or `transfer` names an offer, when `accept` or `decline` names one that has lapsed, or when a transfer's colleague can't take the request. Its `Refusal` gives that reason and the ids that it's about, and the call changes nothing.
+- A refused call changes nothing, and its `Refusal` gives the reason and the ids that it's about. A call is refused just when:
+  - it needs a request or an agent that isn't in the room, or `add_request` repeats the id of a request that is. `set_agent` with a repeated id is an update.
+  - `finish`, `accept`, `decline` or `transfer` names a request that is still waiting, or is with another agent.
+  - `finish` or `transfer` names an offer, or `accept` or `decline` names one that has lapsed.
+  - a transfer's colleague can't take the request.
 - `set_reserve`, `set_agent`, `remove_agent`, `pause` and `resume` do as they're asked, and leave every other reserve and agent alone.
 - `finish` succeeds just when the named agent is carrying the request and has accepted it, and leaves every other agent and request alone. The agent's rest ends after exactly its rest period, unless one that ends later is under way.
 - `accept` and `decline` succeed just when the named agent is carrying the request and it isn't a lapsed offer, and leave every other agent and request alone. Accepting what's already accepted changes nothing. Otherwise they set the agent's misses to zero.
 - `take_back` returns just the lapsed offers, once each and in the order of the line, with their agents. It leaves none behind, and touches no other request. Each adds one to its agent's misses, and it pauses an agent just if a miss leaves the count at or above the limit.
 - A request that's declined or taken back is in its old place in line. That agent's retry wait counts from then, unless one that ends later is under way, and no other agent's changes.
 - `remove_agent` returns just the requests that the agent was carrying, once each and in the order of the line. `waiting` and `carried_by` are as exact, and `seat` and `ticket` return just what the room holds for that id.
-- Every waiting request has an explanation, which says `ready` exactly when an agent suits it. Otherwise it lists each agent with the required skills, in order of id, with each of that agent's obstacles once and no false one. Each reserve in the way is one obstacle, with its skills sorted and not repeated. A reserve only counts as an obstacle for an agent who has a free place, so one can appear when a rest ends. If there's no such agent, it lists just the required skills that nobody has, once each.
 - `next_deadline` is now if an agent suits a waiting request, or an offer has lapsed. Otherwise it's the first time after now at which a rest, an offer or a waiting request's wait ends, including a retry wait, and is none if there's no such time. Unless the room is changed, no waiting request can be served and no offer lapses from now until then.
 
-The claims state these in the terms of rules.stet. They take the caller's times as given, and can't show that the caller runs `take_back` and `assign` when it should.
+**Explaining.** Every waiting request has one of three explanations.
+- It's `ready` exactly when an agent suits the request. A request that has waited longer may still get that place first.
+- It's `nobody_qualifies` if no agent has all the required skills. This lists just those that nobody has at all, once each.
+- Otherwise it's `held_up`. This lists each agent who has the required skills, in order of id, with each of that agent's obstacles once and no false one.
+- Each reserve in the way is one obstacle, with its skills sorted and not repeated. It's only listed for an agent who has a free place, so it can appear when a rest ends.
+
+rules.stet defines the terms that these claims use. The claims take the caller's times as given, and can't show that the caller runs `take_back` and `assign` when it should.
 
 ## What's only tested
 - Which of several equally versatile agents is chosen, and that a transfer's colleague counts as just given a request.
@@ -156,7 +167,7 @@ The claims state these in the terms of rules.stet. They take the caller's times 
 
 Besides the example tests, rooms are compared with a slow model over generated days of events. After each event that covers every agent, request and explanation, and the next deadline.
 
-Overflow of the room's counters, for turns, loads and misses, is checked at run time.
+That the room's counts of turns, loads and misses never grow too large for their types is checked at run time.
 
 ## Speed
 Adding, accepting, declining, finishing and canceling take constant time on average. `transfer` looks over the agents and the reserves, as one assignment does. `take_back` goes through every request, and sorts the lapsed ones. `assign` sorts the line, looks over the agents a few times for each assignment, and at worst tries each waiting request with each free agent. `next_deadline` goes through every request and each waiting one's passes, and has the same worst case. So with a long line, make a batch of changes before calling them. With many reserves, each only looks at the free agents who have its rarest skill, and test/many_reserves.stet checks that they add little. They cost most when there are very many shared ones, all made of common skills. bench/main.stet measured these times, with 1,000 agents, 20 skills and 100,000 waiting requests:
