@@ -1,5 +1,7 @@
 import waitingroom { Agent, Holdup, Request, Room, Wait }
-import ./helpers { accept, agent, ask, assigned, at, billing_agent, decline, finish, room_of, why }
+import ./helpers {
+  accept, agent, ask, assigned, at, billing_agent, decline, finish, room_of, taken_back, why,
+}
 
 // Ann is offered r1 at 0 s.
 fn desk(agents: [Agent], retry_after: Wait) -> Room {
@@ -112,4 +114,57 @@ test "a retry wait that outlasts the last Moment is never over" {
   expect room.next_deadline(at(5)) == last
   expect assigned(edit room, last) == ""
   expect room.next_deadline(last) is none
+}
+
+test "an agent who has never passed comes first, however versatile" {
+  absent = ["Ann", "Bo", "Cy", "Di"].map(id => billing_agent(id))
+  var room = desk(absent + [agent("Eve", "billing tech")], 60s)
+  for (second, previous, next) in [(20, "Ann", "Bo"), (40, "Bo", "Cy"), (60, "Cy", "Di")] {
+    expect taken_back(edit room, second) == "r1:{previous}"
+    expect assigned(edit room, at(second)) == "r1:{next}"
+  }
+
+  expect taken_back(edit room, 80) == "r1:Di"
+  expect assigned(edit room, at(80)) == "r1:Eve"
+}
+
+test "once all have passed, the agent whose latest retry wait ended first comes first" {
+  var room = desk([agent("Ann", "billing"), agent("Bo", "billing tech")], 0s)
+  for (second, previous, next) in [(1, "Ann", "Bo"), (2, "Bo", "Ann"), (3, "Ann", "Bo")] {
+    expect decline(edit room, "r1", previous, second) == "ok"
+    expect assigned(edit room, at(second)) == "r1:{next}"
+  }
+
+  expect decline(edit room, "r1", "Bo", 4) == "ok"
+  room.pause("Ann")
+  expect assigned(edit room, at(4)) == "r1:Bo"
+}
+
+test "versatility decides between agents whose retry waits ended together" {
+  var room = desk([agent("Ann", "billing tech")], 60s)
+  room.set_agent(agent("Bo", "billing"))
+  expect decline(edit room, "r1", "Ann", 5) == "ok"
+  expect assigned(edit room, at(5)) == "r1:Bo"
+  expect decline(edit room, "r1", "Bo", 5) == "ok"
+  expect assigned(edit room, at(65)) == "r1:Bo"
+}
+
+test "an agent who is reserved doesn't come first for never having passed" {
+  var room = room_of([agent("Ann", "billing"), agent("Bo", "billing French")])
+  room.set_reserve(["French"], 1)
+  ask(edit room, "r1", 0)
+  expect assigned(edit room) == "r1:Ann"
+  expect decline(edit room, "r1", "Ann", 5) == "ok"
+  expect assigned(edit room, at(5)) == ""
+  expect room.next_deadline(at(5)) == at(65)
+  expect assigned(edit room, at(65)) == "r1:Ann"
+}
+
+test "a pass counts against its agent for that request alone, even if she's added again" {
+  var room = desk([agent("Ann", "billing"), agent("Bo", "billing tech", capacity: 2)], 0s)
+  expect decline(edit room, "r1", "Ann", 5) == "ok"
+  expect room.remove_agent("Ann") == []
+  room.set_agent(agent("Ann", "billing"))
+  ask(edit room, "r2", 5)
+  expect assigned(edit room, at(5)) == "r1:Bo r2:Ann"
 }
