@@ -28,6 +28,13 @@ pub fn Room.assign(edit self, now: Moment) -> List<Assignment> {
     }
   }
 
+  // No request rings an agent a second time while one who hasn't been tried is left idle.
+  claim every made in result {
+    @tickets.get(made.request) is some(ticket) and every id, seat in @seats {
+      if ticket.passes.has(made.agent) and @suits(seat, ticket, now) { ticket.passes.has(id) }
+    }
+  }
+
   // Nobody is overloaded.
   claim every made in result {
     @seats.get(made.agent) is some(seat) and seat.load <= seat.agent.capacity
@@ -195,7 +202,7 @@ fn best_seat(free_seats: [read Seat], holds: Holds, ticket: Ticket, now: Moment)
 
   claim every seat in free_seats {
     if may_go_to(ticket, seat, holds, now) {
-      result is some(chosen) and chosen.agent.skills.size <= seat.agent.skills.size
+      result is some(chosen) and not comes_before(seat.agent, chosen.agent, ticket)
     }
   }
 

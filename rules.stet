@@ -85,10 +85,22 @@ spec fn Room.can_serve_any(self, now: Moment) -> Bool {
   any _, ticket in @tickets { ticket.agent is none and @can_serve(ticket, now) }
 }
 
-// The agent suits the request, and no agent that suits it has fewer skills.
+// An agent who has never passed on the request comes first, and then the one whose latest retry
+// wait ended first. Between agents who are alike in that, the one with fewer skills does.
+spec fn comes_before(agent: Agent, other: Agent, ticket: Ticket) -> Bool {
+  end = retry_time(ticket, agent.id)
+  other_end = retry_time(ticket, other.id)
+  if end == other_end {
+    agent.skills.size < other.skills.size
+  } else {
+    end is none or (end is some(time) and other_end is some(other_time) and time < other_time)
+  }
+}
+
+// The agent suits the request, and no agent that suits it comes before this one.
 spec fn Room.is_best_for(self, seat: Seat, ticket: Ticket, now: Moment) -> Bool {
   @suits(seat, ticket, now) and every _, other in @seats {
-    if @suits(other, ticket, now) { seat.agent.skills.size <= other.agent.skills.size }
+    if @suits(other, ticket, now) { not comes_before(other.agent, seat.agent, ticket) }
   }
 }
 
@@ -156,14 +168,14 @@ spec fn Room.suits_after(
 }
 
 // Once the earlier assignments have been made, the agent suits the request, no agent that suits it
-// has fewer skills, and no agent suits a request that is still waiting ahead of it.
+// comes before it, and no agent suits a request that is still waiting ahead of it.
 spec fn Room.may_follow(self, earlier: [Assignment], made: Assignment, now: Moment) -> Bool {
   @tickets.get(made.request) is some(ticket)
     and @seats.get(made.agent) is some(chosen)
     and @suits_after(earlier, chosen, ticket, now)
     and (every _, seat in @seats {
       if @suits_after(earlier, seat, ticket, now) {
-        chosen.agent.skills.size <= seat.agent.skills.size
+        not comes_before(seat.agent, chosen.agent, ticket)
       }
     })
     and every id, other in @tickets {

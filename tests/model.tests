@@ -155,7 +155,8 @@ fn Model.assign(edit self) -> Text {
     ranked = @workers.filter(worker => @suits(worker, job)).sorted_by(worker => {
       skills = Talent.all.filter(skill => worker.plan.skills.has(skill))
       met = skills.count(skill => job.plan.preferred.any(p => p.0 == skill))
-      (skills.size, -met, @load(worker))
+      retry_end = job.retry_end(worker.plan.id)
+      (retry_end is not none, retry_end else 0, skills.size, -met, @load(worker))
     })
 
     chosen = ranked[0]
