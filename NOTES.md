@@ -8,7 +8,7 @@
 2. A request never goes to an agent who has no room, is resting or is paused.
 3. A preferred skill is given up only after its stated wait.
 4. A reserve, shared or not, is broken only by a request that is past its overflow time.
-5. Assigning serves nobody ahead of a request that has waited longer and could be served, and gives each request to the least versatile agent that suits it. A transfer is the agent's choice, and is bound by neither.
+5. Assigning serves nobody ahead of a request that has waited longer and could be served, and gives each request to the least versatile agent that suits it, except that passes are compared first. A transfer is the agent's choice, and is bound by neither.
 6. No request is lost, given to two agents at once, or left waiting while an agent suits it.
 7. The reason given for a wait is true, and leaves out no obstacle. A reserve is only an obstacle for an agent who has a free place.
 8. Reserves, agents and requests stay as the caller gave them, until it changes or removes them.
@@ -21,8 +21,10 @@
 15. Only the agent who is carrying a request, and has accepted it, can transfer it.
 16. After a transfer the colleague alone carries the request, and no other request has changed.
 17. A refused transfer changes nothing.
+18. Assigning never gives a request to an agent who has passed on it, while one who hasn't suits it.
 
 ## Other rules
+- Among the agents who suit a request, one who has never passed on it comes first. If all have passed, the one whose latest retry wait for it ended first gets it. Versatility and the ties below settle the rest.
 - An agent's versatility is its number of different skills. Among equally versatile agents, a request goes to the one that meets most of its preferences (even dropped ones), then to the one that carries the fewest requests, and then to the one that has gone longest without being given one.
 - Requests that began to wait at the same moment are served in the order that they were added.
 - Ids and skills are compared exactly, so "French" isn't "french". An id can be used again once its request has left.
@@ -38,17 +40,17 @@
 - A reserve is known by its set of skills, in any order and with any repeats. Setting it again replaces its number of places, and zero removes it. One that names no skill is the caller's bug.
 - Reserves with different sets of skills are separate, even where they overlap, and a request has to get past each.
 - An explanation gives each reserve in the way as one obstacle, with all its skills, sorted as ids are. A shared one reads "reserved for French or German". An agent's reserves with fewer skills come first, and those with equally many follow the order of the agent's skills.
-- An overflowing request goes to the least versatile agent, even if that breaks a reserve.
+- An overflowing request chooses among agents as any other does, even if that breaks a reserve that another choice would spare.
 - The overflow time is the request's. It and the preferences' waits count from the starting time, including time with an agent who then passed on it or was removed.
 - A rest follows each finished request, and covers all of an agent's places, even reserved ones.
 - A reserve counts free places and not agents. The places of an agent who is resting or paused don't count, and a reserve that is already short takes no request back.
-- An agent that is removed and added again starts afresh, with no rest, pause or misses. Its retry waits belong to the requests, so they still hold.
+- An agent that is removed and added again starts afresh, with no rest, pause or misses. Its passes and retry waits belong to the requests, so they still count.
 - An offer takes a place, and counts as given and carried everywhere, even once it has lapsed, until it's taken back.
 - An offer lapses at the very moment that its answer time has passed. Updating the agent doesn't move that moment, and a pause or a rest leaves the offer standing.
 - An agent's accept or decline of its own lapsed offer is refused because the offer has lapsed. Its finish or transfer is refused because the offer hasn't been accepted, whether or not it has lapsed.
 - Accepting what's already accepted succeeds and changes nothing, not even the count of misses. An agent may decline a request that it has accepted.
 - An agent passes on a request when it declines it, or when its offer is taken back. The request returns to its old place in line, and no rest starts. Canceling a request or removing its agent ends an offer, even a lapsed one, and is neither a pass nor a miss.
-- A retry wait counts from the decline or the taking back, and not from the lapse. Each agent who has passed has its own, which holds even past the overflow time, and is forgotten when the request leaves. With a retry wait of zero, a request can go straight back.
+- A retry wait counts from the decline or the taking back, and not from the lapse. Each agent who has passed has its own, which holds even past the overflow time, and is forgotten when the request leaves. With a retry wait of zero, a request can go straight back, if no other agent comes first.
 - An agent who has passed on a request still suits others, and its free places still count toward reserves.
 - An explanation gives a pass after the agent's other obstacles, whether or not the agent is free.
 - Each offer taken back is a miss. Accepting an offer, declining, or being resumed (even when not paused) sets the count to zero. Nothing else does, not even being given a request that needs no answer.

@@ -1,5 +1,5 @@
 # waitingroom
-A Stet package that matches waiting requests to free agents by skill, for a help desk or a pool of specialized machines. The longest waiting request that can be served goes to the least versatile agent that suits it. Requests give up preferred skills as they wait, agents rest between requests and can turn one down or transfer it to a colleague, scarce skills can have reserves, and the room says why any request is still waiting.
+A Stet package that matches waiting requests to free agents by skill, for a help desk or a pool of specialized machines. The longest waiting request that can be served goes to the least versatile agent that suits it, trying first those who haven't passed on it. Requests give up preferred skills as they wait, agents rest between requests and can turn one down or transfer it to a colleague, scarce skills can have reserves, and the room says why any request is still waiting.
 
 Add it to your project with `stet add PATH_TO_THIS_FOLDER desk/waitingroom`.
 
@@ -80,6 +80,7 @@ set_timer(room.next_deadline(now))
 
 - An offer takes a place like any other request. Its ticket's `lapses_at` says when it lapses, and is none once it's accepted.
 - An agent *passes* on a request when it declines it, or when its offer is taken back. The request returns to its old place in line, and is kept from that agent for its `retry_after`, which is 60 s unless given.
+- Even after that, a suitable agent who has never passed on the request comes first, however versatile. If all have passed, it goes to the one whose latest retry wait ended first.
 - Each offer taken back is also a *miss*, which the seat's `misses` counts. A miss that leaves the count at or above the agent's `miss_limit` pauses it until you `resume` it. Accepting an offer, declining or being resumed sets the count to zero.
 
 ## Transfers
@@ -115,7 +116,8 @@ Skills, free places and reserves are judged at the moment that a request is assi
 **Assigning.** Each assignment that `assign` returns is judged in the room as the earlier ones left it.
 - The agent [suits the request](#when-an-agent-suits-a-request). So no required skill is missing, nobody is overloaded, no preference is dropped early, no reserve is broken early, and no request goes back to an agent before its retry wait is over.
 - It's an offer just if the agent has an answer time, and lapses that long after now.
-- No suitable agent has fewer skills than the one chosen.
+- The agent has never passed on the request, unless every suitable agent has. In that case, no suitable agent's latest retry wait for it ended earlier.
+- Of the suitable agents who are alike in that, none has fewer skills than the one chosen.
 - No request ahead of it in line could have been served then. The line is ordered by waiting time, and then by the order of adding.
 - After `assign`, no waiting request has a suitable agent. Its result lists just the requests that it gave out, once each, with their agents.
 

@@ -29,11 +29,7 @@ pub fn Room.assign(edit self, now: Moment) -> List<Assignment> {
   }
 
   // No request rings an agent a second time while one who hasn't been tried is left idle.
-  claim every made in result {
-    @tickets.get(made.request) is some(ticket) and every id, seat in @seats {
-      if ticket.passes.has(made.agent) and @suits(seat, ticket, now) { ticket.passes.has(id) }
-    }
-  }
+  claim every made in result { not @overlooks_untried_agent(made, now) }
 
   // Nobody is overloaded.
   claim every made in result {
@@ -78,6 +74,7 @@ pub fn Room.assign(edit self, now: Moment) -> List<Assignment> {
     invariant every made in assignments { was_allowed(old self, made, now) }
     invariant every made in assignments { @tickets.get(made.request)?.agent == made.agent }
     invariant every made in assignments { @has_its_answer_time(made, now) }
+    invariant every made in assignments { not @overlooks_untried_agent(made, now) }
     invariant assignments.all_distinct(made => made.request)
     invariant every made in assignments {
       @seats.get(made.agent) is some(seat) and seat.load <= seat.agent.capacity
@@ -207,15 +204,30 @@ fn best_seat(free_seats: [read Seat], holds: Holds, ticket: Ticket, now: Moment)
   }
 
   waits = ticket.request.waits()
-  var best: read Seat? = none
-  for seat in free_seats {
+  var best: read Seat? = none, has_best_passed = false
+  for at, seat in free_seats {
+    invariant if best is some(chosen) {
+      may_go_to(ticket, chosen, holds, now)
+        and has_best_passed == ticket.passes.has(chosen.agent.id)
+    }
+
+    invariant every done in free_seats[..at] {
+      if may_go_to(ticket, done, holds, now) {
+        best is some(chosen) and not comes_before(done.agent, chosen.agent, ticket)
+      }
+    }
+
     skills = seat.agent.skills
-    if best is some(rival) and rival.agent.skills.size < skills.size { continue }
+    if best is some(rival) and not has_best_passed and rival.agent.skills.size < skills.size {
+      continue
+    }
+
     if not ticket.accepts(skills, now) { continue }
     if ticket.is_kept_from(seat.agent, holds, now) { continue }
     if ticket.passed_until(seat.agent.id, now) is not none { continue }
-    if best is some(rival) and rank(rival, waits) <= rank(seat, waits) { continue }
+    if best is some(rival) and ticket.rank(rival, waits) <= ticket.rank(seat, waits) { continue }
     best = seat
+    has_best_passed = ticket.last_pass(seat.agent.id) is not none
   }
 
   best
@@ -236,11 +248,17 @@ proof fn holds_decide(room: Room, holds: Holds, ticket: Ticket, now: Moment) {
   }
 }
 
-// Lower is better. The least versatile agent comes first. A preference that has been dropped still
-// settles a tie, and the last two parts spread the work evenly.
-fn rank(seat: Seat, preferred: Map<Skill, Wait>) -> (Int, Int, Int, Int) {
+// Lower is better. An agent who hasn't passed comes first, and then the one who did so longest ago,
+// so that absent agents can't keep a request among themselves. Next comes the least versatile. A
+// preference that has been dropped still settles a tie, and the last two parts spread the work.
+fn Ticket.rank(
+  self,
+  seat: Seat,
+  preferred: Map<Skill, Wait>,
+) -> ((Bool, Moment), Int, Int, Int, Int) {
+  pass = if @last_pass(seat.agent.id) is some(time) { (true, time) } else { (false, @since) }
   unmet = preferred.count((skill, _) => not seat.agent.skills.has(skill))
-  (seat.agent.skills.size, unmet, seat.load, seat.last_turn)
+  (pass, seat.agent.skills.size, unmet, seat.load, seat.last_turn)
 }
 
 // This is the only place where a request leaves the line for an agent, so its conditions are the
@@ -274,6 +292,12 @@ fn Room.hand_over(edit self, request_id: Str, agent_id: Str, now: Moment) {
   claim every ticket: Ticket {
     if @can_serve(ticket, now) { (old self).can_serve(ticket, now) }
   }
+
+  claim every made: Assignment {
+    if @overlooks_untried_agent(made, now) { (old self).overlooks_untried_agent(made, now) }
+  }
+
+  claim not @overlooks_untried_agent(Assignment { request: request_id, agent: agent_id }, now)
 
   turn = @take_turn()
   @seats[agent_id].take_on(edit @tickets[request_id], turn, now)

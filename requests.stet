@@ -43,10 +43,15 @@ fn Ticket.has_waited(self, wait: Wait, now: Moment) -> Bool { now - @since >= wa
 
 fn Ticket.has_lapsed(self, now: Moment) -> Bool { @lapses_at is some(end) and end <= now }
 
+// When the agent's latest retry wait began, if it has ever passed on the request.
+inline fn Ticket.last_pass(self, agent_id: Str) -> Moment? {
+  if @passes.is_empty() { return none }  // This is asked of each agent, and few requests have any.
+  @passes.get(agent_id)
+}
+
 // When the agent's retry wait ends, if it has passed on the request and that wait isn't over.
 inline fn Ticket.passed_until(self, agent_id: Str, now: Moment) -> Moment? {
-  if @passes.is_empty() { return none }  // This is asked of each agent, and few requests have any.
-  passed_at = try @passes.get(agent_id)
+  passed_at = try @last_pass(agent_id)
   if now - passed_at >= @request.retry_after { none } else { passed_at + @request.retry_after }
 }
 

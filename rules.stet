@@ -198,6 +198,13 @@ spec fn was_allowed(before: Room, made: Assignment, now: Moment) -> Bool {
     and is_free(seat, now)
 }
 
+// The agent has passed on the request before, and one who hasn't suits it.
+spec fn Room.overlooks_untried_agent(self, made: Assignment, now: Moment) -> Bool {
+  @tickets.get(made.request) is some(ticket)
+    and ticket.passes.has(made.agent)
+    and any id, seat in @seats { not ticket.passes.has(id) and @suits(seat, ticket, now) }
+}
+
 spec fn Room.has_its_answer_time(self, made: Assignment, now: Moment) -> Bool {
   @tickets.get(made.request) is some(ticket)
     and @seats.get(made.agent) is some(seat)
