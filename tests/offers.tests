@@ -1,6 +1,6 @@
-import waitingroom { Agent, AnswerTime, Room }
+import waitingroom { Agent, AnswerTime, Request, Room }
 import ./helpers {
-  accept, agent, ask, assigned, at, billing_agent, decline, finish, room_of, taken_back, why,
+  accept, agent, ask, assigned, at, billing_agent, decline, finish, room_of, taken_back, why, wish,
 }
 
 // Bo is more versatile, so r1 is offered to Ann, until 20 s.
@@ -87,6 +87,41 @@ test "a rest, a pause or an update leaves an offer standing" {
   room.set_agent(agent("Ann", "tech"))
   expect room.next_deadline(at(2)) == at(20)
   expect accept(edit room, "r2", "Ann", 19) == "ok"
+}
+
+test "accepting an offer needs the required skills, and nothing else is judged again" {
+  var room = room_of([billing_agent("Ann", "French")])
+  room.add_request(Request { id: "r1", required: ["French"] }, at(0))
+  expect assigned(edit room) == "r1:Ann"
+  room.set_agent(billing_agent("Ann"))
+  expect accept(edit room, "r1", "Ann", 5) == "agent Ann can't take request r1: Ann lacks French"
+  expect room.ticket("r1")?.lapses_at == at(20)
+
+  room.set_agent(Agent { ..billing_agent("Ann", "French"), capacity: 0 })
+  expect accept(edit room, "r1", "Ann", 10) == "ok"
+  room.set_agent(billing_agent("Ann"))
+  expect accept(edit room, "r1", "Ann", 15) == "ok"
+  expect finish(edit room, "r1", "Ann", 15) == "ok"
+}
+
+test "a refused accept names each missing required skill once, unless the offer has lapsed" {
+  var room = room_of([billing_agent("Ann", "French tech senior")])
+  required: List<Text> = ["tech", "billing", "French", "tech"]
+  room.add_request(Request { id: "r1", required, preferred: [wish("senior", 45s)] }, at(0))
+  expect assigned(edit room) == "r1:Ann"
+  room.set_agent(billing_agent("Ann"))
+  expect accept(edit room, "r1", "Ann", 20) == "the offer of request r1 has lapsed"
+  expect accept(edit room, "r1", "Ann", 19)
+    == "agent Ann can't take request r1: Ann lacks tech and French"
+
+  room.set_agent(billing_agent("Ann", "French tech"))
+  expect accept(edit room, "r1", "Ann", 19) == "ok"
+}
+
+test "an agent who has lost a required skill can still decline" {
+  var room = ringing_desk()
+  room.set_agent(agent("Ann", "tech"))
+  expect decline(edit room, "r1", "Ann", 5) == "ok"
 }
 
 test "removing an agent ends its offer" {
