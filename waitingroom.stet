@@ -128,6 +128,17 @@ pub type Room {
     }
   }
 
+  // No agent takes up a request while it lacks a required skill, whether by accepting an offer or
+  // by being given one that needs no answer.
+  claim every method {
+    every id, ticket in @tickets {
+      if ticket.agent is some(agent_id) and ticket.lapses_at is none {
+        (old self).has_accepted(id, agent_id)
+          or (@seats.get(agent_id) is some(seat) and has_required(seat.agent, ticket.request))
+      }
+    }
+  }
+
   // Only declining or taking back is a pass. A new request has none.
   claim every method except [decline, take_back, pass_on] {
     every id, ticket in @tickets {

@@ -265,7 +265,11 @@ fn Model.apply(edit self, step: Step) -> Bool {
     }
     :accept(id, named) => {
       if not @may_answer(id, named) { return false }
-      if @job(id)?.lapses_at is not none { @carrier(id).misses = 0 }
+      if @job(id) is some(offer) and offer.lapses_at is not none {
+        if not @carrier(id).has_all(Set.of(offer.plan.required)) { return false }
+        @carrier(id).misses = 0
+      }
+
       edit job = @job(id) else panic("it has a worker")
       job.lapses_at = none
     }
