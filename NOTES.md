@@ -22,6 +22,7 @@
 16. After a transfer the colleague alone carries the request, and no other request has changed.
 17. A refused transfer changes nothing.
 18. Assigning never gives a request to an agent who has passed on it, while one who hasn't suits it.
+19. No agent accepts an offer while it lacks a skill that the request requires.
 
 ## Other rules
 - Among the agents who suit a request, one who has never passed on it comes first. If all have passed, the one whose latest retry wait for it ended first gets it. Versatility and the ties below settle the rest.
@@ -48,7 +49,8 @@
 - An offer takes a place, and counts as given and carried everywhere, even once it has lapsed, until it's taken back.
 - An offer lapses at the very moment that its answer time has passed. Updating the agent doesn't move that moment, and a pause or a rest leaves the offer standing.
 - An agent's accept or decline of its own lapsed offer is refused because the offer has lapsed. Its finish or transfer is refused because the offer hasn't been accepted, whether or not it has lapsed.
-- Accepting what's already accepted succeeds and changes nothing, not even the count of misses. An agent may decline a request that it has accepted.
+- An accept is refused for missing required skills only if there's no other reason, and the offer stands. Preferences, capacity, rests, pauses and reserves aren't judged again.
+- Accepting what's already accepted succeeds and changes nothing, not even the count of misses, and even if the agent has lost a required skill. An agent may decline a request that it has accepted.
 - An agent passes on a request when it declines it, or when its offer is taken back. The request returns to its old place in line, and no rest starts. Canceling a request or removing its agent ends an offer, even a lapsed one, and is neither a pass nor a miss.
 - A retry wait counts from the decline or the taking back, and not from the lapse. Each agent who has passed has its own, which holds even past the overflow time, and is forgotten when the request leaves. With a retry wait of zero, a request can go straight back, if no other agent comes first.
 - An agent who has passed on a request still suits others, and its free places still count toward reserves.

@@ -43,7 +43,7 @@ A `Room` is a plain value in memory, which reads no clock and does nothing by it
 | `set_reserve(skills, places)` | Keeps that many places free among the agents who have all of the skills, which may be in any order. Setting it again replaces the number, and zero removes the reserve. |
 | `add_request(request, since)` | Adds a request that has been waiting since the given time. |
 | `assign(now)` | Gives out every request that can be served, and returns who got which. |
-| `accept(request_id, agent_id, now)` | Accepts an offer that hasn't lapsed. Accepting again changes nothing. |
+| `accept(request_id, agent_id, now)` | Accepts an offer that hasn't lapsed, if the agent still has the required skills. Accepting again changes nothing. |
 | `decline(request_id, agent_id, now)` | Puts an offer that hasn't lapsed, or an accepted request, back in its old place in line. |
 | `transfer(request_id, agent_id, colleague_id, now)` | Moves a request that the agent has accepted straight to a colleague. |
 | `take_back(now)` | Puts every lapsed offer back in line, and returns each request with the agent who missed it. |
@@ -79,6 +79,7 @@ set_timer(room.next_deadline(now))
 ```
 
 - An offer takes a place like any other request. Its ticket's `lapses_at` says when it lapses, and is none once it's accepted.
+- If the agent has since lost a required skill, its accept is refused with `:cannot_take`, as in "agent Ann can't take request r1: Ann lacks French", and the offer stands.
 - An agent *passes* on a request when it declines it, or when its offer is taken back. The request returns to its old place in line, and is kept from that agent for its `retry_after`, which is 60 s unless given.
 - Even after that, a suitable agent who has never passed on the request comes first, however versatile. If all have passed, it goes to the one whose latest retry wait ended first.
 - Each offer taken back is also a *miss*, which the seat's `misses` counts. A miss that leaves the count at or above the agent's `miss_limit` pauses it until you `resume` it. Accepting an offer, declining or being resumed sets the count to zero.
@@ -111,7 +112,7 @@ Ann's place now goes to a caller in either language, and a billing request is to
 **Don't give each language a reserve of its own.** Reserves with different sets of skills are separate, even where they overlap, and a request has to get past each. The German reserve would keep French callers from Ann, and the French one German callers, so she would sit idle while both wait, for good if they have no `overflow_after`. Wherever reserves do overlap, give requests one.
 
 ## What's proved
-Skills, free places and reserves are judged at the moment that a request is assigned or transferred. A later update can leave an agent carrying more than its capacity, or a request whose skills it has lost. A rest, a pause, or updating or removing an agent can leave a reserve short.
+Skills, free places and reserves are judged at the moment that a request is assigned or transferred, and required skills again when an offer is accepted. A later update can leave an agent carrying more than its capacity, or a request whose skills it has lost. A rest, a pause, or updating or removing an agent can leave a reserve short.
 
 **Assigning.** Each assignment that `assign` returns is judged in the room as the earlier ones left it.
 - The agent [suits the request](#when-an-agent-suits-a-request). So no required skill is missing, nobody is overloaded, no preference is dropped early, no reserve is broken early, and no request goes back to an agent before its retry wait is over.
@@ -137,6 +138,7 @@ Skills, free places and reserves are judged at the moment that a request is assi
 - Only assigning or a transfer gives a request to an agent, only a transfer moves it from one to another, and only declining, taking back or removing the agent puts it back in line. An agent's load is the number of requests that it carries.
 - Only `finish` starts a rest, and only `pause` or `take_back` starts a pause. While an agent is in the room, nothing cuts its rest short, and only `resume` ends its pause.
 - Only assigning or a transfer makes an offer, and nothing moves its lapse. Only `accept` makes it an accepted request.
+- No agent accepts a request, or is given one that needs no answer, while it lacks a required skill.
 - Only `decline` and `take_back` start a retry wait, and nothing cuts one short while the request is in the room. A new request has none.
 - Only `take_back`, `accept`, `decline` and `resume` change an agent's count of misses. A new agent has none.
 
@@ -145,10 +147,11 @@ Skills, free places and reserves are judged at the moment that a request is assi
   - it needs a request or an agent that isn't in the room, or `add_request` repeats the id of a request that is. `set_agent` with a repeated id is an update.
   - `finish`, `accept`, `decline` or `transfer` names a request that is still waiting, or is with another agent.
   - `finish` or `transfer` names an offer, or `accept` or `decline` names one that has lapsed.
+  - `accept` names an offer whose agent lacks required skills. The refusal lists just those, once each.
   - a transfer's colleague can't take the request.
 - `set_reserve`, `set_agent`, `remove_agent`, `pause` and `resume` do as they're asked, and leave every other reserve and agent alone.
 - `finish` succeeds just when the named agent is carrying the request and has accepted it, and leaves every other agent and request alone. The agent's rest ends after exactly its rest period, unless one that ends later is under way.
-- `accept` and `decline` succeed just when the named agent is carrying the request and it isn't a lapsed offer, and leave every other agent and request alone. Accepting what's already accepted changes nothing. Otherwise they set the agent's misses to zero.
+- `accept` and `decline` succeed just when the named agent is carrying the request and it isn't a lapsed offer, except that accepting an offer also needs the required skills. They leave every other agent and request alone. Accepting what's already accepted changes nothing. Otherwise they set the agent's misses to zero.
 - `take_back` returns just the lapsed offers, once each and in the order of the line, with their agents. It leaves none behind, and touches no other request. Each adds one to its agent's misses, and it pauses an agent just if a miss leaves the count at or above the limit.
 - A request that's declined or taken back is in its old place in line. That agent's retry wait counts from then, unless one that ends later is under way, and no other agent's changes.
 - `remove_agent` returns just the requests that the agent was carrying, once each and in the order of the line. `waiting` and `carried_by` are as exact, and `seat` and `ticket` return just what the room holds for that id.

@@ -2,14 +2,21 @@
 
 part of waitingroom
 
-// Accepts an offer that hasn't lapsed. It's refused unless that agent is carrying the request.
-// Accepting what's already accepted changes nothing.
+// Accepts an offer that hasn't lapsed. It's refused unless that agent is carrying the request, and
+// still has every skill that it requires. Accepting what's already accepted changes nothing.
 pub fn Room.accept(edit self, request_id: Str, agent_id: Str, now: Moment) fails Refusal {
   spec before = (old @tickets).get(request_id)
 
-  claim succeeds == (old self).may_answer(request_id, agent_id, now)
+  claim succeeds == (old self).may_accept(request_id, agent_id, now)
   claim if fails {
-    fails refusal and (old self).is_reason_to_refuse(refusal, request_id, agent_id)
+    if (old self).may_answer(request_id, agent_id, now) {
+      fails :cannot_take(id, named, some(:lacks_required(missing)))
+        and id == request_id
+        and named == agent_id
+        and are_missing_from(@seats[agent_id].agent.skills, @tickets[request_id].request, missing)
+    } else {
+      fails refusal and (old self).is_reason_to_refuse(refusal, request_id, agent_id)
+    }
   }
 
   claim if fails or before?.lapses_at is none {
@@ -24,6 +31,11 @@ pub fn Room.accept(edit self, request_id: Str, agent_id: Str, now: Moment) fails
   ticket = @carried_ticket(request_id, agent_id)
   if ticket.has_lapsed(now) { fail Refusal.offer_lapsed(request_id) }
   if ticket.lapses_at is none { return }
+  missing = ticket.missing_skills(@seats[agent_id].agent.skills)
+  if not missing.is_empty() {
+    fail Refusal.cannot_take(request_id, agent_id, :lacks_required(missing))
+  }
+
   @tickets[request_id].lapses_at = none
   @seats[agent_id].misses = 0
 }

@@ -68,6 +68,13 @@ fn Ticket.is_qualified(self, skills: Set<Skill>) -> Bool {
   @request.required.all(skill => skills.has(skill))
 }
 
+// The required skills that aren't among these, once each and in the request's order.
+fn Ticket.missing_skills(self, skills: Set<Skill>) -> List<Skill> {
+  claim are_missing_from(skills, @request, result)
+
+  Set.of(@request.required.filter(skill => not skills.has(skill))).keys()
+}
+
 // Whether these skills include all that the request still insists on.
 fn Ticket.accepts(self, skills: Set<Skill>, now: Moment) -> Bool {
   @is_qualified(skills)

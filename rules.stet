@@ -7,6 +7,13 @@ spec fn has_required(agent: Agent, request: Request) -> Bool {
   every skill in request.required { agent.skills.has(skill) }
 }
 
+// These are just the required skills that aren't among those held, once each.
+spec fn are_missing_from(held: Set<Skill>, request: Request, missing: [Skill]) -> Bool {
+  missing.all_distinct(skill => skill)
+    and (every skill in missing { request.required.has(skill) and not held.has(skill) })
+    and every skill in request.required { held.has(skill) or missing.has(skill) }
+}
+
 // The agent has each preferred skill whose wait isn't over.
 spec fn has_preferred(agent: Agent, ticket: Ticket, now: Moment) -> Bool {
   every wish in ticket.request.preferred {
@@ -271,7 +278,15 @@ spec fn Room.may_answer(self, request_id: Str, agent_id: Str, now: Moment) -> Bo
     and not is_lapsed(ticket, now)
 }
 
-// Why an accept or a decline is refused, given that it is.
+// The agent may answer, and has the required skills unless it has accepted the request already.
+spec fn Room.may_accept(self, request_id: Str, agent_id: Str, now: Moment) -> Bool {
+  @may_answer(request_id, agent_id, now)
+    and (@has_accepted(request_id, agent_id)
+      or (@seats.get(agent_id) is some(seat)
+        and has_required(seat.agent, @tickets[request_id].request)))
+}
+
+// Why an accept or a decline is refused, given that the agent may not answer.
 spec fn Room.is_reason_to_refuse(self, refusal: Refusal, request_id: Str, agent_id: Str) -> Bool {
   ticket = @tickets.get(request_id) else return refusal is :unknown_request(id) and id == request_id
   if ticket.agent is none {
@@ -330,7 +345,7 @@ spec fn Room.is_reason_not_to_transfer(
   } else if not @seats.has(colleague_id) {
     refusal is :unknown_agent(id) and id == colleague_id
   } else {
-    refusal is :cannot_take(id, named) and id == request_id and named == colleague_id
+    refusal is :cannot_take(id, named, _) and id == request_id and named == colleague_id
   }
 }
 

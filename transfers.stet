@@ -64,7 +64,7 @@ pub fn Room.transfer(edit self, request_id: Str, agent_id: Str, colleague_id: St
   if ticket.lapses_at is not none { fail Refusal.not_accepted(request_id) }
   colleague = @seats.get(colleague_id) else fail Refusal.unknown_agent(colleague_id)
   if not @can_take_over(colleague, @seats[agent_id], ticket, now) {
-    fail Refusal.cannot_take(request_id, colleague_id)
+    fail Refusal.cannot_take(request_id, colleague_id, none)
   }
 
   turn = @take_turn()

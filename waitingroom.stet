@@ -176,7 +176,13 @@ pub type Refusal =
   | unknown_agent(Text)
   | offer_lapsed(Text)
   | not_accepted(Text)
-  | cannot_take(Text, Text)  // A transfer's colleague can't take it. The request's id comes first.
+  // A transfer's colleague can't take it, or an agent can't accept its offer. The request's id
+  // comes first.
+  | cannot_take(Text, Text, Hindrance?)
+
+// Why an agent can't take a request.
+pub type Hindrance =
+  | lacks_required(List<Skill>)  // With those skills, once each and in the request's order.
 
 Refusal is Shown {
   fn text(self) -> Text {
@@ -188,7 +194,13 @@ Refusal is Shown {
       :unknown_agent(id) => "there is no agent {id}"
       :offer_lapsed(id) => "the offer of request {id} has lapsed"
       :not_accepted(id) => "request {id} hasn't been accepted"
-      :cannot_take(request_id, agent_id) => "agent {agent_id} can't take request {request_id}"
+      :cannot_take(request_id, agent_id, hindrance) => {
+        refusal = "agent {agent_id} can't take request {request_id}"
+        match hindrance {
+          none => refusal
+          some(:lacks_required(skills)) => "{refusal}: {agent_id} lacks {skills.join(" and ")}"
+        }
+      }
     }
   }
 }

@@ -86,6 +86,7 @@ test "a rest, a pause or an update leaves an offer standing" {
   room.pause("Ann")
   room.set_agent(agent("Ann", "tech"))
   expect room.next_deadline(at(2)) == at(20)
+  room.set_agent(agent("Ann", "billing"))
   expect accept(edit room, "r2", "Ann", 19) == "ok"
 }
 
