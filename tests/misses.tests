@@ -1,5 +1,7 @@
 import waitingroom { Agent, Holdup, MissLimit, Room }
-import ./helpers { accept, ask, assigned, at, billing_agent, decline, room_of, taken_back }
+import ./helpers {
+  accept, agent, ask, assigned, at, billing_agent, decline, room_of, taken_back, transfer,
+}
 
 fn ann(miss_limit: MissLimit?, capacity: Size = 1) -> Agent {
   Agent { ..billing_agent("Ann"), miss_limit, capacity }
@@ -98,6 +100,60 @@ test "answering a later offer doesn't end the pause" {
   expect taken_back(edit room, 20) == "r1:Ann"
   expect accept(edit room, "r2", "Ann", 21) == "ok"
   expect state(room) == "0 missed, paused"
+}
+
+test "an agent who accepts one of several offers doesn't miss the others" {
+  var room = room_of([ann(2, capacity: 3)])
+  for id in ["r1", "r2", "r3"] { ask(edit room, id, 0) }
+  expect assigned(edit room) == "r1:Ann r2:Ann r3:Ann"
+  expect accept(edit room, "r1", "Ann", 19) == "ok"
+  expect taken_back(edit room, 20) == "r2:Ann r3:Ann"
+  expect state(room) == "0 missed"
+
+  expect assigned(edit room, at(20)) == ""
+  expect assigned(edit room, at(80)) == "r2:Ann r3:Ann"
+  expect accept(edit room, "r1", "Ann", 90) == "ok"
+  expect taken_back(edit room, 100) == "r2:Ann r3:Ann"
+  expect state(room) == "2 missed, paused"
+}
+
+// Ann has accepted r1, and was then offered r2, all at 0 s.
+fn busy_desk() -> Room {
+  var room = room_of([ann(1, capacity: 3)])
+  ask(edit room, "r1", 0)
+  expect assigned(edit room) == "r1:Ann"
+  expect accept(edit room, "r1", "Ann", 0) == "ok"
+  ask(edit room, "r2", 0)
+  expect assigned(edit room) == "r2:Ann"
+  room
+}
+
+test "a decline after an offer excuses it, whatever the clock says" {
+  var room = busy_desk()
+  expect decline(edit room, "r1", "Ann", each(-5, 0, 25)) == "ok"
+  expect taken_back(edit room, 25) == "r2:Ann"
+  expect state(room) == "0 missed"
+}
+
+test "an earlier answer, a refused one, a transfer or being resumed excuses no offer" {
+  var room = busy_desk()
+  match each("earlier", "lapsed", "unskilled", "transfer", "resumed") {
+    "earlier" => {}
+    "lapsed" => expect decline(edit room, "r2", "Ann", 20) == "the offer of request r2 has lapsed"
+    "unskilled" => {
+      room.set_agent(Agent { ..ann(1), skills: Set() })
+      expect accept(edit room, "r2", "Ann", 5)
+        == "agent Ann can't take request r2: Ann lacks billing"
+    }
+    "transfer" => {
+      room.set_agent(agent("Bo", "billing"))
+      expect transfer(edit room, "r1", "Ann", "Bo", 5) == "ok"
+    }
+    else => room.resume("Ann")
+  }
+
+  expect taken_back(edit room, 20) == "r2:Ann"
+  expect state(room) == "1 missed, paused"
 }
 
 expect MissLimit.of(0) is none and MissLimit.of(1) is not none
