@@ -51,6 +51,7 @@ data Job {
   since: Int,
   worker: Small? = none,
   lapses_at: Int? = none,
+  is_excused: Bool = false,          // Whether its worker has answered since being given it.
   retries: List<(Small, Int)> = [],  // Every pass, with its worker and the end of its wait.
 }
 
@@ -72,6 +73,11 @@ fn Model.places(self, worker: Worker) -> Int {
 }
 
 fn Worker.has_all(self, skills: Set<Talent>) -> Bool { Set.of(@plan.skills).has_all(skills) }
+
+fn Worker.miss(edit self) {
+  @misses += 1
+  if @plan.miss_limit is some(limit) and @misses >= limit { @is_paused = true }
+}
 
 fn Model.supply(self, kept: Kept) -> Int {
   @workers.filter(worker => worker.has_all(kept.skills)).sum(worker => @places(worker))
@@ -143,6 +149,7 @@ fn Model.give(edit self, job_id: Int, worker: Worker) {
   edit job = @job(job_id) else panic("it's in the model")
   job.worker = worker.plan.id
   job.lapses_at = worker.plan.answer_within.map(wait => now + wait)
+  job.is_excused = false
   @workers.retain(other => other.plan.id != worker.plan.id)
   @workers.push(worker)
 }
@@ -207,6 +214,15 @@ fn Model.may_answer(self, job_id: Int, named: Small?) -> Bool {
   @job(job_id) is some(job) and job.worker == @reporter(job_id, named) and not @has_lapsed(job)
 }
 
+// The job's worker accepts it as an offer, or declines it.
+fn Model.answer(edit self, job_id: Int) {
+  worker_id = @reporter(job_id, none)
+  @carrier(job_id).misses = 0
+  for edit job in @jobs {
+    if job.worker == worker_id { job.is_excused = true }
+  }
+}
+
 // Tries the transfer on a copy, and keeps that unless a reserve has suffered.
 fn Model.transfer(edit self, job_id: Int, worker_id: Int, colleague_id: Int) -> Bool {
   job = @job(job_id) else return false
@@ -267,7 +283,7 @@ fn Model.apply(edit self, step: Step) -> Bool {
       if not @may_answer(id, named) { return false }
       if @job(id) is some(offer) and offer.lapses_at is not none {
         if not @carrier(id).has_all(Set.of(offer.plan.required)) { return false }
-        @carrier(id).misses = 0
+        @answer(id)
       }
 
       edit job = @job(id) else panic("it has a worker")
@@ -275,7 +291,7 @@ fn Model.apply(edit self, step: Step) -> Bool {
     }
     :decline(id, named) => {
       if not @may_answer(id, named) { return false }
-      @carrier(id).misses = 0
+      @answer(id)
       now = @now
       edit job = @job(id) else panic("it has a worker")
       job.pass(now)
@@ -284,12 +300,7 @@ fn Model.apply(edit self, step: Step) -> Bool {
     :take_back => {
       now = @now
       for offer in @lapsed_offers() {
-        edit worker = @carrier(offer.plan.id)
-        worker.misses += 1
-        if worker.plan.miss_limit is some(limit) and worker.misses >= limit {
-          worker.is_paused = true
-        }
-
+        if not offer.is_excused { @carrier(offer.plan.id).miss() }
         edit job = @job(offer.plan.id) else panic("it has lapsed")
         job.pass(now)
       }
