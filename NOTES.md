@@ -55,7 +55,8 @@
 - A retry wait counts from the decline or the taking back, and not from the lapse. Each agent who has passed has its own, which holds even past the overflow time, and is forgotten when the request leaves. With a retry wait of zero, a request can go straight back, if no other agent comes first.
 - An agent who has passed on a request still suits others, and its free places still count toward reserves.
 - An explanation gives a pass after the agent's other obstacles, whether or not the agent is free.
-- Each offer taken back is a miss. Accepting an offer, declining, or being resumed (even when not paused) sets the count to zero. Nothing else does, not even being given a request that needs no answer.
+- Taking back an offer is a miss, unless its agent has accepted an offer or declined since that offer was made. This goes by the order of the calls, and not by their times. A refused call doesn't count, nor does accepting what's already accepted, finishing, transferring or being resumed. Either way, the offer is reported and is a pass.
+- Accepting an offer, declining, or being resumed (even when not paused) sets the count of misses to zero. Nothing else does, not even being given a request that needs no answer.
 - Only a miss is compared with the miss limit, so lowering the limit pauses nobody until their next miss. Accepting or declining doesn't end the pause.
 - The next deadline counts each retry wait of a waiting request, even if that agent has left the room.
 - A transfer is refused first as that agent's finish would be, then for an unknown colleague, and then because the colleague can't take the request. Nobody can transfer to itself, even with a place to spare.

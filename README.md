@@ -82,7 +82,7 @@ set_timer(room.next_deadline(now))
 - If the agent has since lost a required skill, its accept is refused with `:cannot_take`, as in "agent Ann can't take request r1: Ann lacks French", and the offer stands.
 - An agent *passes* on a request when it declines it, or when its offer is taken back. The request returns to its old place in line, and is kept from that agent for its `retry_after`, which is 60 s unless given.
 - Even after that, a suitable agent who has never passed on the request comes first, however versatile. If all have passed, it goes to the one whose latest retry wait ended first.
-- Each offer taken back is also a *miss*, which the seat's `misses` counts. A miss that leaves the count at or above the agent's `miss_limit` pauses it until you `resume` it. Accepting an offer, declining or being resumed sets the count to zero.
+- Each offer taken back is also a *miss*, which the seat's `misses` counts, unless its agent has accepted an offer or declined since that one was made. A miss that leaves the count at or above the agent's `miss_limit` pauses it until you `resume` it. Accepting an offer, declining or being resumed sets the count to zero.
 
 ## Transfers
 An agent who has accepted a request can hand it to a colleague of its choice, such as the one who dealt with that customer yesterday.
@@ -152,7 +152,7 @@ Skills, free places and reserves are judged at the moment that a request is assi
 - `set_reserve`, `set_agent`, `remove_agent`, `pause` and `resume` do as they're asked, and leave every other reserve and agent alone.
 - `finish` succeeds just when the named agent is carrying the request and has accepted it, and leaves every other agent and request alone. The agent's rest ends after exactly its rest period, unless one that ends later is under way.
 - `accept` and `decline` succeed just when the named agent is carrying the request and it isn't a lapsed offer, except that accepting an offer also needs the required skills. They leave every other agent and request alone. Accepting what's already accepted changes nothing. Otherwise they set the agent's misses to zero.
-- `take_back` returns just the lapsed offers, once each and in the order of the line, with their agents. It leaves none behind, and touches no other request. Each adds one to its agent's misses, and it pauses an agent just if a miss leaves the count at or above the limit.
+- `take_back` returns just the lapsed offers, once each and in the order of the line, with their agents. It leaves none behind, and touches no other request. Each adds one to its agent's misses, unless that agent has accepted an offer or declined in a later call than the one that made the offer. It pauses an agent just if a miss leaves the count at or above the limit.
 - A request that's declined or taken back is in its old place in line. That agent's retry wait counts from then, unless one that ends later is under way, and no other agent's changes.
 - `remove_agent` returns just the requests that the agent was carrying, once each and in the order of the line. `waiting` and `carried_by` are as exact, and `seat` and `ticket` return just what the room holds for that id.
 - `next_deadline` is now if an agent suits a waiting request, or an offer has lapsed. Otherwise it's the first time after now at which a rest, an offer or a waiting request's wait ends, including a retry wait, and is none if there's no such time. Unless the room is changed, no waiting request can be served and no offer lapses from now until then.

@@ -22,8 +22,9 @@ pub type Seat {
   pub readonly load: Size = 0,  // How many requests it's carrying.
   pub readonly is_paused: Bool = false,
   pub readonly rests_until: Moment? = none,  // When its latest rest ends, which may be in the past.
-  pub readonly misses: Size = 0,  // Offers taken back since it last answered or was resumed.
+  pub readonly misses: Size = 0,  // Offers missed since it last answered or was resumed.
   last_turn: Int,  // When it joined, or was last given a request.
+  answered_turn: Int = 0,  // When it last accepted an offer or declined, if it ever has.
 }
 
 fn Seat.is_resting(self, now: Moment) -> Bool { @rests_until is some(end) and now < end }
@@ -39,6 +40,7 @@ fn Seat.take_on(edit self, edit ticket: Ticket, turn: Int, now: Moment) {
   @load += 1
   @last_turn = turn
   ticket.agent = @agent.id
+  ticket.given_turn = turn
   ticket.lapses_at = @agent.answer_within.map(wait => now + wait)
 }
 
@@ -49,7 +51,15 @@ fn Seat.start_rest(edit self, now: Moment) {
   if not @is_resting(end) { @rests_until = end }
 }
 
-fn Seat.count_miss(edit self) {
+// Accepting an offer or declining shows that the agent is there.
+fn Seat.count_answer(edit self, turn: Int) {
+  @misses = 0
+  @answered_turn = turn
+}
+
+// An agent who has answered since the offer was made was busy, and not absent.
+fn Seat.count_miss(edit self, offer: Ticket) {
+  if @answered_turn > offer.given_turn { return }
   @misses += 1
   if @agent.miss_limit is some(limit) and @misses >= limit { @is_paused = true }
 }

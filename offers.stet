@@ -22,7 +22,7 @@ pub fn Room.accept(edit self, request_id: Str, agent_id: Str, now: Moment) fails
   claim if fails or before?.lapses_at is none {
     identical(self, old self)
   } else {
-    @tickets[request_id].lapses_at is none and @seats[agent_id].misses == 0
+    @tickets[request_id].lapses_at is none and @has_just_answered(agent_id)
   }
 
   claim other_seats_unchanged(old self, self, agent_id)
@@ -36,8 +36,9 @@ pub fn Room.accept(edit self, request_id: Str, agent_id: Str, now: Moment) fails
     fail Refusal.cannot_take(request_id, agent_id, :lacks_required(missing))
   }
 
+  turn = @take_turn()
   @tickets[request_id].lapses_at = none
-  @seats[agent_id].misses = 0
+  @seats[agent_id].count_answer(turn)
 }
 
 // Puts a request back in its old place in line, and keeps it from that agent for its retry wait. An
@@ -52,7 +53,7 @@ pub fn Room.decline(edit self, request_id: Str, agent_id: Str, now: Moment) fail
     identical(self, old self)
   } else {
     was_passed_on((old @tickets)[request_id], @tickets[request_id], agent_id, now)
-      and @seats[agent_id].misses == 0
+      and @has_just_answered(agent_id)
   }
 
   claim other_seats_unchanged(old self, self, agent_id)
@@ -60,13 +61,15 @@ pub fn Room.decline(edit self, request_id: Str, agent_id: Str, now: Moment) fail
 
   ticket = @carried_ticket(request_id, agent_id)
   if ticket.has_lapsed(now) { fail Refusal.offer_lapsed(request_id) }
+  turn = @take_turn()
   @pass_on(request_id, agent_id, now)
-  @seats[agent_id].misses = 0
+  @seats[agent_id].count_answer(turn)
 }
 
-// Takes back every offer that has lapsed, which is both a pass and a miss for its agent. Returns
-// each request with that agent, in the order of the line. Call this before assigning, since a
-// lapsed offer keeps its place until then.
+// Takes back every offer that has lapsed, which is a pass for its agent. It's also a miss, unless
+// the agent has accepted an offer or declined since this one was made. Returns each request with
+// that agent, in the order of the line. Call this before assigning, since a lapsed offer keeps its
+// place until then.
 pub fn Room.take_back(edit self, now: Moment) -> List<Assignment> {
   claim (old self).is_line_where(
     ticket => is_lapsed(ticket, now),
@@ -76,7 +79,16 @@ pub fn Room.take_back(edit self, now: Moment) -> List<Assignment> {
     was_passed_on((old @tickets)[offer.request], @tickets[offer.request], offer.agent, now)
   }
 
-  claim every id, seat in @seats { has_missed((old @seats)[id], seat, given_to(result, id)) }
+  claim every id, seat in @seats {
+    has_missed((old @seats)[id], seat, (old self).misses_among(result, id))
+  }
+
+  // An agent who has answered since each of its offers was made is never taken for absent.
+  claim every id, seat in old @seats {
+    if (old self).is_excused_from_all(id) {
+      @seats[id].misses == seat.misses and @seats[id].is_paused == seat.is_paused
+    }
+  }
 
   // No agent loses work that it has accepted, or an offer that it still has time to answer.
   claim every id, ticket in old @tickets {
@@ -104,7 +116,7 @@ pub fn Room.take_back(edit self, now: Moment) -> List<Assignment> {
 
     agent_id: Text = @tickets[id].agent else panic("an offer has an agent")
     @pass_on(id, agent_id, now)
-    @seats[agent_id].count_miss()
+    @seats[agent_id].count_miss(@tickets[id])
     taken_back.push(Assignment { request: id, agent: agent_id })
   }
 

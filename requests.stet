@@ -32,7 +32,8 @@ pub type Ticket {
   pub readonly agent: Text? = none,        // Who is carrying it. This is none while it waits.
   pub readonly lapses_at: Moment? = none,  // This is none unless it's an unaccepted offer.
   passes: Map<Text, Moment> = Map(),       // When each agent who has passed on it last did so.
-  turn: Int,
+  turn: Int,                               // When it was added.
+  given_turn: Int = 0,                     // When it was last given to an agent, if it ever was.
 }
 
 // Lower goes first. Requests that began to wait together keep the order in which they were added.

@@ -360,7 +360,30 @@ spec fn was_passed_on(before: Ticket, after: Ticket, agent_id: Str, now: Moment)
     }
 }
 
-// The agent has had this many offers taken back. It's newly paused just if one reached its limit.
+// The agent is carrying the request, and has accepted an offer or declined since it was given it.
+spec fn Room.is_excused(self, request_id: Str, agent_id: Str) -> Bool {
+  @tickets.get(request_id) is some(ticket)
+    and ticket.agent == agent_id
+    and @seats.get(agent_id) is some(seat)
+    and seat.answered_turn > ticket.given_turn
+}
+
+spec fn Room.is_excused_from_all(self, agent_id: Str) -> Bool {
+  every id, ticket in @tickets {
+    if ticket.agent == agent_id { @is_excused(id, agent_id) }
+  }
+}
+
+spec fn Room.has_just_answered(self, agent_id: Str) -> Bool {
+  @seats.get(agent_id)?.misses == 0 and @is_excused_from_all(agent_id)
+}
+
+// How many of these offers the agent would miss if they were taken back.
+spec fn Room.misses_among(self, offers: [Assignment], agent_id: Str) -> Int {
+  offers.count(offer => offer.agent == agent_id and not @is_excused(offer.request, agent_id))
+}
+
+// The agent has missed this many offers. It's newly paused just if one reached its limit.
 spec fn has_missed(before: Seat, after: Seat, count: Int) -> Bool {
   is_at_limit = before.agent.miss_limit is some(limit) and before.misses + count >= limit
   identical(after.agent, before.agent)

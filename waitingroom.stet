@@ -21,7 +21,13 @@ pub type Room {
 }
   claim every id, seat in @seats { seat.agent.id == id }
   claim every id, ticket in @tickets { ticket.request.id == id }
-  claim every _, ticket in @tickets { ticket.turn <= @next_turn }
+
+  // Each new turn comes after all that are recorded.
+  claim @next_turn >= 0
+  claim every _, ticket in @tickets {
+    ticket.turn <= @next_turn and ticket.given_turn <= @next_turn
+  }
+  claim every _, seat in @seats { seat.answered_turn <= @next_turn }
 
   // No request is with an agent who has left, and each agent's load is what it really carries.
   claim every _, ticket in @tickets {
@@ -165,6 +171,16 @@ pub type Room {
   // none.
   claim every method except [take_back, accept, decline, resume] {
     every id, seat in @seats { seat.misses == ((old @seats).get(id)?.misses else 0) }
+  }
+
+  // Only answering excuses an agent from missing an offer, and only one that was already made. The
+  // excuse lasts for as long as the agent has the offer.
+  claim every method except [accept, decline] {
+    every id, ticket in @tickets {
+      if ticket.agent is some(agent_id) {
+        @is_excused(id, agent_id) == (old self).is_excused(id, agent_id)
+      }
+    }
   }
 
 // A call that fails with one of these has changed nothing. Each holds ids that the call was given.
