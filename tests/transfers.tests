@@ -12,6 +12,11 @@ fn desk_of(agents: [Agent]) -> Room {
   room
 }
 
+// The words that refuse a transfer of r1.
+fn refused(colleague_id: Str, reason: Str) -> Text {
+  "agent {colleague_id} can't take request r1: {colleague_id} {reason}"
+}
+
 test "a transfer goes to the chosen colleague, and starts no rest" {
   ann = Agent { ..agent("Ann", "billing"), rest: 20s }
   var room = desk_of([ann, agent("Bo", "billing tech"), agent("Cy", "billing")])
@@ -74,12 +79,12 @@ test "the colleague needs the required skills and a free place" {
   room.pause("Di")
   for id in ["r1", "r2"] { ask(edit room, id, 0) }
   expect assigned(edit room) == "r1:Ann r2:Bo"
-  for id in ["Bo", "Cy", "Di"] {
-    expect transfer(edit room, "r1", "Ann", id, 5) == "agent {id} can't take request r1"
+  for (id, reason) in [("Bo", "is full"), ("Cy", "lacks billing"), ("Di", "is paused")] {
+    expect transfer(edit room, "r1", "Ann", id, 5) == refused(id, reason)
   }
 
   expect finish(edit room, "r2", "Bo", 10) == "ok"
-  expect transfer(edit room, "r1", "Ann", "Bo", 29) == "agent Bo can't take request r1"
+  expect transfer(edit room, "r1", "Ann", "Bo", 29) == refused("Bo", "is resting until {at(30)}")
   expect transfer(edit room, "r1", "Ann", "Bo", 30) == "ok"
 }
 
@@ -88,7 +93,8 @@ test "the colleague needs a preferred skill until its wait is over" {
   request = Request { id: "r1", required: ["billing"], preferred: [wish("senior", 45s)] }
   room.add_request(request, at(0))
   expect assigned(edit room) == "r1:Ann"
-  expect transfer(edit room, "r1", "Ann", "Bo", 44) == "agent Bo can't take request r1"
+  expect transfer(edit room, "r1", "Ann", "Bo", 44)
+    == refused("Bo", "lacks senior (preferred until {at(45)})")
   expect transfer(edit room, "r1", "Ann", "Bo", 45) == "ok"
   expect transfer(edit room, "r1", "Bo", "Ann", 46) == "ok"
 }
@@ -122,7 +128,7 @@ test "a transfer doesn't go back to an agent who declined until that retry wait 
   var room = desk_of([agent("Ann", "billing"), agent("Bo", "billing")])
   expect decline(edit room, "r1", "Ann", 10) == "ok"
   expect assigned(edit room, at(10)) == "r1:Bo"
-  expect transfer(edit room, "r1", "Bo", "Ann", 69) == "agent Ann can't take request r1"
+  expect transfer(edit room, "r1", "Bo", "Ann", 69) == refused("Ann", "passed on it until {at(70)}")
   expect transfer(edit room, "r1", "Bo", "Ann", 70) == "ok"
 }
 
@@ -131,7 +137,8 @@ test "a transfer takes a reserve's last place only once the request overflows" {
   room.set_reserve(["French"], 1)
   room.add_request(Request { id: "r1", required: ["billing"], overflow_after: 120s }, at(0))
   expect assigned(edit room) == "r1:Ann"
-  expect transfer(edit room, "r1", "Ann", "Bo", 119) == "agent Bo can't take request r1"
+  expect transfer(edit room, "r1", "Ann", "Bo", 119)
+    == refused("Bo", "is reserved for French until {at(120)}")
   expect transfer(edit room, "r1", "Ann", "Bo", 120) == "ok"
 }
 
@@ -142,7 +149,8 @@ test "a transfer may take a place that a reserve can spare, or one that's kept f
   room.add_request(Request { id: "r3", preferred: [wish("French", 0s)] }, at(0))
   expect assigned(edit room) == "r2:Ann r3:Ann"
   expect transfer(edit room, "r1", "Ann", "Bo", 5) == "ok"
-  expect transfer(edit room, "r2", "Ann", "Bo", 5) == "agent Bo can't take request r2"
+  expect transfer(edit room, "r2", "Ann", "Bo", 5)
+    == "agent Bo can't take request r2: Bo is reserved for French"
   expect transfer(edit room, "r3", "Ann", "Bo", 5) == "ok"
 }
 
@@ -162,15 +170,18 @@ test "the first agent's freed place makes up for the colleague's, even in a rese
 }
 
 test "a freed place makes up for nothing if the reserve can't count it" {
-  var room = french_desk(1)
+  var room = french_desk(1), broken = "French"
   match each("paused", "resting", "still full", "outside a second reserve") {
     "paused" => room.pause("Ann")
     "resting" => expect finish(edit room, "r2", "Ann", 1) == "ok"
     "still full" => room.set_agent(agent("Ann", "billing French", capacity: 1))
-    else => room.set_reserve(["French", "German"], 1)
+    else => {
+      room.set_reserve(["French", "German"], 1)
+      broken = "French or German"
+    }
   }
 
-  expect transfer(edit room, "r1", "Ann", "Bo", 5) == "agent Bo can't take request r1"
+  expect transfer(edit room, "r1", "Ann", "Bo", 5) == refused("Bo", "is reserved for {broken}")
 }
 
 test "an agent who is paused, resting and has lost the skills can still transfer" {
@@ -179,4 +190,38 @@ test "an agent who is paused, resting and has lost the skills can still transfer
   room.pause("Ann")
   room.set_agent(agent("Ann", "tech"))
   expect transfer(edit room, "r1", "Ann", "Bo", 5) == "ok"
+}
+
+test "a refused transfer says why, unless it's to oneself" {
+  var room = room_of([
+    agent("Ann", "billing tech"),
+    agent("Bo", "billing tech French"),
+    agent("Cy", "sales"),
+    agent("Di", "billing tech", capacity: 0),
+  ])
+
+  room.set_reserve(["French"], 1)
+  for id in ["Cy", "Di"] { room.pause(id) }
+  room.add_request(Request { id: "r1", required: ["tech", "billing"] }, at(0))
+  expect assigned(edit room) == "r1:Ann"
+  for (id, words) in [
+    ("Bo", "agent Bo can't take request r1: Bo is reserved for French"),
+    ("Cy", "agent Cy can't take request r1: Cy lacks tech and billing"),
+    ("Di", "agent Di can't take request r1: Di is paused and is full"),
+    ("Ann", "agent Ann can't take request r1"),
+  ] {
+    expect transfer(edit room, "r1", "Ann", id, 5) == words
+  }
+}
+
+test "a refused transfer doesn't name a reserve that the freed place would keep whole" {
+  var room = room_of([agent("Ann", "billing French"), agent("Bo", "billing French")])
+  room.set_reserve(["French"], 1)
+  ask(edit room, "r1", 0)
+  expect assigned(edit room) == "r1:Ann"
+  expect decline(edit room, "r1", "Ann", 1) == "ok"
+  expect assigned(edit room, at(1)) == "r1:Bo"
+  expect transfer(edit room, "r1", "Bo", "Ann", 5)
+    == "agent Ann can't take request r1: Ann passed on it until 1970-01-01T00:01:01.000Z"
+  expect transfer(edit room, "r1", "Bo", "Ann", 61) == "ok"
 }
