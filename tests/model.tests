@@ -1,7 +1,7 @@
 // Compares a Room with a slow model that is written from the spec and NOTES.md. The model counts
 // whole seconds, keeps no loads or totals, and starts its search afresh after each assignment.
 import random
-import waitingroom { Agent, Obstacle, Request, Room }
+import waitingroom { Agent, Holdup, Obstacle, Request, Room }
 import ./helpers { assigned, at, wish }
 
 // Few values, so that steps often name the same agent, request or skill.
@@ -117,23 +117,39 @@ fn Model.suits(self, worker: Worker, job: Job) -> Bool {
   @can_carry(worker, job) and not @reserves.any(kept => @is_reserved(kept, worker, job))
 }
 
-fn Model.obstacles(self, worker: Worker, job: Job) -> List<Obstacle> {
+// The reserves that keep a waiting job from one of the worker's free places.
+fn Model.reserves_holding(self, worker: Worker, job: Job) -> List<Kept> {
+  @reserves.filter(kept => @places(worker) > 0 and @is_reserved(kept, worker, job))
+}
+
+// Tries the transfer on a copy, and returns the reserves that have suffered.
+fn Model.reserves_broken(self, colleague: Worker, job: Job) -> List<Kept> {
+  var after = copy self
+  after.give(job.plan.id, colleague)
+  @reserves.filter(kept => {
+    after.supply(kept) < min(kept.places, @supply(kept)) and not @may_use(kept, job)
+  })
+}
+
+fn Model.obstacles(self, worker: Worker, job: Job, in_the_way: [Kept]) -> List<Obstacle> {
   var obstacles = List<Obstacle>()
   if worker.is_paused { obstacles.push(:paused) }
   if @load(worker) >= worker.plan.capacity { obstacles.push(:full) }
   if worker.rest_ends.max() is some(end) and @now < end { obstacles.push(:resting(at(end))) }
-  for skill in Talent.all {
+  for skill in Set.of(job.plan.preferred.map(p => p.0)) {
     wait = job.plan.preferred.filter(p => p.0 == skill).map(p => p.1).max() else continue
     if not worker.plan.skills.has(skill) and @now < job.since + wait {
       obstacles.push(:lacks_preferred(skill.name, at(job.since + wait)))
     }
   }
 
-  for kept in @reserves {
-    if @places(worker) > 0 and @is_reserved(kept, worker, job) {
-      skills = names(kept.skills.keys()).sorted()
-      obstacles.push(:reserved(skills, job.plan.overflow_after.map(s => at(job.since + s))))
-    }
+  in_order = in_the_way.sorted_by(kept => {
+    (kept.skills.size, kept.skills.filter_map(skill => worker.plan.skills.find(skill)).sorted())
+  })
+
+  for kept in in_order {
+    skills = names(kept.skills.keys()).sorted()
+    obstacles.push(:reserved(skills, job.plan.overflow_after.map(s => at(job.since + s))))
   }
 
   if job.retry_end(worker.plan.id) is some(end) and @now < end { obstacles.push(:passed(at(end))) }
@@ -223,22 +239,36 @@ fn Model.answer(edit self, job_id: Int) {
   }
 }
 
-// Tries the transfer on a copy, and keeps that unless a reserve has suffered.
 fn Model.transfer(edit self, job_id: Int, worker_id: Int, colleague_id: Int) -> Bool {
   job = @job(job_id) else return false
   if job.worker != worker_id or job.lapses_at is not none { return false }
   colleague = @worker(colleague_id) else return false
   if colleague_id == worker_id or not @can_carry(colleague, job) { return false }
-
-  var after = copy self
-  after.give(job_id, colleague)
-  for kept in @reserves {
-    is_broken = after.supply(kept) < kept.places and after.supply(kept) < @supply(kept)
-    if is_broken and not @may_use(kept, job) { return false }
-  }
-
-  self = after
+  if not @reserves_broken(colleague, job).is_empty() { return false }
+  @give(job_id, colleague)
   true
+}
+
+// The words for a refused step, if it's refused because an agent can't take the job.
+fn Model.cannot_take(self, step: Step) -> Text? {
+  match step {
+    :accept(id, named) if @may_answer(id, named) => @why_not(@carrier(id), try @job(id))
+    :transfer(id, named, colleague_id) => {
+      job = try @job(id)
+      if job.worker != @reporter(id, named) or job.lapses_at is not none { return none }
+      if job.worker == colleague_id { return "agent {colleague_id} can't take request {id}" }
+      @why_not(try @worker(colleague_id), job)
+    }
+    else => none
+  }
+}
+
+fn Model.why_not(self, worker: Worker, job: Job) -> Text {
+  start = "agent {worker.plan.id} can't take request {job.plan.id}: {worker.plan.id}"
+  missing = Set.of(job.plan.required).keys().filter(skill => not worker.plan.skills.has(skill))
+  if not missing.is_empty() { return "{start} lacks {names(missing).join(" and ")}" }
+  obstacles = @obstacles(worker, job, @reserves_broken(worker, job))
+  "{start} {obstacles.map(obstacle => "{obstacle}").join(" and ")}"
 }
 
 // Takes a step other than assigning, and returns whether it was allowed.
@@ -366,11 +396,6 @@ fn apply_to_room(edit room: Room, step: Step, model: Model) {
   }
 }
 
-// The order of an agent's obstacles is left to the example tests.
-fn in_any_order(obstacles: [Obstacle]) -> List<Text> {
-  obstacles.map(obstacle => "{obstacle}").sorted()
-}
-
 fn expect_true_explanation(room: Room, model: Model, job: Job) {
   qualified = model.workers.filter(w => job.plan.required.all(skill => w.plan.skills.has(skill)))
   is_ready = model.workers.any(worker => model.suits(worker, job))
@@ -382,8 +407,10 @@ fn expect_true_explanation(room: Room, model: Model, job: Job) {
     }
     :held_up(holdups) => {
       expect not is_ready and not qualified.is_empty()
-      expect holdups.map(holdup => (holdup.agent, in_any_order(holdup.obstacles)))
-        == qualified.map(w => ("{w.plan.id}", in_any_order(model.obstacles(w, job)))).sorted()
+      expect holdups == qualified.sorted_by(w => w.plan.id).map(w => {
+        obstacles = model.obstacles(w, job, model.reserves_holding(w, job))
+        Holdup { agent: "{w.plan.id}", obstacles }
+      })
     }
   }
 }
@@ -432,9 +459,10 @@ fn expect_same_requests(room: Room, model: Model) {
 fn expect_agreement(steps: [Step]) {
   var room = Room.new(), model = Model {}
   for step in steps {
-    var is_allowed = true
-    apply_to_room(edit room, step, model) catch _ { is_allowed = false }
-    expect is_allowed == model.apply(step)
+    var refusal: Text? = none
+    apply_to_room(edit room, step, model) catch e { refusal = "{e}" }
+    expect (refusal is none) == model.apply(step)
+    if refusal is not none and model.cannot_take(step) is some(words) { expect refusal == words }
     if step is :assign {
       expect assigned(edit room, at(model.now)) == model.assign()
       has_lapsed_offer = model.jobs.any(job => model.has_lapsed(job))
