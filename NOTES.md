@@ -1,7 +1,7 @@
 # Notes
 
 ## Open questions about the spec
-- Should an agent's choice of colleague override a reserve or a retry wait? The ticket for transfers lists what the colleague needs, and mentions neither. Rules 4 and 13 must always hold, so a transfer that would break either is refused with "agent Bo can't take request r1".
+None.
 
 ## Rules that must always hold
 1. A request never goes to an agent who lacks a skill that it requires.
@@ -23,6 +23,7 @@
 17. A refused transfer changes nothing.
 18. Assigning never gives a request to an agent who has passed on it, while one who hasn't suits it.
 19. No agent accepts an offer while it lacks a skill that the request requires.
+20. The reason given for a refused transfer to a colleague is true, and leaves out no missing required skill or, if there's none, no obstacle.
 
 ## Other rules
 - Among the agents who suit a request, one who has never passed on it comes first. If all have passed, the one whose latest retry wait for it ended first gets it. Versatility and the ties below settle the rest.
@@ -60,6 +61,9 @@
 - Only a miss is compared with the miss limit, so lowering the limit pauses nobody until their next miss. Accepting or declining doesn't end the pause.
 - The next deadline counts each retry wait of a waiting request, even if that agent has left the room.
 - A transfer is refused first as that agent's finish would be, then for an unknown colleague, and then because the colleague can't take the request. Nobody can transfer to itself, even with a place to spare.
+- A transfer to oneself is refused with no reason in its words, whatever else is in the way. A colleague who lacks required skills is refused for those alone, once each and in the request's order, joined by "and". A refused accept lists them the same way.
+- Any other colleague's obstacles are given in an explanation's words and order. The only reserves named are those that the transfer would break, so there are none for a colleague who has no free place.
+- An agent's choice of colleague overrides neither a reserve nor a retry wait.
 - A transfer breaks a reserve only if it leaves it short, and with fewer free places than before. The place that the first agent gets back counts, unless that agent is resting, paused or still full. So two agents who both have a reserve's skills can usually hand a request over, even while the reserve is short.
 - An agent who is resting or paused, or has lost a request's skills, can still transfer it.
 - A transfer starts no rest, is neither a pass nor a miss, and changes nobody's count of misses. The colleague counts as just given a request, and the first agent keeps its turn.

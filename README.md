@@ -97,7 +97,13 @@ room.transfer("refund", "Ann", "Bo", now) catch refusal { Console.print("{refusa
 - If the colleague has an answer time, the request becomes an offer, which lapses that long after the transfer. Otherwise it's accepted at once. Either way, the colleague counts as just given a request when ties are settled. `assign` won't list it, so tell the colleague yourself.
 - The first agent's place is freed at once, so call `assign` afterward. No rest starts, and a transfer is neither a pass nor a miss.
 
-A transfer is first refused as that agent's `finish` would be, and next for an unknown colleague. Any other that can't be made, such as one to oneself, is refused with `:cannot_take`, which reads "agent Bo can't take request refund".
+A transfer is first refused as that agent's `finish` would be, and next for an unknown colleague. Any other that can't be made is refused with `:cannot_take(request_id, colleague_id, hindrance)`, which reads like "agent Bo can't take request refund: Bo is reserved for French". You can match on the `Hindrance`:
+
+| Hindrance | When | Its words |
+|-|-|-|
+| `:same_agent` | The transfer is to oneself. | None are added. |
+| `:lacks_required(skills)` | The colleague lacks these required skills. Nothing else is listed. | "Cy lacks tech and billing" |
+| `:held_up(obstacles)` | Anything else. These are an explanation's obstacles, but with only the reserves that the transfer would break. | "Di is paused and is full" |
 
 ## One agent with two scarce skills
 If your only French speaker is also your only German speaker, let the two skills share a reserve:
@@ -127,6 +133,7 @@ Skills, free places and reserves are judged at the moment that a request is assi
 - The colleague alone then carries it, and isn't overloaded. It's an offer just if the colleague has an answer time, and lapses that long after now.
 - No other request changes, and no third agent. The first agent carries one request fewer, and is otherwise as it was.
 - Each reserve keeps all its places, or loses none if it was already short, unless the request may use that reserve or is past its overflow time.
+- The `Hindrance` in a refusal is true. Unless the transfer is to oneself, it lists each required skill that the colleague lacks or, if there's none, each obstacle, once. It names just the reserves that the transfer would break.
 
 **Waiting.** The group of agents that suit a request only widens as time passes, while the room isn't changed.
 
@@ -166,7 +173,7 @@ Skills, free places and reserves are judged at the moment that a request is assi
 rules.stet defines the terms that these claims use. The claims take the caller's times as given, and can't show that the caller runs `take_back` and `assign` when it should.
 
 ## What's only tested
-- Which of several equally versatile agents is chosen, and that a transfer's colleague counts as just given a request.
+- Which agent is chosen when passes and versatility leave a tie, and that a transfer's colleague counts as just given a request.
 - The order of one agent's obstacles and of the missing skills.
 - The wording of messages, and that a retry wait is 60 s unless given.
 

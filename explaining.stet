@@ -96,7 +96,7 @@ fn Room.obstacles_for(
   holds: Holds,
   now: Moment,
 ) -> List<Obstacle> {
-  proved require are_waits_of(ticket.request, waits) and @are_holds(holds, now)
+  proved require are_waits_of(ticket.request, waits) and @are_holds_on(seat, holds, now)
   proved require identical(@seats.get(seat.agent.id), some(seat))
   proved require has_required(seat.agent, ticket.request)
   claim result.is_empty() == @suits(seat, ticket, now)
@@ -140,7 +140,8 @@ fn Room.reserves_in_the_way(
   holds: Holds,
   now: Moment,
 ) -> List<Obstacle> {
-  proved require @are_holds(holds, now) and identical(@seats.get(seat.agent.id), some(seat))
+  proved require @are_holds_on(seat, holds, now)
+  proved require identical(@seats.get(seat.agent.id), some(seat))
   claim result.all_distinct(obstacle => obstacle)
   claim every obstacle in result {
     obstacle is :reserved(_, _) and @is_true_obstacle(ticket, seat, obstacle, now)

@@ -10,7 +10,7 @@ pub fn Room.accept(edit self, request_id: Str, agent_id: Str, now: Moment) fails
   claim succeeds == (old self).may_accept(request_id, agent_id, now)
   claim if fails {
     if (old self).may_answer(request_id, agent_id, now) {
-      fails :cannot_take(id, named, some(:lacks_required(missing)))
+      fails :cannot_take(id, named, :lacks_required(missing))
         and id == request_id
         and named == agent_id
         and are_missing_from(@seats[agent_id].agent.skills, @tickets[request_id].request, missing)

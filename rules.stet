@@ -303,7 +303,7 @@ spec fn Room.has_accepted(self, request_id: Str, agent_id: Str) -> Bool {
 }
 
 // The colleague is someone else, who has the skills and a free place, and is in no retry wait for
-// the request. No reserve is left both short and worse off, unless the request is entitled to it.
+// the request. No reserve would be broken.
 spec fn Room.may_take_over(
   self,
   colleague: Seat,
@@ -316,13 +316,25 @@ spec fn Room.may_take_over(
     and has_preferred(colleague.agent, ticket, now)
     and not is_in_retry_wait(ticket, colleague.agent.id, now)
     and is_free(colleague, now)
-    and every reserve, places in @reserves {
-      is_entitled(ticket, reserve, now)
-        or supply(@seats, reserve, now)
-            + supply_gained(carrier, carrier.load - 1, reserve, now)
-            + supply_gained(colleague, colleague.load + 1, reserve, now)
-          >= min(places, supply(@seats, reserve, now))
-    }
+    and every reserve, _ in @reserves { not @would_break(colleague, carrier, ticket, reserve, now) }
+}
+
+// The transfer would leave the reserve both short and worse off, and the request isn't entitled to
+// it.
+spec fn Room.would_break(
+  self,
+  colleague: Seat,
+  carrier: Seat,
+  ticket: Ticket,
+  reserve: Reserve,
+  now: Moment,
+) -> Bool {
+  @reserves.get(reserve) is some(places)
+    and not is_entitled(ticket, reserve, now)
+    and supply(@seats, reserve, now)
+        + supply_gained(carrier, carrier.load - 1, reserve, now)
+        + supply_gained(colleague, colleague.load + 1, reserve, now)
+      < min(places, supply(@seats, reserve, now))
 }
 
 // How many free places a reserve would gain if the agent had this load instead.
@@ -337,6 +349,7 @@ spec fn Room.is_reason_not_to_transfer(
   request_id: Str,
   agent_id: Str,
   colleague_id: Str,
+  now: Moment,
 ) -> Bool {
   if @tickets.get(request_id)?.agent != agent_id {
     @is_reason_to_refuse(refusal, request_id, agent_id)
@@ -345,7 +358,43 @@ spec fn Room.is_reason_not_to_transfer(
   } else if not @seats.has(colleague_id) {
     refusal is :unknown_agent(id) and id == colleague_id
   } else {
-    refusal is :cannot_take(id, named, _) and id == request_id and named == colleague_id
+    refusal is :cannot_take(id, named, hindrance)
+      and id == request_id
+      and named == colleague_id
+      and @seats.get(agent_id) is some(carrier)
+      and @is_hindered_by(@seats[colleague_id], carrier, @tickets[request_id], hindrance, now)
+  }
+}
+
+// It's true, and gives each missing required skill once or, if there's none, each obstacle.
+spec fn Room.is_hindered_by(
+  self,
+  colleague: Seat,
+  carrier: Seat,
+  ticket: Ticket,
+  hindrance: Hindrance,
+  now: Moment,
+) -> Bool {
+  is_oneself = colleague.agent.id == carrier.agent.id
+  match hindrance {
+    :same_agent => is_oneself
+    :lacks_required(missing) => {
+      not is_oneself
+        and missing.size > 0
+        and are_missing_from(colleague.agent.skills, ticket.request, missing)
+    }
+    :held_up(obstacles) => {
+      not is_oneself
+        and has_required(colleague.agent, ticket.request)
+        and obstacles.size > 0
+        and obstacles.all_distinct(obstacle => obstacle)
+        and (every obstacle in obstacles { @is_true_obstacle(ticket, colleague, obstacle, now) })
+        and lists_all_but_reserves(ticket, colleague, obstacles, now)
+        and every reserve, _ in @reserves {
+          obstacles.has(:reserved(reserve, overflow_time(ticket)))
+            == @would_break(colleague, carrier, ticket, reserve, now)
+        }
+    }
   }
 }
 
@@ -411,13 +460,16 @@ spec fn is_ascending(skills: [Skill]) -> Bool {
 
 // Each agent is listed with just the reserves that hold its places, once each.
 spec fn Room.are_holds(self, holds: Holds, now: Moment) -> Bool {
-  every id, seat in @seats {
-    holds_on(holds, id).all_distinct(reserve => reserve)
-      and (every reserve in holds_on(holds, id) { @is_held_by(seat, reserve, now) })
-      and every reserve, _ in @reserves {
-        if @is_held_by(seat, reserve, now) { holds_on(holds, id).has(reserve) }
-      }
-  }
+  every _, seat in @seats { @are_holds_on(seat, holds, now) }
+}
+
+spec fn Room.are_holds_on(self, seat: Seat, holds: Holds, now: Moment) -> Bool {
+  held = holds_on(holds, seat.agent.id)
+  held.all_distinct(reserve => reserve)
+    and (every reserve in held { @is_held_by(seat, reserve, now) })
+    and every reserve, _ in @reserves {
+      if @is_held_by(seat, reserve, now) { held.has(reserve) }
+    }
 }
 
 spec fn holds_on(holds: Holds, agent_id: Str) -> [read Reserve] { holds.get(agent_id) else [] }
@@ -477,6 +529,19 @@ spec fn Room.lists_every_obstacle(
   obstacles: [Obstacle],
   now: Moment,
 ) -> Bool {
+  lists_all_but_reserves(ticket, seat, obstacles, now) and every reserve, _ in @reserves {
+    if @is_held_by(seat, reserve, now) and not is_entitled(ticket, reserve, now) {
+      obstacles.has(:reserved(reserve, overflow_time(ticket)))
+    }
+  }
+}
+
+spec fn lists_all_but_reserves(
+  ticket: Ticket,
+  seat: Seat,
+  obstacles: [Obstacle],
+  now: Moment,
+) -> Bool {
   (not seat.is_paused or obstacles.has(:paused))
     and (seat.load < seat.agent.capacity or obstacles.has(:full))
     and (if seat.rests_until is some(end) and now < end {
@@ -491,15 +556,10 @@ spec fn Room.lists_every_obstacle(
         }
       }
     })
-    and (if is_in_retry_wait(ticket, seat.agent.id, now) {
+    and if is_in_retry_wait(ticket, seat.agent.id, now) {
       retry_time(ticket, seat.agent.id) is some(end) and obstacles.has(:passed(end))
     } else {
       true
-    })
-    and every reserve, _ in @reserves {
-      if @is_held_by(seat, reserve, now) and not is_entitled(ticket, reserve, now) {
-        obstacles.has(:reserved(reserve, overflow_time(ticket)))
-      }
     }
 }
 

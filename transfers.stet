@@ -16,7 +16,7 @@ pub fn Room.transfer(edit self, request_id: Str, agent_id: Str, colleague_id: St
 
   claim if fails {
     fails refusal
-      and before.is_reason_not_to_transfer(refusal, request_id, agent_id, colleague_id)
+      and before.is_reason_not_to_transfer(refusal, request_id, agent_id, colleague_id, now)
       and identical(self, before)
   }
 
@@ -63,8 +63,8 @@ pub fn Room.transfer(edit self, request_id: Str, agent_id: Str, colleague_id: St
   ticket = @carried_ticket(request_id, agent_id)
   if ticket.lapses_at is not none { fail Refusal.not_accepted(request_id) }
   colleague = @seats.get(colleague_id) else fail Refusal.unknown_agent(colleague_id)
-  if not @can_take_over(colleague, @seats[agent_id], ticket, now) {
-    fail Refusal.cannot_take(request_id, colleague_id, none)
+  if @hindrance(colleague, @seats[agent_id], ticket, now) is some(hindrance) {
+    fail Refusal.cannot_take(request_id, colleague_id, hindrance)
   }
 
   turn = @take_turn()
@@ -72,31 +72,26 @@ pub fn Room.transfer(edit self, request_id: Str, agent_id: Str, colleague_id: St
   @seats[colleague_id].take_on(edit @tickets[request_id], turn, now)
 }
 
-fn Room.can_take_over(self, colleague: Seat, carrier: Seat, ticket: Ticket, now: Moment) -> Bool {
+// Why the colleague can't take the request from its carrier, if it can't.
+fn Room.hindrance(self, colleague: Seat, carrier: Seat, ticket: Ticket, now: Moment) -> Hindrance? {
   proved require identical(@seats.get(colleague.agent.id), some(colleague)) and carrier.load > 0
-  claim result == @may_take_over(colleague, carrier, ticket, now)
+  claim (result is none) == @may_take_over(colleague, carrier, ticket, now)
+  claim if result is some(hindrance) { @is_hindered_by(colleague, carrier, ticket, hindrance, now) }
 
-  colleague.agent.id != carrier.agent.id
-    and ticket.accepts(colleague.agent.skills, now)
-    and colleague.free_places(now) > 0
-    and ticket.passed_until(colleague.agent.id, now) is none
-    and not @would_break_reserve(colleague, carrier, ticket, now)
-}
+  if colleague.agent.id == carrier.agent.id { return :same_agent }
+  missing = ticket.missing_skills(colleague.agent.skills)
+  if not missing.is_empty() { return :lacks_required(missing) }
 
-// Whether the transfer would cost a reserve a place that it can't spare. It costs none if the
-// carrier's freed place makes up for the colleague's.
-fn Room.would_break_reserve(
-  self,
-  colleague: Seat,
-  carrier: Seat,
-  ticket: Ticket,
-  now: Moment,
-) -> Bool {
-  holds = @holds(@free_seats(now), now)
-  held = holds.get(colleague.agent.id) else return false
-  held.any(reserve => {
-    not ticket.may_take_reserved(reserve, now) and not carrier.frees_place_for(reserve, now)
+  // No reserve holds an agent who has no free place, so this saves looking over the others.
+  holds = if colleague.free_places(now) > 0 { @holds(@free_seats(now), now) } else { Holds() }
+  var obstacles = @obstacles_for(ticket, colleague, ticket.request.waits(), holds, now)
+
+  // A reserve loses nothing if the carrier's freed place makes up for the colleague's.
+  obstacles.retain(obstacle => {
+    not (obstacle is :reserved(reserve, _) and carrier.frees_place_for(reserve, now))
   })
+
+  if obstacles.is_empty() { none } else { :held_up(obstacles) }
 }
 
 // Whether a reserve would gain a free place if the agent carried one request fewer.

@@ -194,11 +194,15 @@ pub type Refusal =
   | not_accepted(Text)
   // A transfer's colleague can't take it, or an agent can't accept its offer. The request's id
   // comes first.
-  | cannot_take(Text, Text, Hindrance?)
+  | cannot_take(Text, Text, Hindrance)
 
 // Why an agent can't take a request.
 pub type Hindrance =
   | lacks_required(List<Skill>)  // With those skills, once each and in the request's order.
+  // A transfer's colleague has the required skills, and these are all its obstacles, as an
+  // explanation lists them. The only reserves among them are those that the transfer would break.
+  | held_up(List<Obstacle>)
+  | same_agent  // The transfer is to oneself.
 
 Refusal is Shown {
   fn text(self) -> Text {
@@ -213,8 +217,9 @@ Refusal is Shown {
       :cannot_take(request_id, agent_id, hindrance) => {
         refusal = "agent {agent_id} can't take request {request_id}"
         match hindrance {
-          none => refusal
-          some(:lacks_required(skills)) => "{refusal}: {agent_id} lacks {skills.join(" and ")}"
+          :lacks_required(skills) => "{refusal}: {agent_id} lacks {skills.join(" and ")}"
+          :held_up(obstacles) => "{refusal}: {Holdup { agent: agent_id, obstacles }}"
+          :same_agent => refusal
         }
       }
     }

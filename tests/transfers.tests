@@ -225,3 +225,15 @@ test "a refused transfer doesn't name a reserve that the freed place would keep 
     == "agent Ann can't take request r1: Ann passed on it until 1970-01-01T00:01:01.000Z"
   expect transfer(edit room, "r1", "Bo", "Ann", 61) == "ok"
 }
+
+test "a calling program can match on the reason" {
+  var room = desk_of([agent("Ann", "billing"), agent("Bo", "billing French"), agent("Cy", "tech")])
+  room.set_reserve(["French"], 1)
+  expect room.transfer("r1", "Ann", "Ann", at(5)) fails :cannot_take("r1", "Ann", :same_agent)
+  expect room.transfer("r1", "Ann", "Bo", at(5)) fails :cannot_take("r1", "Bo", :held_up([
+    :reserved(["French"], none),
+  ]))
+  expect room.transfer("r1", "Ann", "Cy", at(5)) fails :cannot_take("r1", "Cy", :lacks_required([
+    "billing",
+  ]))
+}
