@@ -18,6 +18,20 @@ test "the skills that nobody has are named" {
   expect why(room, "b") == "no agent has all that it requires"
 }
 
+test "an empty room is the reason for a request that requires nothing" {
+  var room = room_of([])
+  room.add_request(Request { id: "r1" }, at(0))
+  room.add_request(Request { id: "r2", required: ["billing"] }, at(0))
+  room.add_request(Request { id: "r3", preferred: [wish("senior", 45s)] }, at(0))
+  expect why(room, "r1") == "there are no agents"
+  expect why(room, "r2") == "no agent has billing"
+  expect why(room, "r3") == "there are no agents"
+
+  room.set_agent(agent("Ann", "billing"))
+  room.pause("Ann")
+  expect why(room, "r1") == "Ann is paused"
+}
+
 test "every obstacle of every qualified agent is given" {
   var room = room_of([Agent { ..agent("cy", "tax french"), rest: 60s }])
   room.add_request(Request { id: "earlier" }, at(0))
