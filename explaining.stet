@@ -36,6 +36,9 @@ pub fn Room.explain(self, request_id: Str, now: Moment) -> Explanation? {
     }
   }
 
+  // Skills are only blamed if an agent who had none would really be unfit for the request.
+  claim if result is some(:nobody_qualifies(_)) { @tickets[request_id].request.required.size > 0 }
+
   ticket = try @tickets.get(request_id)
   if ticket.agent is not none { return none }
 
