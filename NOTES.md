@@ -55,6 +55,7 @@ None.
 - An agent passes on a request when it declines it, or when its offer is taken back. The request returns to its old place in line, and no rest starts. Canceling a request or removing its agent ends an offer, even a lapsed one, and is neither a pass nor a miss.
 - A retry wait counts from the decline or the taking back, and not from the lapse. Each agent who has passed has its own, which holds even past the overflow time, and is forgotten when the request leaves. With a retry wait of zero, a request can go straight back, if no other agent comes first.
 - An agent who has passed on a request still suits others, and its free places still count toward reserves.
+- With no agents, a request that requires nothing is told "there are no agents", whatever it prefers. One that requires something is told which skills nobody has.
 - An explanation gives a pass after the agent's other obstacles, whether or not the agent is free.
 - Taking back an offer is a miss, unless its agent has accepted an offer or declined since that offer was made. This goes by the order of the calls, and not by their times. A refused call doesn't count, nor does accepting what's already accepted, finishing, transferring or being resumed. Either way, the offer is reported and is a pass.
 - Accepting an offer, declining, or being resumed (even when not paused) sets the count of misses to zero. Nothing else does, not even being given a request that needs no answer.

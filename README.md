@@ -164,9 +164,10 @@ Skills, free places and reserves are judged at the moment that a request is assi
 - `remove_agent` returns just the requests that the agent was carrying, once each and in the order of the line. `waiting` and `carried_by` are as exact, and `seat` and `ticket` return just what the room holds for that id.
 - `next_deadline` is now if an agent suits a waiting request, or an offer has lapsed. Otherwise it's the first time after now at which a rest, an offer or a waiting request's wait ends, including a retry wait, and is none if there's no such time. Unless the room is changed, no waiting request can be served and no offer lapses from now until then.
 
-**Explaining.** Every waiting request has one of three explanations.
+**Explaining.** Every waiting request has one of four explanations.
 - It's `ready` exactly when an agent suits the request. A request that has waited longer may still get that place first.
-- It's `nobody_qualifies` if no agent has all the required skills. This lists just those that nobody has at all, once each.
+- It's `no_agents` just if the room has no agents and the request requires nothing.
+- It's `nobody_qualifies` if the request requires something, and no agent has all the required skills. This lists just those that nobody has at all, once each.
 - Otherwise it's `held_up`. This lists each agent who has the required skills, in order of id, with each of that agent's obstacles once and no false one.
 - Each reserve in the way is one obstacle, with its skills sorted and not repeated. It's only listed for an agent who has a free place, so it can appear when a rest ends.
 

@@ -9,6 +9,8 @@ pub type Explanation =
   // No agent has all the required skills. This lists those that nobody has at all, and is empty if
   // only the combination is missing.
   | nobody_qualifies(List<Skill>)
+  // The request requires nothing, and the room has no agents.
+  | no_agents
   // Some agents have the required skills, and this lists each of them, in order of id.
   | held_up(List<Holdup>)
 
@@ -41,6 +43,7 @@ pub fn Room.explain(self, request_id: Str, now: Moment) -> Explanation? {
 
   ticket = try @tickets.get(request_id)
   if ticket.agent is not none { return none }
+  if @seats.is_empty() and ticket.request.required.is_empty() { return :no_agents }
 
   waits = ticket.request.waits()
   holds = @holds(@free_seats(now), now)
@@ -187,6 +190,7 @@ Explanation is Shown {
       :ready => "an agent can take it now"
       :nobody_qualifies(missing) if missing.is_empty() => "no agent has all that it requires"
       :nobody_qualifies(missing) => "no agent has {missing.join(" or ")}"
+      :no_agents => "there are no agents"
       :held_up(holdups) => holdups.map(holdup => "{holdup}").join("; ")
     }
   }

@@ -494,6 +494,7 @@ spec fn Room.is_explained_by(self, ticket: Ticket, explanation: Explanation, now
           if @is_absent(skill) { missing.has(skill) }
         }
     }
+    :no_agents => @seats.is_empty() and ticket.request.required.is_empty()
     :held_up(holdups) => {
       not @can_serve(ticket, now)
         and holdups.size > 0

@@ -404,7 +404,9 @@ fn expect_true_explanation(room: Room, model: Model, job: Job) {
     :nobody_qualifies(missing) => {
       absent = job.plan.required.filter(s => not model.workers.any(w => w.plan.skills.has(s)))
       expect qualified.is_empty() and missing == names(Set.of(absent).keys())
+      expect not job.plan.required.is_empty()
     }
+    :no_agents => expect model.workers.is_empty() and job.plan.required.is_empty()
     :held_up(holdups) => {
       expect not is_ready and not qualified.is_empty()
       expect holdups == qualified.sorted_by(w => w.plan.id).map(w => {
