@@ -27,7 +27,7 @@ None.
 
 ## Other rules
 - Among the agents who suit a request, one who has never passed on it comes first. If all have passed, the one whose latest retry wait for it ended first gets it. Versatility and the ties below settle the rest.
-- An agent's versatility is its number of different skills. Among equally versatile agents, a request goes to the one that meets most of its preferences (even dropped ones), then to the one that carries the fewest requests, and then to the one that has gone longest without being given one.
+- An agent's versatility is its number of different skills. Among equally versatile agents, a request goes to the one that meets most of its preferences (even dropped ones), then to the one that carries the fewest requests, and then to the one that has gone longest without being given one. For a new agent, that counts from its joining.
 - Requests that began to wait at the same moment are served in the order that they were added.
 - Ids and skills are compared exactly, so "French" isn't "french". An id can be used again once its request has left.
 - An agent whose skills or capacity are changed keeps what it's carrying. It gets nothing new until its load is below its capacity.

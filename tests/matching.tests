@@ -40,6 +40,17 @@ test "equal agents take turns, and the less loaded goes first" {
   expect assigned(edit room) == "c:ann d:bo"
 }
 
+test "a new agent's turn in a tie counts from its joining" {
+  var room = room_of([agent("ann", "")])
+  room.add_request(Request { id: "a" }, at(0))
+  expect assigned(edit room) == "a:ann"
+  _ = room.finish("a", "ann", at(0))
+
+  room.set_agent(agent("bo", ""))
+  for id in ["b", "c"] { room.add_request(Request { id }, at(0)) }
+  expect assigned(edit room) == "b:ann c:bo"
+}
+
 test "an agent whose capacity is lowered gets nothing until it has room again" {
   var room = room_of([agent("ann", "", 2)])
   for id in ["a", "b", "c"] { room.add_request(Request { id }, at(0)) }
