@@ -445,8 +445,10 @@ fn Room.requests_where(self, is_wanted: pure fn(Ticket) -> Bool) -> List<Text> {
   var line = List<((Moment, Int), Text)>()
   for id, ticket in @tickets {
     invariant every entry in line { not _rest.has(entry.1) }
+
+    // Left to find that each entry is wanted, the prover sometimes reaches its limit.
     invariant every entry in line {
-      @tickets.get(entry.1) is some(t) and (t.since, t.turn) == entry.0
+      @tickets.get(entry.1) is some(t) and is_wanted(t) and (t.since, t.turn) == entry.0
     }
 
     invariant every other, t in @tickets {
