@@ -183,7 +183,7 @@ Besides the example tests, rooms are compared with a slow model over generated d
 That the room's counts of turns, loads and misses never grow too large for their types is checked at run time.
 
 ## Speed
-Adding, accepting, declining, finishing and canceling take constant time on average. `transfer` looks over the agents and the reserves, as one assignment does. `take_back` goes through every request, and sorts the lapsed ones. `assign` sorts the line, looks over the agents a few times for each assignment, and at worst tries each waiting request with each free agent. `next_deadline` goes through every request and each waiting one's passes, and has the same worst case. So with a long line, make a batch of changes before calling them. With many reserves, each only looks at the free agents who have its rarest skill, and test/many_reserves.stet checks that they add little. They cost most when there are very many shared ones, all made of common skills. bench/main.stet measured these times, with 1,000 agents, 20 skills and 100,000 waiting requests:
+Adding, accepting, declining, finishing and canceling take constant time on average. `transfer` looks over the agents and the reserves, as one assignment does. `take_back` goes through every request, and sorts the lapsed ones. `assign` sorts the line, looks over the agents a few times for each assignment, and at worst tries each waiting request with each free agent. A request that every agent has passed on takes several times as long to place, since none can be skipped. `next_deadline` goes through every request and each waiting one's passes, and has the same worst case. So with a long line, make a batch of changes before calling them. With many reserves, each only looks at the free agents who have its rarest skill, and test/many_reserves.stet checks that they add little. They cost most when there are very many shared ones, all made of common skills. bench/main.stet measured these times, with 1,000 agents, 20 skills and 100,000 waiting requests:
 
 | Call | Time |
 |-|-:|
