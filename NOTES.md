@@ -62,7 +62,7 @@ None.
 - Only a miss is compared with the miss limit, so lowering the limit pauses nobody until their next miss. Accepting or declining doesn't end the pause.
 - The next deadline counts each retry wait of a waiting request, even if that agent has left the room.
 - A transfer is refused first as that agent's finish would be, then for an unknown colleague, and then because the colleague can't take the request. Nobody can transfer to itself, even with a place to spare.
-- A transfer to oneself is refused with no reason in its words, whatever else is in the way. A colleague who lacks required skills is refused for those alone, once each and in the request's order, joined by "and". A refused accept lists them the same way.
+- A transfer to oneself is refused with no reason added, even if the agent is full or has lost the skills. A colleague who lacks required skills is refused for those alone, once each and in the request's order, joined by "and". A refused accept lists them the same way.
 - Any other colleague's obstacles are given in an explanation's words and order. The only reserves named are those that the transfer would break, so there are none for a colleague who has no free place.
 - An agent's choice of colleague overrides neither a reserve nor a retry wait.
 - A transfer breaks a reserve only if it leaves it short, and with fewer free places than before. The place that the first agent gets back counts, unless that agent is resting, paused or still full. So two agents who both have a reserve's skills can usually hand a request over, even while the reserve is short.
