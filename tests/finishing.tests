@@ -1,5 +1,5 @@
 import waitingroom { Agent, Holdup, Request, Room }
-import ./helpers { agent, assigned, at, room_of }
+import ./helpers { agent, ask, assigned, at, finish, room_of }
 
 // Ann is carrying r1, and Bo is free. Each rests for 20 s.
 fn billing_desk() -> Room {
@@ -40,4 +40,17 @@ test "an agent in the room can't finish another's request, and doesn't rest for 
   expect room.carried_by("Ann") == ["r1"]
   room.add_request(Request { id: "r2", required: ["billing"] }, at(5))
   expect assigned(edit room, at(5)) == "r2:Bo"
+}
+
+test "a late finish of a canceled request ends a new one that has the same id" {
+  var room = room_of([agent("Ann", "billing")])
+  ask(edit room, "line1", 0)
+  expect assigned(edit room) == "line1:Ann"
+  _ = room.cancel("line1")
+  ask(edit room, "line1", 5)
+  expect assigned(edit room, at(5)) == "line1:Ann"
+
+  expect finish(edit room, "line1", "Ann", 6) == "ok"
+  expect room.ticket("line1") is none
+  expect room.waiting() == [] and room.carried_by("Ann") == []
 }

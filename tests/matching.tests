@@ -1,5 +1,5 @@
 import waitingroom { Request }
-import ./helpers { agent, assigned, at, room_of }
+import ./helpers { agent, assigned, at, finish, room_of, why }
 
 test "an agent needs every required skill" {
   var room = room_of([agent("ann", "billing"), agent("bo", "french")])
@@ -70,4 +70,13 @@ test "nothing is assigned without agents, or to one that has no capacity" {
   expect assigned(edit room) == ""
   room.set_agent(agent("ann", "", 0))
   expect assigned(edit room) == ""
+}
+
+test "ids and skills are compared exactly" {
+  var room = room_of([agent("Ann", "French")])
+  room.add_request(Request { id: "r1", required: ["french"] }, at(0))
+  room.add_request(Request { id: "R1", required: ["French"] }, at(0))
+  expect assigned(edit room) == "R1:Ann"
+  expect why(room, "r1") == "no agent has french"
+  expect finish(edit room, "R1", "ann", 0) == "request R1 isn't with agent ann"
 }

@@ -1,6 +1,7 @@
 import waitingroom { Agent, Holdup, MissLimit, Room }
 import ./helpers {
-  accept, agent, ask, assigned, at, billing_agent, decline, room_of, taken_back, transfer,
+  accept, agent, ask, assigned, at, billing_agent, decline, finish, room_of, taken_back, transfer,
+  why,
 }
 
 fn ann(miss_limit: MissLimit?, capacity: Size = 1) -> Agent {
@@ -154,6 +155,48 @@ test "an earlier answer, a refused one, a transfer or being resumed excuses no o
 
   expect taken_back(edit room, 20) == "r2:Ann"
   expect state(room) == "1 missed, paused"
+}
+
+test "finishing a request excuses no offer" {
+  var room = busy_desk()
+  expect finish(edit room, "r1", "Ann", 10) == "ok"
+  expect taken_back(edit room, 20) == "r2:Ann"
+  expect state(room) == "1 missed, paused"
+}
+
+test "accepting an earlier offer excuses one that came by a transfer" {
+  bo = Agent { ..billing_agent("Bo", "tech"), capacity: 2, miss_limit: 1 }
+  var room = room_of([agent("Ann", "billing"), bo])
+  for id in ["r1", "r2"] { ask(edit room, id, 0) }
+  expect assigned(edit room) == "r1:Ann r2:Bo"
+  expect transfer(edit room, "r1", "Ann", "Bo", 5) == "ok"
+  expect accept(edit room, "r2", "Bo", 10) == "ok"
+  expect room.next_deadline(at(10)) == at(25)
+
+  expect taken_back(edit room, 25) == "r1:Bo"
+  expect room.seat("Bo")?.misses == 0 and room.seat("Bo")?.is_paused == false
+  expect assigned(edit room, at(25)) == "r1:Ann"
+}
+
+test "an agent who is added again has no rest, pause or misses, but keeps its passes" {
+  tired = Agent { ..ann(1, capacity: 2), rest: 60s }
+  var room = room_of([tired])
+  ask(edit room, "r1", 0)
+  expect assigned(edit room) == "r1:Ann"
+  expect accept(edit room, "r1", "Ann", 0) == "ok"
+  ask(edit room, "r2", 0)
+  expect assigned(edit room) == "r2:Ann"
+  expect finish(edit room, "r1", "Ann", 10) == "ok"
+  expect taken_back(edit room, 20) == "r2:Ann"
+  ask(edit room, "r3", 20)
+  expect why(room, "r3", at(20)) == "Ann is paused and is resting until {at(70)}"
+
+  expect room.remove_agent("Ann") == []
+  room.set_agent(tired)
+  expect state(room) == "0 missed"
+  expect assigned(edit room, at(25)) == "r3:Ann"
+  expect room.ticket("r3")?.lapses_at == at(45)
+  expect why(room, "r2", at(25)) == "Ann passed on it until {at(80)}"
 }
 
 expect MissLimit.of(0) is none and MissLimit.of(1) is not none

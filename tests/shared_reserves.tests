@@ -1,5 +1,5 @@
 import waitingroom { Holdup, Request, Reserve, Room }
-import ./helpers { agent, assigned, at, room_of, why, wish }
+import ./helpers { agent, ask, assigned, at, room_of, why, wish }
 
 // Ann is the only speaker of both French and German, which share a reserve of one place.
 fn language_desk() -> Room {
@@ -46,6 +46,15 @@ test "an agent with only some of a reserve's skills is neither counted nor held 
   expect why(room, "b2") == "Ann is reserved for French or German; Bo is full"
   room.set_agent(agent("Cy", "French German"))
   expect assigned(edit room) == "b2:Ann"
+}
+
+test "a reserve stops keeping an agent who loses one of its skills" {
+  var room = language_desk()
+  ask(edit room, "r1", 0)
+  expect assigned(edit room) == ""
+  room.set_agent(agent("Ann", "billing French"))
+  expect room.next_deadline(at(5)) == at(5)
+  expect assigned(edit room, at(5)) == "r1:Ann"
 }
 
 test "reserves that overlap are separate, and a request has to get past each" {

@@ -34,3 +34,13 @@ test "a wait that ends between assigning and asking for the deadline isn't misse
   expect assigned(edit room, at(5)) == "r:ann"
   expect room.next_deadline(at(5)) is none
 }
+
+test "a skill that is preferred twice sets a deadline for each wait" {
+  var room = room_of([agent("Ann", "billing")])
+  preferred = [wish("senior", 10s), wish("senior", 45s)]
+  room.add_request(Request { id: "r1", required: ["billing"], preferred }, at(0))
+  expect room.next_deadline(at(0)) == at(10)
+  expect assigned(edit room, at(10)) == ""
+  expect room.next_deadline(at(10)) == at(45)
+  expect assigned(edit room, at(45)) == "r1:Ann"
+}

@@ -226,6 +226,26 @@ test "a refused transfer doesn't name a reserve that the freed place would keep 
   expect transfer(edit room, "r1", "Bo", "Ann", 61) == "ok"
 }
 
+test "a refused transfer names no reserve for a full colleague, and nothing at all for oneself" {
+  var room = room_of([agent("Ann", "billing senior"), agent("Bo", "billing senior")])
+  request = Request { id: "r1", required: ["billing"], preferred: [wish("senior", 45s)] }
+  room.add_request(request, at(0))
+  expect assigned(edit room) == "r1:Ann"
+  expect decline(edit room, "r1", "Ann", 1) == "ok"
+  expect assigned(edit room, at(1)) == "r1:Bo"
+
+  room.set_agent(agent("Ann", "billing French", capacity: 0))
+  room.pause("Ann")
+  room.set_reserve(["French"], 1)
+  expect transfer(edit room, "r1", "Bo", "Ann", 5)
+    == "agent Ann can't take request r1: Ann is paused and is full"
+      + " and lacks senior (preferred until 1970-01-01T00:00:45.000Z)"
+      + " and passed on it until 1970-01-01T00:01:01.000Z"
+
+  room.set_agent(agent("Bo", "sales"))
+  expect transfer(edit room, "r1", "Bo", "Bo", 5) == "agent Bo can't take request r1"
+}
+
 test "a calling program can match on the reason" {
   var room = desk_of([agent("Ann", "billing"), agent("Bo", "billing French"), agent("Cy", "tech")])
   room.set_reserve(["French"], 1)
