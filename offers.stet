@@ -5,24 +5,19 @@ part of waitingroom
 // Accepts an offer that hasn't lapsed. It's refused unless that agent is carrying the request, and
 // still has every skill that it requires. Accepting what's already accepted changes nothing.
 pub fn Room.accept(edit self, request_id: Str, agent_id: Str, now: Moment) fails Refusal {
-  spec before = (old @tickets).get(request_id)
-
   claim succeeds == (old self).may_accept(request_id, agent_id, now)
   claim if fails {
-    if (old self).may_answer(request_id, agent_id, now) {
-      fails :cannot_take(id, named, :lacks_required(missing))
-        and id == request_id
-        and named == agent_id
-        and are_missing_from(@seats[agent_id].agent.skills, @tickets[request_id].request, missing)
-    } else {
-      fails refusal and (old self).is_reason_to_refuse(refusal, request_id, agent_id)
-    }
+    fails refusal
+      and (old self).is_reason_to_refuse(refusal, :accept, request_id, agent_id, now)
+      and identical(self, old self)
   }
 
-  claim if fails or before?.lapses_at is none {
-    identical(self, old self)
-  } else {
-    @tickets[request_id].lapses_at is none and @has_just_answered(agent_id)
+  claim if succeeds {
+    if (old self).has_accepted(request_id, agent_id) {
+      identical(self, old self)
+    } else {
+      @tickets[request_id].lapses_at is none and @has_just_answered(agent_id)
+    }
   }
 
   claim other_seats_unchanged(old self, self, agent_id)
@@ -46,12 +41,12 @@ pub fn Room.accept(edit self, request_id: Str, agent_id: Str, now: Moment) fails
 pub fn Room.decline(edit self, request_id: Str, agent_id: Str, now: Moment) fails Refusal {
   claim succeeds == (old self).may_answer(request_id, agent_id, now)
   claim if fails {
-    fails refusal and (old self).is_reason_to_refuse(refusal, request_id, agent_id)
+    fails refusal
+      and (old self).is_reason_to_refuse(refusal, :decline, request_id, agent_id, now)
+      and identical(self, old self)
   }
 
-  claim if fails {
-    identical(self, old self)
-  } else {
+  claim if succeeds {
     was_passed_on((old @tickets)[request_id], @tickets[request_id], agent_id, now)
       and @has_just_answered(agent_id)
   }

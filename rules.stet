@@ -286,15 +286,45 @@ spec fn Room.may_accept(self, request_id: Str, agent_id: Str, now: Moment) -> Bo
         and has_required(seat.agent, @tickets[request_id].request)))
 }
 
-// Why an accept or a decline is refused, given that the agent may not answer.
-spec fn Room.is_reason_to_refuse(self, refusal: Refusal, request_id: Str, agent_id: Str) -> Bool {
+// What an agent can tell the room about a request. A transfer names the colleague.
+spec type Report = accept | decline | finish | transfer(Str)
+
+// The one order of refusals. Given that a report is refused, this is the first reason that applies.
+spec fn Room.is_reason_to_refuse(
+  self,
+  refusal: Refusal,
+  report: Report,
+  request_id: Str,
+  agent_id: Str,
+  now: Moment,
+) -> Bool {
   ticket = @tickets.get(request_id) else return refusal is :unknown_request(id) and id == request_id
-  if ticket.agent is none {
-    refusal is :still_waiting(id) and id == request_id
-  } else if ticket.agent != agent_id {
-    refusal is :not_with_agent(id, named) and id == request_id and named == agent_id
-  } else {
-    refusal is :offer_lapsed(id) and id == request_id
+  if ticket.agent is none { return refusal is :still_waiting(id) and id == request_id }
+  if ticket.agent != agent_id {
+    return refusal is :not_with_agent(id, named) and id == request_id and named == agent_id
+  }
+
+  carrier = @seats.get(agent_id) else return false
+  match report {
+    :finish | :transfer(_) if ticket.lapses_at is not none =>
+      refusal is :not_accepted(id) and id == request_id
+    :accept | :decline if is_lapsed(ticket, now) =>
+      refusal is :offer_lapsed(id) and id == request_id
+    :accept => {
+      refusal is :cannot_take(id, named, :lacks_required(missing))
+        and id == request_id
+        and named == agent_id
+        and are_missing_from(carrier.agent.skills, ticket.request, missing)
+    }
+    :transfer(colleague_id) if not @seats.has(colleague_id) =>
+      refusal is :unknown_agent(id) and id == colleague_id
+    :transfer(colleague_id) => {
+      refusal is :cannot_take(id, named, hindrance)
+        and id == request_id
+        and named == colleague_id
+        and @is_hindered_by(@seats[colleague_id], carrier, ticket, hindrance, now)
+    }
+    :finish | :decline => false
   }
 }
 
@@ -340,30 +370,6 @@ spec fn Room.would_break(
 // How many free places a reserve would gain if the agent had this load instead.
 spec fn supply_gained(seat: Seat, load: Int, reserve: Reserve, now: Moment) -> Int {
   supply_of(Seat { ..seat, load }, reserve, now) - supply_of(seat, reserve, now)
-}
-
-// Why a transfer is refused, given that it is.
-spec fn Room.is_reason_not_to_transfer(
-  self,
-  refusal: Refusal,
-  request_id: Str,
-  agent_id: Str,
-  colleague_id: Str,
-  now: Moment,
-) -> Bool {
-  if @tickets.get(request_id)?.agent != agent_id {
-    @is_reason_to_refuse(refusal, request_id, agent_id)
-  } else if not @has_accepted(request_id, agent_id) {
-    refusal is :not_accepted(id) and id == request_id
-  } else if not @seats.has(colleague_id) {
-    refusal is :unknown_agent(id) and id == colleague_id
-  } else {
-    refusal is :cannot_take(id, named, hindrance)
-      and id == request_id
-      and named == colleague_id
-      and @seats.get(agent_id) is some(carrier)
-      and @is_hindered_by(@seats[colleague_id], carrier, @tickets[request_id], hindrance, now)
-  }
 }
 
 // It's true, and gives each missing required skill once or, if there's none, each obstacle.

@@ -16,7 +16,7 @@ pub fn Room.transfer(edit self, request_id: Str, agent_id: Str, colleague_id: St
 
   claim if fails {
     fails refusal
-      and before.is_reason_not_to_transfer(refusal, request_id, agent_id, colleague_id, now)
+      and before.is_reason_to_refuse(refusal, :transfer(colleague_id), request_id, agent_id, now)
       and identical(self, before)
   }
 

@@ -344,22 +344,14 @@ pub fn Room.add_request(edit self, take request: Request, since: Moment) fails R
 // Removes a request that an agent has finished, starts that agent's rest, and returns the ticket.
 // It's refused unless that agent is carrying the request, and has accepted it.
 pub fn Room.finish(edit self, request_id: Str, agent_id: Str, now: Moment) -> Ticket fails Refusal {
-  spec before = (old @tickets).get(request_id)
-
-  claim succeeds == (before?.agent == agent_id and before?.lapses_at is none)
+  claim succeeds == (old self).has_accepted(request_id, agent_id)
   claim if fails {
-    if before?.agent == agent_id {
-      fails :not_accepted(id) and id == request_id
-    } else if before?.agent is not none {
-      fails :not_with_agent(id, named) and id == request_id and named == agent_id
-    } else if (old @tickets).has(request_id) {
-      fails :still_waiting(id) and id == request_id
-    } else {
-      fails :unknown_request(id) and id == request_id
-    }
+    fails refusal
+      and (old self).is_reason_to_refuse(refusal, :finish, request_id, agent_id, now)
+      and identical(self, old self)
   }
 
-  claim if fails { identical(self, old self) } else { not @tickets.has(request_id) }
+  claim if succeeds { not @tickets.has(request_id) }
   claim every other: Text {
     other == request_id or identical(@tickets.get(other), (old @tickets).get(other))
   }
