@@ -274,14 +274,9 @@ fn Room.hand_over(edit self, request_id: Str, agent_id: Str, now: Moment) {
   claim only_assigned(old self, self)
   claim @tickets.get(request_id)?.agent == agent_id
   claim @has_its_answer_time(Assignment { request: request_id, agent: agent_id }, now)
-  claim every other: Text {
-    other == request_id or identical(@tickets.get(other), (old @tickets).get(other))
-  }
-
   claim @seats[agent_id].load == (old @seats)[agent_id].load + 1
-  claim every other: Text {
-    other == agent_id or identical(@seats.get(other), (old @seats).get(other))
-  }
+  claim other_seats_unchanged(old self, self, agent_id)
+  claim other_tickets_unchanged(old self, self, request_id)
 
   claim every reserve: Reserve {
     supply(@seats, reserve, now)

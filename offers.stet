@@ -78,7 +78,8 @@ pub fn Room.take_back(edit self, now: Moment) -> List<Assignment> {
     has_missed((old @seats)[id], seat, (old self).misses_among(result, id))
   }
 
-  // An agent who has answered since each of its offers was made is never taken for absent.
+  // A second check of that count: an agent who has answered since each of its offers was made is
+  // never taken for absent.
   claim every id, seat in old @seats {
     if (old self).is_excused_from_all(id) {
       @seats[id].misses == seat.misses and @seats[id].is_paused == seat.is_paused

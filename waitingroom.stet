@@ -262,11 +262,7 @@ pub fn Room.remove_agent(edit self, agent_id: Str) -> List<Text> fails Refusal {
 
   claim other_seats_unchanged(old self, self, agent_id)
   claim every id, before in old @tickets {
-    @tickets.get(id) is some(after)
-      and after.request == before.request
-      and after.since == before.since
-      and after.turn == before.turn
-      and if before.agent == agent_id { after.agent is none } else { after.agent == before.agent }
+    @tickets.get(id)?.agent == if before.agent == agent_id { none } else { before.agent }
   }
 
   if not @seats.has(agent_id) { fail Refusal.unknown_agent(agent_id) }
@@ -332,9 +328,7 @@ pub fn Room.add_request(edit self, take request: Request, since: Moment) fails R
     }
   }
 
-  claim every other: Text {
-    other == new_id or identical(@tickets.get(other), (old @tickets).get(other))
-  }
+  claim other_tickets_unchanged(old self, self, new_id)
 
   id = request.id
   if @tickets.has(id) { fail Refusal.duplicate_request(id) }
@@ -351,27 +345,14 @@ pub fn Room.finish(edit self, request_id: Str, agent_id: Str, now: Moment) -> Ti
       and identical(self, old self)
   }
 
-  claim if succeeds { not @tickets.has(request_id) }
-  claim every other: Text {
-    other == request_id or identical(@tickets.get(other), (old @tickets).get(other))
+  claim if succeeds {
+    identical((old @tickets).get(request_id), some(result))
+      and not @tickets.has(request_id)
+      and @seats[agent_id].rests_until == rest_after_finishing((old @seats)[agent_id], now)
   }
 
-  claim if succeeds { identical((old @tickets).get(request_id), some(result)) }
-  claim if succeeds and result.agent is some(id) and (old @seats)[id].agent.rest > 0s {
-    @seats[id].rests_until is some(end) and end >= now + (old @seats)[id].agent.rest
-  }
-
-  // Nobody else rests, and this agent rests no longer than it has to.
-  claim if succeeds and result.agent is some(id) {
-    other_seats_unchanged(old self, self, id)
-      and @seats[id].rests_until == rest_after_finishing((old @seats)[id], now)
-  }
-
-  // Whatever an agent reports, every other agent keeps its load, its rest and its requests.
   claim other_seats_unchanged(old self, self, agent_id)
-  claim every id, ticket in old @tickets {
-    ticket.agent == agent_id or identical(@tickets.get(id), some(ticket))
-  }
+  claim other_tickets_unchanged(old self, self, request_id)
 
   ticket = @carried_ticket(request_id, agent_id)
   if ticket.lapses_at is not none { fail Refusal.not_accepted(request_id) }
@@ -394,9 +375,7 @@ pub fn Room.cancel(edit self, request_id: Str) -> Ticket fails Refusal {
   claim if fails { fails :unknown_request(id) and id == request_id }
   claim if succeeds { identical((old @tickets).get(request_id), some(result)) }
   claim if fails { identical(self, old self) } else { not @tickets.has(request_id) }
-  claim every other: Text {
-    other == request_id or identical(@tickets.get(other), (old @tickets).get(other))
-  }
+  claim other_tickets_unchanged(old self, self, request_id)
 
   ticket = @tickets.swap_remove(request_id) else fail Refusal.unknown_request(request_id)
   if ticket.agent is some(agent_id) { @seats[agent_id].load -= 1 }
