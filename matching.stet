@@ -13,45 +13,18 @@ pub fn Room.assign(edit self, now: Moment) -> List<Assignment> {
   claim every at, made in result { (old self).may_follow(result[..at], made, now) }
   claim used_places(old self, result, self, now)
 
-  // Each request was waiting, and went to an agent who has the skills and was free.
-  claim every made in result { was_allowed(old self, made, now) }
-  claim every made in result { @tickets.get(made.request)?.agent == made.agent }
-  claim result.all_distinct(made => made.request)
-
-  // Each is an offer just if its agent has an answer time, and lapses when that has passed.
-  claim every made in result { @has_its_answer_time(made, now) }
-
-  // No request goes back to an agent who passed on it until that retry wait is over.
-  claim every made in result {
-    @tickets.get(made.request) is some(ticket) and every agent_id, passed_at in ticket.passes {
-      agent_id != made.agent or now - passed_at >= ticket.request.retry_after
-    }
-  }
-
-  // No request rings an agent a second time while one who hasn't been tried is left idle.
-  claim every made in result { not @overlooks_untried_agent(made, now) }
-
-  // Nobody is overloaded.
-  claim every made in result {
-    @seats.get(made.agent) is some(seat) and seat.load <= seat.agent.capacity
-  }
-
-  // Nothing else is touched, and no request is left waiting while an agent suits it.
-  claim only_assigned(old self, self)
-  claim every id, ticket in old @tickets {
-    identical(@tickets.get(id), some(ticket)) or any made in result { made.request == id }
-  }
-
-  claim every _, ticket in @tickets {
-    if ticket.agent is none { not @can_serve(ticket, now) }
-  }
-
-  // Over the whole call, a reserve is as full as it was, unless an entitled request was served.
-  claim every reserve, places in @reserves {
-    kept_reserve(old self, self, result, reserve, places, now)
-  }
-
+  // Nothing else happens, and no request is left waiting while an agent suits it.
+  claim made_just(old self, result, self, now)
+  claim not @can_serve_any(now)
   claim terminates
+
+  // These are deliberate second checks. The first claim implies them, but they look at the room
+  // that's left and not at the rules, so a slip in may_follow can't hide the harm.
+  claim every made in result {
+    @is_harmless(made, now) and not @overlooks_untried_agent(made, now)
+  }
+
+  claim kept_reserves(old self, result, self, now)
 
   line = @waiting()
   var assignments = List<Assignment>(), start = 0
@@ -59,7 +32,6 @@ pub fn Room.assign(edit self, now: Moment) -> List<Assignment> {
   // An assignment only uses up places, so the requests that were passed over need no second look.
   while @next_match(line, start, now) is some((position, agent_id)) {
     invariant 0 <= start <= line.size
-    invariant only_assigned(old self, self)
     invariant every i in start..line.size {
       @tickets.get(line[i]) is some(ticket) and ticket.agent is none
     }
@@ -69,35 +41,21 @@ pub fn Room.assign(edit self, now: Moment) -> List<Assignment> {
         and (ticket.agent is not none or not @can_serve(ticket, now))
     }
 
-    invariant used_places(old self, assignments, self, now)
     invariant every at, made in assignments { (old self).may_follow(assignments[..at], made, now) }
-    invariant every made in assignments { was_allowed(old self, made, now) }
-    invariant every made in assignments { @tickets.get(made.request)?.agent == made.agent }
-    invariant every made in assignments { @has_its_answer_time(made, now) }
-    invariant every made in assignments { not @overlooks_untried_agent(made, now) }
-    invariant assignments.all_distinct(made => made.request)
+    invariant used_places(old self, assignments, self, now)
+    invariant made_just(old self, assignments, self, now)
     invariant every made in assignments {
-      @seats.get(made.agent) is some(seat) and seat.load <= seat.agent.capacity
+      @is_harmless(made, now) and not @overlooks_untried_agent(made, now)
     }
 
-    invariant every id, ticket in old @tickets {
-      identical(@tickets.get(id), some(ticket)) or any made in assignments { made.request == id }
-    }
-
-    invariant every reserve, places in @reserves {
-      kept_reserve(old self, self, assignments, reserve, places, now)
-    }
-
+    invariant kept_reserves(old self, assignments, self, now)
     decreases line.size - start
 
+    next = Assignment { request: line[position], agent: agent_id }
     proof same_suitability(old self, assignments, self, now)
-    prove (old self).may_follow(
-      assignments,
-      Assignment { request: line[position], agent: agent_id },
-      now,
-    )
-    @hand_over(line[position], agent_id, now)
-    assignments.push(Assignment { request: line[position], agent: agent_id })
+    prove (old self).may_follow(assignments, next, now)
+    @hand_over(next.request, next.agent, now)
+    assignments.push(next)
     start = position + 1
   }
 
@@ -272,8 +230,7 @@ fn Room.hand_over(edit self, request_id: Str, agent_id: Str, now: Moment) {
   }
 
   claim only_assigned(old self, self)
-  claim @tickets.get(request_id)?.agent == agent_id
-  claim @has_its_answer_time(Assignment { request: request_id, agent: agent_id }, now)
+  claim @has_given(Assignment { request: request_id, agent: agent_id }, now)
   claim @seats[agent_id].load == (old @seats)[agent_id].load + 1
   claim other_seats_unchanged(old self, self, agent_id)
   claim other_tickets_unchanged(old self, self, request_id)

@@ -154,6 +154,10 @@ spec fn used_places(before: Room, assignments: [Assignment], after: Room, now: M
     }
 }
 
+spec fn waits_after(earlier: [Assignment], request_id: Str, ticket: Ticket) -> Bool {
+  ticket.agent is none and not earlier.any(done => done.request == request_id)
+}
+
 // The agent would still suit the request once the earlier assignments had been made.
 spec fn Room.suits_after(
   self,
@@ -174,11 +178,12 @@ spec fn Room.suits_after(
     }
 }
 
-// Once the earlier assignments have been made, the agent suits the request, no agent that suits it
-// comes before it, and no agent suits a request that is still waiting ahead of it.
+// Once the earlier assignments have been made, the request is still waiting, the agent suits it, no
+// agent that suits it comes before this one, and no agent suits a request that waits ahead of it.
 spec fn Room.may_follow(self, earlier: [Assignment], made: Assignment, now: Moment) -> Bool {
   @tickets.get(made.request) is some(ticket)
     and @seats.get(made.agent) is some(chosen)
+    and waits_after(earlier, made.request, ticket)
     and @suits_after(earlier, chosen, ticket, now)
     and (every _, seat in @seats {
       if @suits_after(earlier, seat, ticket, now) {
@@ -186,35 +191,26 @@ spec fn Room.may_follow(self, earlier: [Assignment], made: Assignment, now: Mome
       }
     })
     and every id, other in @tickets {
-      if other.agent is none
-          and is_ahead(other, ticket)
-          and not earlier.any(done => done.request == id) {
+      if waits_after(earlier, id, other) and is_ahead(other, ticket) {
         every _, seat in @seats { not @suits_after(earlier, seat, other, now) }
       }
     }
 }
 
-// The request was waiting, and the agent was free, had the skills and was in no retry wait for it.
-spec fn was_allowed(before: Room, made: Assignment, now: Moment) -> Bool {
-  before.tickets.get(made.request) is some(ticket)
-    and before.seats.get(made.agent) is some(seat)
-    and ticket.agent is none
-    and has_required(seat.agent, ticket.request)
-    and has_preferred(seat.agent, ticket, now)
-    and not is_in_retry_wait(ticket, made.agent, now)
-    and is_free(seat, now)
-}
-
-// The agent has passed on the request before, and one who hasn't suits it.
+// The agent has passed on the request before, and one who hasn't is left idle though it suits it.
+// This is a second check of comes_before.
 spec fn Room.overlooks_untried_agent(self, made: Assignment, now: Moment) -> Bool {
   @tickets.get(made.request) is some(ticket)
     and ticket.passes.has(made.agent)
     and any id, seat in @seats { not ticket.passes.has(id) and @suits(seat, ticket, now) }
 }
 
-spec fn Room.has_its_answer_time(self, made: Assignment, now: Moment) -> Bool {
+// The agent is carrying the request. It's an offer just if the agent has an answer time, and lapses
+// when that has passed.
+spec fn Room.has_given(self, made: Assignment, now: Moment) -> Bool {
   @tickets.get(made.request) is some(ticket)
     and @seats.get(made.agent) is some(seat)
+    and ticket.agent == made.agent
     and if seat.agent.answer_within is some(wait) {
       ticket.lapses_at == now + wait
     } else {
@@ -222,18 +218,36 @@ spec fn Room.has_its_answer_time(self, made: Assignment, now: Moment) -> Bool {
     }
 }
 
-spec fn kept_reserve(
-  before: Room,
-  after: Room,
-  assignments: [Assignment],
-  reserve: Reserve,
-  places: Int,
-  now: Moment,
-) -> Bool {
-  supply(after.seats, reserve, now) >= min(places, supply(before.seats, reserve, now))
-    or any made in assignments {
-      before.tickets.get(made.request) is some(ticket) and is_entitled(ticket, reserve, now)
+// The rooms differ by these assignments, and by nothing else.
+spec fn made_just(before: Room, assignments: [Assignment], after: Room, now: Moment) -> Bool {
+  only_assigned(before, after)
+    and (every made in assignments { after.has_given(made, now) })
+    and every id, ticket in before.tickets {
+      identical(after.tickets.get(id), some(ticket))
+        or any made in assignments { made.request == id }
     }
+}
+
+// Now that it has the request, the agent isn't overloaded, and hasn't been made to take back what
+// it has just turned down. This is a second check, so it uses none of the other terms.
+spec fn Room.is_harmless(self, made: Assignment, now: Moment) -> Bool {
+  @tickets.get(made.request) is some(ticket)
+    and @seats.get(made.agent) is some(seat)
+    and seat.load <= seat.agent.capacity
+    and every passer, passed_at in ticket.passes {
+      passer != made.agent or now - passed_at >= ticket.request.retry_after
+    }
+}
+
+// Each reserve keeps all its places, or loses none if it was short already, unless one of the
+// requests was entitled to it. This is a second check, of a whole call.
+spec fn kept_reserves(before: Room, assignments: [Assignment], after: Room, now: Moment) -> Bool {
+  every reserve, places in after.reserves {
+    supply(after.seats, reserve, now) >= min(places, supply(before.seats, reserve, now))
+      or any made in assignments {
+        before.tickets.get(made.request) is some(ticket) and is_entitled(ticket, reserve, now)
+      }
+  }
 }
 
 // The rooms have the same agents, requests and reserves, and differ only in what has been given

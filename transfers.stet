@@ -8,6 +8,7 @@ part of waitingroom
 pub fn Room.transfer(edit self, request_id: Str, agent_id: Str, colleague_id: Str, now: Moment)
     fails Refusal {
   spec before = old self
+  spec made = Assignment { request: request_id, agent: colleague_id }
 
   claim succeeds
     == (before.has_accepted(request_id, agent_id)
@@ -20,11 +21,7 @@ pub fn Room.transfer(edit self, request_id: Str, agent_id: Str, colleague_id: St
       and identical(self, before)
   }
 
-  // The colleague has the request, as an offer just if it has an answer time.
-  claim if succeeds {
-    @tickets.get(request_id)?.agent == colleague_id
-      and @has_its_answer_time(Assignment { request: request_id, agent: colleague_id }, now)
-  }
+  claim if succeeds { @has_given(made, now) }
 
   // No other request changes, and no other agent. The Room's claims keep the rest of this request.
   claim other_tickets_unchanged(before, self, request_id)
@@ -40,25 +37,9 @@ pub fn Room.transfer(edit self, request_id: Str, agent_id: Str, colleague_id: St
       and identical(@seats[agent_id], Seat { ..was, load: was.load - 1 })
   }
 
-  // Nobody is overloaded, or made to take back what it has just turned down.
-  claim if succeeds {
-    @seats[colleague_id].load <= @seats[colleague_id].agent.capacity
-      and every passer, passed_at in @tickets[request_id].passes {
-        passer != colleague_id or now - passed_at >= @tickets[request_id].request.retry_after
-      }
-  }
-
-  // A caller who needs a scarce skill loses no kept place, unless this request is entitled to it.
-  claim every reserve, places in @reserves {
-    kept_reserve(
-      before,
-      self,
-      [Assignment { request: request_id, agent: colleague_id }],
-      reserve,
-      places,
-      now,
-    )
-  }
+  // These are deliberate second checks of may_take_over, as on assign.
+  claim if succeeds { @is_harmless(made, now) }
+  claim kept_reserves(before, [made], self, now)
 
   ticket = @carried_ticket(request_id, agent_id)
   if ticket.lapses_at is not none { fail Refusal.not_accepted(request_id) }
