@@ -193,9 +193,7 @@ fn best_seat(free_seats: [read Seat], holds: Holds, ticket: Ticket, now: Moment)
 
 // Whether a free agent suits the request, given the reserves that have no place to spare.
 spec fn may_go_to(ticket: Ticket, seat: Seat, holds: Holds, now: Moment) -> Bool {
-  has_required(seat.agent, ticket.request)
-    and has_preferred(seat.agent, ticket, now)
-    and not is_in_retry_wait(ticket, seat.agent.id, now)
+  is_eligible(seat.agent, ticket, now)
     and every reserve in holds_on(holds, seat.agent.id) { is_entitled(ticket, reserve, now) }
 }
 

@@ -26,6 +26,13 @@ spec fn is_in_retry_wait(ticket: Ticket, agent_id: Str, now: Moment) -> Bool {
   ticket.passes.get(agent_id) is some(passed_at) and now - passed_at < ticket.request.retry_after
 }
 
+// The request could go to the agent, if it had a place that's free and not reserved.
+spec fn is_eligible(agent: Agent, ticket: Ticket, now: Moment) -> Bool {
+  has_required(agent, ticket.request)
+    and has_preferred(agent, ticket, now)
+    and not is_in_retry_wait(ticket, agent.id, now)
+}
+
 spec fn is_lapsed(ticket: Ticket, now: Moment) -> Bool {
   ticket.lapses_at is some(end) and now >= end
 }
@@ -77,9 +84,7 @@ spec fn Room.spares_reserves(self, agent: Agent, ticket: Ticket, now: Moment) ->
 }
 
 spec fn Room.suits(self, seat: Seat, ticket: Ticket, now: Moment) -> Bool {
-  has_required(seat.agent, ticket.request)
-    and has_preferred(seat.agent, ticket, now)
-    and not is_in_retry_wait(ticket, seat.agent.id, now)
+  is_eligible(seat.agent, ticket, now)
     and is_free(seat, now)
     and @spares_reserves(seat.agent, ticket, now)
 }
@@ -166,9 +171,7 @@ spec fn Room.suits_after(
   ticket: Ticket,
   now: Moment,
 ) -> Bool {
-  has_required(seat.agent, ticket.request)
-    and has_preferred(seat.agent, ticket, now)
-    and not is_in_retry_wait(ticket, seat.agent.id, now)
+  is_eligible(seat.agent, ticket, now)
     and is_free(seat, now)
     and seat.load + given_to(earlier, seat.agent.id) < seat.agent.capacity
     and every reserve, places in @reserves {
@@ -346,8 +349,7 @@ spec fn Room.has_accepted(self, request_id: Str, agent_id: Str) -> Bool {
   @tickets.get(request_id) is some(ticket) and ticket.agent == agent_id and ticket.lapses_at is none
 }
 
-// The colleague is someone else, who has the skills and a free place, and is in no retry wait for
-// the request. No reserve would be broken.
+// The colleague is someone else, who is eligible and has a free place. No reserve would be broken.
 spec fn Room.may_take_over(
   self,
   colleague: Seat,
@@ -356,9 +358,7 @@ spec fn Room.may_take_over(
   now: Moment,
 ) -> Bool {
   colleague.agent.id != carrier.agent.id
-    and has_required(colleague.agent, ticket.request)
-    and has_preferred(colleague.agent, ticket, now)
-    and not is_in_retry_wait(ticket, colleague.agent.id, now)
+    and is_eligible(colleague.agent, ticket, now)
     and is_free(colleague, now)
     and every reserve, _ in @reserves { not @would_break(colleague, carrier, ticket, reserve, now) }
 }
