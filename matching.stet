@@ -191,19 +191,6 @@ fn best_seat(free_seats: [read Seat], holds: Holds, ticket: Ticket, now: Moment)
   best
 }
 
-// Whether a free agent suits the request, given the reserves that have no place to spare.
-spec fn may_go_to(ticket: Ticket, seat: Seat, holds: Holds, now: Moment) -> Bool {
-  is_eligible(seat.agent, ticket, now)
-    and every reserve in holds_on(holds, seat.agent.id) { is_entitled(ticket, reserve, now) }
-}
-
-proof fn holds_decide(room: Room, holds: Holds, ticket: Ticket, now: Moment) {
-  require room.are_holds(holds, now)
-  claim every _, seat in room.seats {
-    room.suits(seat, ticket, now) == (is_free(seat, now) and may_go_to(ticket, seat, holds, now))
-  }
-}
-
 // Lower is better. An agent who hasn't passed comes first, and then the one who did so longest ago,
 // so that absent agents can't keep a request among themselves. Next comes the least versatile. A
 // preference that has been dropped still settles a tie, and the last two parts spread the work.
@@ -251,15 +238,4 @@ fn Room.hand_over(edit self, request_id: Str, agent_id: Str, now: Moment) {
 
   turn = @take_turn()
   @seats[agent_id].take_on(edit @tickets[request_id], turn, now)
-}
-
-// Counting the earlier assignments gives the same answers as looking at the room that they left.
-proof fn same_suitability(before: Room, earlier: [Assignment], after: Room, now: Moment) {
-  require only_assigned(before, after), used_places(before, earlier, after, now)
-  claim every id, seat in before.seats {
-    every request_id, ticket in before.tickets {
-      before.suits_after(earlier, seat, ticket, now)
-        == after.suits(after.seats[id], after.tickets[request_id], now)
-    }
-  }
 }

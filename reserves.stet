@@ -31,13 +31,6 @@ pub fn Room.set_reserve(edit self, skills: Reserve, places: Size) {
   if places == 0 { @reserves.swap_remove(sorted) } else { @reserves[sorted] = places }
 }
 
-proof fn one_spelling(reserve: [Skill], other: [Skill]) {
-  require is_ascending(reserve), is_ascending(other)
-  claim if are_same_skills(reserve, other) { reserve == other }
-
-  if are_same_skills(reserve, other) { same_members_sorted(reserve, other, (a, b) => a < b) }
-}
-
 // The reserves with no place to spare, by the id of each free agent whose places they hold.
 type Holds = Map<Text, List<read Reserve>>
 
@@ -172,42 +165,6 @@ fn held_seats(
   }
 
   (held, seats.size)
-}
-
-// These are free agents, once each, and include all that count toward the reserve.
-spec fn Room.are_candidates(self, seats: [read Seat], reserve: Reserve, now: Moment) -> Bool {
-  seats.all_distinct(seat => seat.agent.id)
-    and (every seat in seats {
-      is_free(seat, now) and identical(@seats.get(seat.agent.id), some(seat))
-    })
-    and (every id, seat in @seats {
-      if is_free(seat, now) and has_all(seat.agent, reserve) {
-        any found in seats { found.agent.id == id }
-      }
-    })
-    and seats.sum(seat => supply_of(seat, reserve, now)) == supply(@seats, reserve, now)
-}
-
-spec fn are_groups_of(seats: [read Seat], groups: Groups) -> Bool {
-  every skill: Text { identical(group_of(groups, skill), with_skill(seats, skill)) }
-}
-
-spec fn group_of(groups: Groups, skill: Str) -> [read Seat] { groups.get(skill) else [] }
-
-spec fn with_skill(seats: [read Seat], skill: Str) -> [read Seat] {
-  seats.filter(seat => seat.agent.skills.has(skill))
-}
-
-// Leaving out the agents who lack one of a reserve's skills loses none of its places.
-proof fn any_group_will_do(
-  room: Room,
-  seats: [read Seat],
-  reserve: Reserve,
-  skill: Skill,
-  now: Moment,
-) {
-  require room.are_candidates(seats, reserve, now), reserve.has(skill)
-  claim room.are_candidates(with_skill(seats, skill), reserve, now)
 }
 
 // Whether a reserve keeps the request from a free agent.

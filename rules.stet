@@ -148,17 +148,6 @@ spec fn Room.places_taken(self, assignments: [Assignment], reserve: Reserve) -> 
   assignments.count(made => @seats.get(made.agent) is some(seat) and has_all(seat.agent, reserve))
 }
 
-// Each assignment has used up one place of its agent, and no other place has come or gone.
-spec fn used_places(before: Room, assignments: [Assignment], after: Room, now: Moment) -> Bool {
-  (every id, seat in after.seats {
-    before.seats.get(id) is some(was) and seat.load == was.load + given_to(assignments, id)
-  })
-    and every reserve: Reserve {
-      supply(after.seats, reserve, now)
-        == supply(before.seats, reserve, now) - before.places_taken(assignments, reserve)
-    }
-}
-
 spec fn waits_after(earlier: [Assignment], request_id: Str, ticket: Ticket) -> Bool {
   ticket.agent is none and not earlier.any(done => done.request == request_id)
 }
@@ -478,22 +467,6 @@ spec fn is_ascending(skills: [Skill]) -> Bool {
   }
 }
 
-// Each agent is listed with just the reserves that hold its places, once each.
-spec fn Room.are_holds(self, holds: Holds, now: Moment) -> Bool {
-  every _, seat in @seats { @are_holds_on(seat, holds, now) }
-}
-
-spec fn Room.are_holds_on(self, seat: Seat, holds: Holds, now: Moment) -> Bool {
-  held = holds_on(holds, seat.agent.id)
-  held.all_distinct(reserve => reserve)
-    and (every reserve in held { @is_held_by(seat, reserve, now) })
-    and every reserve, _ in @reserves {
-      if @is_held_by(seat, reserve, now) { held.has(reserve) }
-    }
-}
-
-spec fn holds_on(holds: Holds, agent_id: Str) -> [read Reserve] { holds.get(agent_id) else [] }
-
 // The agent has a free place and all of the reserve's skills, and the reserve has no place to
 // spare.
 spec fn Room.is_held_by(self, seat: Seat, reserve: Reserve, now: Moment) -> Bool {
@@ -607,16 +580,6 @@ spec fn Room.is_true_obstacle(
     :passed(end) =>
       is_in_retry_wait(ticket, seat.agent.id, now) and retry_time(ticket, seat.agent.id) == end
   }
-}
-
-// These are just the skills that the request prefers, each with the longest of its waits.
-spec fn are_waits_of(request: Request, waits: Map<Skill, Wait>) -> Bool {
-  (every wish in request.preferred {
-    waits.get(wish.skill) is some(wait) and wait >= wish.drop_after
-  })
-    and every skill, wait in waits {
-      any wish in request.preferred { wish.skill == skill and wish.drop_after == wait }
-    }
 }
 
 // The request still insists on the skill, and the last of its waits for it ends at this time.

@@ -8,7 +8,7 @@ pub module
 
 must only panic explicitly
 
-part agents, explaining, matching, offers, requests, reserves, rules, timing, transfers
+part agents, bookkeeping, explaining, matching, offers, requests, reserves, rules, timing, transfers
 
 pub type Skill = Text
 pub type Wait = Duration where it >= 0s
