@@ -4,6 +4,8 @@
 None.
 
 ## Rules that must always hold
+The sections of rules.stet use these numbers.
+
 1. A request never goes to an agent who lacks a skill that it requires, and no agent accepts an offer while it lacks one.
 2. A preferred skill is given up only after its stated wait.
 3. A request never goes back to an agent who passed on it until that retry wait is over.
