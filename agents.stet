@@ -23,8 +23,8 @@ pub type Seat {
   pub readonly is_paused: Bool = false,
   pub readonly rests_until: Moment? = none,  // When its latest rest ends, which may be in the past.
   pub readonly misses: Size = 0,  // Offers missed since it last answered or was resumed.
-  last_turn: Int,  // When it joined, or was last given a request.
-  answered_turn: Int = 0,  // When it last accepted an offer or declined, if it ever has.
+  last_given_event: EventNumber,  // The last event that gave it a request, or else its joining.
+  answered_event: EventNumber = 0,  // Its last accept of an offer or decline, or 0 for none.
 }
 
 fn Seat.is_resting(self, now: Moment) -> Bool { @rests_until is some(end) and now < end }
@@ -36,11 +36,11 @@ fn Seat.free_places(self, now: Moment) -> Size {
 }
 
 // Starts carrying a request, which is an offer if the agent has an answer time.
-fn Seat.take_on(edit self, edit ticket: Ticket, turn: Int, now: Moment) {
+fn Seat.take_on(edit self, edit ticket: Ticket, event: EventNumber, now: Moment) {
   @load += 1
-  @last_turn = turn
+  @last_given_event = event
   ticket.agent = @agent.id
-  ticket.given_turn = turn
+  ticket.given_event = event
   ticket.lapses_at = @agent.answer_within.map(wait => now + wait)
 }
 
@@ -52,14 +52,15 @@ fn Seat.start_rest(edit self, now: Moment) {
 }
 
 // Accepting an offer or declining shows that the agent is there.
-fn Seat.count_answer(edit self, turn: Int) {
+fn Seat.count_answer(edit self, event: EventNumber) {
   @misses = 0
-  @answered_turn = turn
+  @answered_event = event
 }
 
-// An agent who has answered since the offer was made was busy, and not absent.
-fn Seat.count_miss(edit self, offer: Ticket) {
-  if @answered_turn > offer.given_turn { return }
+// If so, the agent was busy and not absent, and the offer's lapse is no miss.
+fn Seat.has_answered_since(self, offer: Ticket) -> Bool { @answered_event > offer.given_event }
+
+fn Seat.count_miss(edit self) {
   @misses += 1
   if @agent.miss_limit is some(limit) and @misses >= limit { @is_paused = true }
 }

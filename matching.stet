@@ -54,7 +54,7 @@ pub fn Room.assign(edit self, now: Moment) -> List<Assignment> {
     next = Assignment { request: line[position], agent: agent_id }
     proof same_suitability(old self, assignments, self, now)
     prove (old self).may_follow(assignments, next, now)
-    @hand_over(next.request, next.agent, now)
+    @make_assignment(next.request, next.agent, now)
     assignments.push(next)
     start = position + 1
   }
@@ -78,16 +78,16 @@ fn Room.next_match(self, line: [Text], start: Int, now: Moment) -> (Int, Text)? 
   free_seats = @free_seats(now)
   if free_seats.is_empty() { return none }
   holds = @holds(free_seats, now)
-  offered = all_skills(free_seats)
+  free_skills = all_skills(free_seats)
   for position in start..line.size {
     invariant every i in start..position { not @can_serve(@tickets[line[i]], now) }
 
     ticket = @tickets[line[position]]
     proof holds_decide(self, holds, ticket, now)
-    prove if @can_serve(ticket, now) { ticket.accepts(offered, now) }
+    prove if @can_serve(ticket, now) { ticket.is_satisfied_by(free_skills, now) }
 
     // A backlog is usually for a skill that no free agent has, so this saves trying each of them.
-    if not ticket.accepts(offered, now) { continue }
+    if not ticket.is_satisfied_by(free_skills, now) { continue }
     if best_seat(free_seats, holds, ticket, now) is some(seat) { return (position, seat.agent.id) }
     prove not @can_serve(ticket, now)
   }
@@ -102,9 +102,9 @@ fn Room.has_match(self, now: Moment) -> Bool {
   free_seats = @free_seats(now)
   if free_seats.is_empty() { return false }
   holds = @holds(free_seats, now)
-  offered = all_skills(free_seats)
+  free_skills = all_skills(free_seats)
   for _, ticket in @tickets {
-    if ticket.agent is not none or not ticket.accepts(offered, now) { continue }
+    if ticket.agent is not none or not ticket.is_satisfied_by(free_skills, now) { continue }
     if best_seat(free_seats, holds, ticket, now) is not none { return true }
   }
 
@@ -180,7 +180,7 @@ fn best_seat(free_seats: [read Seat], holds: Holds, ticket: Ticket, now: Moment)
       continue
     }
 
-    if not ticket.accepts(skills, now) { continue }
+    if not ticket.is_satisfied_by(skills, now) { continue }
     if ticket.is_kept_from(seat.agent, holds, now) { continue }
     if ticket.passed_until(seat.agent.id, now) is not none { continue }
     if best is some(rival) and ticket.rank(rival, waits) <= ticket.rank(seat, waits) { continue }
@@ -201,12 +201,12 @@ fn Ticket.rank(
 ) -> ((Bool, Moment), Int, Int, Int, Int) {
   pass = if @last_pass(seat.agent.id) is some(time) { (true, time) } else { (false, @since) }
   unmet = preferred.count((skill, _) => not seat.agent.skills.has(skill))
-  (pass, seat.agent.skills.size, unmet, seat.load, seat.last_turn)
+  (pass, seat.agent.skills.size, unmet, seat.load, seat.last_given_event)
 }
 
 // This is the only place where a request leaves the line for an agent, so its conditions are the
 // rules for each assignment, in the room as it is at that moment.
-fn Room.hand_over(edit self, request_id: Str, agent_id: Str, now: Moment) {
+fn Room.make_assignment(edit self, request_id: Str, agent_id: Str, now: Moment) {
   proved require @tickets.get(request_id) is some(ticket) and ticket.agent is none
   proved require @seats.get(agent_id) is some(seat)
     and @is_best_for(seat, @tickets[request_id], now)
@@ -236,6 +236,6 @@ fn Room.hand_over(edit self, request_id: Str, agent_id: Str, now: Moment) {
 
   claim not @overlooks_untried_agent(Assignment { request: request_id, agent: agent_id }, now)
 
-  turn = @take_turn()
-  @seats[agent_id].take_on(edit @tickets[request_id], turn, now)
+  event = @next_event()
+  @seats[agent_id].take_on(edit @tickets[request_id], event, now)
 }

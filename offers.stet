@@ -31,9 +31,9 @@ pub fn Room.accept(edit self, request_id: Str, agent_id: Str, now: Moment) fails
     fail Refusal.cannot_take(request_id, agent_id, :lacks_required(missing))
   }
 
-  turn = @take_turn()
+  event = @next_event()
   @tickets[request_id].lapses_at = none
-  @seats[agent_id].count_answer(turn)
+  @seats[agent_id].count_answer(event)
 }
 
 // Puts a request back in its old place in line, and keeps it from that agent for its retry wait. An
@@ -56,9 +56,9 @@ pub fn Room.decline(edit self, request_id: Str, agent_id: Str, now: Moment) fail
 
   ticket = @carried_ticket(request_id, agent_id)
   if ticket.has_lapsed(now) { fail Refusal.offer_lapsed(request_id) }
-  turn = @take_turn()
+  event = @next_event()
   @pass_on(request_id, agent_id, now)
-  @seats[agent_id].count_answer(turn)
+  @seats[agent_id].count_answer(event)
 }
 
 // Takes back every offer that has lapsed, which is a pass for its agent. It's also a miss, unless
@@ -112,7 +112,8 @@ pub fn Room.take_back(edit self, now: Moment) -> List<Assignment> {
 
     agent_id: Text = @tickets[id].agent else panic("an offer has an agent")
     @pass_on(id, agent_id, now)
-    @seats[agent_id].count_miss(@tickets[id])
+    edit seat = @seats[agent_id]
+    if not seat.has_answered_since(@tickets[id]) { seat.count_miss() }
     taken_back.push(Assignment { request: id, agent: agent_id })
   }
 

@@ -32,12 +32,12 @@ pub type Ticket {
   pub readonly agent: Text? = none,        // Who is carrying it. This is none while it waits.
   pub readonly lapses_at: Moment? = none,  // This is none unless it's an unaccepted offer.
   passes: Map<Text, Moment> = Map(),       // When each agent who has passed on it last did so.
-  turn: Int,                               // When it was added.
-  given_turn: Int = 0,                     // When it was last given to an agent, if it ever was.
+  added_event: EventNumber,                // The event that added it.
+  given_event: EventNumber = 0,            // The last event that gave it out, or 0 for none.
 }
 
 // Lower goes first. Requests that began to wait together keep the order in which they were added.
-fn Ticket.place_in_line(self) -> (Moment, Int) { (@since, @turn) }
+fn Ticket.place_in_line(self) -> (Moment, EventNumber) { (@since, @added_event) }
 
 // This subtracts the times, which is exact. Adding the wait to a time would be clamped.
 fn Ticket.has_waited(self, wait: Wait, now: Moment) -> Bool { now - @since >= wait }
@@ -77,7 +77,7 @@ fn Ticket.missing_skills(self, skills: Set<Skill>) -> List<Skill> {
 }
 
 // Whether these skills include all that the request still insists on.
-fn Ticket.accepts(self, skills: Set<Skill>, now: Moment) -> Bool {
+fn Ticket.is_satisfied_by(self, skills: Set<Skill>, now: Moment) -> Bool {
   @is_qualified(skills)
     and @request.preferred.all(wish => @has_waited(wish.drop_after, now) or skills.has(wish.skill))
 }

@@ -150,7 +150,8 @@ spec fn Room.may_follow(self, earlier: [Assignment], made: Assignment, now: Mome
 
 // It has waited longer than the other, or just as long and was added first.
 spec fn is_ahead(ticket: Ticket, other: Ticket) -> Bool {
-  ticket.since < other.since or (ticket.since == other.since and ticket.turn < other.turn)
+  ticket.since < other.since
+    or (ticket.since == other.since and ticket.added_event < other.added_event)
 }
 
 // An agent who has never passed on the request comes first, and then the one whose latest retry
@@ -251,7 +252,7 @@ spec fn only_assigned(before: Room, after: Room) -> Bool {
       before.tickets.get(id) is some(was)
         and identical(ticket.request, was.request)
         and ticket.since == was.since
-        and ticket.turn == was.turn
+        and ticket.added_event == was.added_event
         and identical(ticket.passes, was.passes)
         and (was.agent is none or ticket.agent == was.agent)
     }
@@ -426,7 +427,7 @@ spec fn Room.is_excused(self, request_id: Str, agent_id: Str) -> Bool {
   @tickets.get(request_id) is some(ticket)
     and ticket.agent == agent_id
     and @seats.get(agent_id) is some(seat)
-    and seat.answered_turn > ticket.given_turn
+    and seat.answered_event > ticket.given_event
 }
 
 spec fn Room.is_excused_from_all(self, agent_id: Str) -> Bool {
@@ -634,13 +635,13 @@ spec fn Room.has_lapsed_offer(self, now: Moment) -> Bool {
 spec fn Room.is_next_expiry(self, time: Moment?, now: Moment) -> Bool {
   (if time is some(first) { first > now and @is_deadline(first) } else { true })
     and (every _, seat in @seats {
-      if seat.rests_until is some(end) { is_not_missed(end, time, now) }
+      if seat.rests_until is some(end) { wakes_in_time(end, time, now) }
     })
     and (every _, ticket in @tickets {
-      if ticket.lapses_at is some(end) { is_not_missed(end, time, now) }
+      if ticket.lapses_at is some(end) { wakes_in_time(end, time, now) }
     })
     and every _, ticket in @tickets {
-      if ticket.agent is none { misses_no_wait(ticket, time, now) }
+      if ticket.agent is none { wakes_for_every_wait(ticket, time, now) }
     }
 }
 
@@ -657,22 +658,22 @@ spec fn ends_a_wait(ticket: Ticket, time: Moment) -> Bool {
     or any wish in ticket.request.preferred { ticket.since + wish.drop_after == time }
 }
 
-spec fn misses_no_wait(ticket: Ticket, deadline: Moment?, now: Moment) -> Bool {
+spec fn wakes_for_every_wait(ticket: Ticket, deadline: Moment?, now: Moment) -> Bool {
   (every wish in ticket.request.preferred {
-    is_not_missed(ticket.since + wish.drop_after, deadline, now)
+    wakes_in_time(ticket.since + wish.drop_after, deadline, now)
   })
     and (every _, passed_at in ticket.passes {
-      is_not_missed(passed_at + ticket.request.retry_after, deadline, now)
+      wakes_in_time(passed_at + ticket.request.retry_after, deadline, now)
     })
     and if ticket.request.overflow_after is some(wait) {
-      is_not_missed(ticket.since + wait, deadline, now)
+      wakes_in_time(ticket.since + wait, deadline, now)
     } else {
       true
     }
 }
 
 // A caller who sleeps until the deadline doesn't sleep past this time.
-spec fn is_not_missed(time: Moment, deadline: Moment?, now: Moment) -> Bool {
+spec fn wakes_in_time(time: Moment, deadline: Moment?, now: Moment) -> Bool {
   time <= now or (deadline is some(wake) and wake <= time)
 }
 

@@ -48,7 +48,7 @@ fn Room.next_expiry(self, now: Moment) -> Moment? {
 }
 
 fn Ticket.next_expiry(self, now: Moment) -> Moment? {
-  claim misses_no_wait(self, result, now)
+  claim wakes_for_every_wait(self, result, now)
   claim if result is some(deadline) { deadline > now and ends_a_wait(self, deadline) }
 
   var next = sooner(none, @overflows_at(), now)

@@ -48,9 +48,9 @@ pub fn Room.transfer(edit self, request_id: Str, agent_id: Str, colleague_id: St
     fail Refusal.cannot_take(request_id, colleague_id, hindrance)
   }
 
-  turn = @take_turn()
+  event = @next_event()
   @seats[agent_id].load -= 1
-  @seats[colleague_id].take_on(edit @tickets[request_id], turn, now)
+  @seats[colleague_id].take_on(edit @tickets[request_id], event, now)
 }
 
 // Why the colleague can't take the request from its carrier, if it can't.

@@ -13,21 +13,25 @@ part agents, bookkeeping, explaining, matching, offers, requests, reserves, rule
 pub type Skill = Text
 pub type Wait = Duration where it >= 0s
 
+// A room numbers its events from 1, to know their order without relying on the caller's clock. That
+// order settles ties, in the line and between agents, and decides whether a lapsed offer is a miss.
+type EventNumber = Int
+
 pub type Room {
   seats: Map<Text, Seat>,
   tickets: Map<Text, Ticket>,
   reserves: Map<Reserve, Size>,
-  next_turn: Int,
+  last_event: EventNumber,
 }
   claim every id, seat in @seats { seat.agent.id == id }
   claim every id, ticket in @tickets { ticket.request.id == id }
 
-  // Each new turn comes after all that are recorded.
-  claim @next_turn >= 0
+  // Each new event comes after all that are recorded.
+  claim @last_event >= 0
   claim every _, ticket in @tickets {
-    ticket.turn <= @next_turn and ticket.given_turn <= @next_turn
+    ticket.added_event <= @last_event and ticket.given_event <= @last_event
   }
-  claim every _, seat in @seats { seat.answered_turn <= @next_turn }
+  claim every _, seat in @seats { seat.answered_event <= @last_event }
 
   // No request is with an agent who has left, and each agent's load is what it really carries.
   claim every _, ticket in @tickets {
@@ -87,7 +91,7 @@ pub type Room {
       if (old @tickets).get(id) is some(was) {
         identical(ticket.request, was.request)
           and ticket.since == was.since
-          and ticket.turn == was.turn
+          and ticket.added_event == was.added_event
       }
     }
   }
@@ -103,7 +107,7 @@ pub type Room {
 
   // Only assigning or a transfer gives a request to an agent, and only a transfer, a pass or
   // removing the agent takes it away.
-  claim every method except [assign, hand_over, transfer] {
+  claim every method except [assign, make_assignment, transfer] {
     every id, ticket in @tickets {
       ticket.agent is none or (old @tickets).get(id)?.agent == ticket.agent
     }
@@ -116,7 +120,7 @@ pub type Room {
   }
 
   // Only assigning or a transfer makes an offer, and nothing moves its lapse.
-  claim every method except [assign, hand_over, transfer] {
+  claim every method except [assign, make_assignment, transfer] {
     every id, ticket in @tickets {
       ticket.lapses_at is none or (old @tickets).get(id)?.lapses_at == ticket.lapses_at
     }
@@ -229,7 +233,7 @@ Refusal is Shown {
 pub fn Room.new() -> Room {
   claim result.seats.is_empty() and result.tickets.is_empty() and result.reserves.is_empty()
 
-  Room { seats: Map(), tickets: Map(), reserves: Map(), next_turn: 0 }
+  Room { seats: Map(), tickets: Map(), reserves: Map(), last_event: 0 }
 }
 
 // Adds an agent, or updates the one that has this id. An agent that is updated keeps the requests
@@ -244,7 +248,7 @@ pub fn Room.set_agent(edit self, take agent: Agent) {
   if edit @seats.get(id) is some(seat) {
     seat.agent = agent
   } else {
-    @seats[id] = Seat { agent, last_turn: @take_turn() }
+    @seats[id] = Seat { agent, last_given_event: @next_event() }
   }
 }
 
@@ -332,7 +336,7 @@ pub fn Room.add_request(edit self, take request: Request, since: Moment) fails R
 
   id = request.id
   if @tickets.has(id) { fail Refusal.duplicate_request(id) }
-  @tickets[id] = Ticket { request, since, turn: @take_turn() }
+  @tickets[id] = Ticket { request, since, added_event: @next_event() }
 }
 
 // Removes a request that an agent has finished, starts that agent's rest, and returns the ticket.
@@ -413,13 +417,13 @@ pub fn Room.carried_by(self, agent_id: Str) -> List<Text> {
 fn Room.requests_where(self, is_wanted: pure fn(Ticket) -> Bool) -> List<Text> {
   claim @is_line_where(is_wanted, result)
 
-  var line = List<((Moment, Int), Text)>()
+  var line = List<((Moment, EventNumber), Text)>()
   for id, ticket in @tickets {
     invariant every entry in line { not _rest.has(entry.1) }
 
     // Left to find that each entry is wanted, the prover sometimes reaches its limit.
     invariant every entry in line {
-      @tickets.get(entry.1) is some(t) and is_wanted(t) and (t.since, t.turn) == entry.0
+      @tickets.get(entry.1) is some(t) and is_wanted(t) and (t.since, t.added_event) == entry.0
     }
 
     invariant every other, t in @tickets {
@@ -437,8 +441,7 @@ fn Room.requests_where(self, is_wanted: pure fn(Ticket) -> Bool) -> List<Text> {
   line.map(((_, id)) => id)
 }
 
-// Numbers events in the order that they happened, which settles ties without relying on the clock.
-fn Room.take_turn(edit self) -> Int {
-  @next_turn += 1
-  @next_turn
+fn Room.next_event(edit self) -> EventNumber {
+  @last_event += 1
+  @last_event
 }
