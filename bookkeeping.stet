@@ -27,7 +27,23 @@ proof fn same_suitability(before: Room, earlier: [Assignment], after: Room, now:
   }
 }
 
-// ---- The reserves that hold each agent ----
+// ---- What a search knows about the free agents ----
+
+// They list just the free agents, with the reserves that hold them, and all of their skills.
+spec fn Room.are_openings(self, openings: Openings, now: Moment) -> Bool {
+  (every seat in openings.seats {
+    is_free(seat, now) and identical(@seats.get(seat.agent.id), some(seat))
+  })
+    and (every _, seat in @seats {
+      if is_free(seat, now) {
+        any found in openings.seats { identical(found, seat) }
+      }
+    })
+    and @are_holds(openings.holds, now)
+    and every seat in openings.seats {
+      every skill in seat.agent.skills { openings.free_skills.has(skill) }
+    }
+}
 
 // Each agent is listed with just the reserves that hold its places, once each.
 spec fn Room.are_holds(self, holds: Holds, now: Moment) -> Bool {

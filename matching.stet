@@ -75,21 +75,12 @@ fn Room.next_match(self, line: [Text], start: Int, now: Moment) -> (Int, Text)? 
     not @can_serve(@tickets[line[i]], now)
   }
 
-  free_seats = @free_seats(now)
-  if free_seats.is_empty() { return none }
-  holds = @holds(free_seats, now)
-  free_skills = all_skills(free_seats)
+  openings = try @openings(now)
   for position in start..line.size {
     invariant every i in start..position { not @can_serve(@tickets[line[i]], now) }
 
     ticket = @tickets[line[position]]
-    proof holds_decide(self, holds, ticket, now)
-    prove if @can_serve(ticket, now) { ticket.is_satisfied_by(free_skills, now) }
-
-    // A backlog is usually for a skill that no free agent has, so this saves trying each of them.
-    if not ticket.is_satisfied_by(free_skills, now) { continue }
-    if best_seat(free_seats, holds, ticket, now) is some(seat) { return (position, seat.agent.id) }
-    prove not @can_serve(ticket, now)
+    if @seat_for(ticket, openings, now) is some(seat) { return (position, seat.agent.id) }
   }
 
   none
@@ -99,16 +90,46 @@ fn Room.next_match(self, line: [Text], start: Int, now: Moment) -> (Int, Text)? 
 fn Room.has_match(self, now: Moment) -> Bool {
   claim result == @can_serve_any(now)
 
-  free_seats = @free_seats(now)
-  if free_seats.is_empty() { return false }
-  holds = @holds(free_seats, now)
-  free_skills = all_skills(free_seats)
+  openings = @openings(now) else return false
   for _, ticket in @tickets {
-    if ticket.agent is not none or not ticket.is_satisfied_by(free_skills, now) { continue }
-    if best_seat(free_seats, holds, ticket, now) is not none { return true }
+    if ticket.agent is none and @seat_for(ticket, openings, now) is not none { return true }
   }
 
   false
+}
+
+// What a search needs to know about the free agents, worked out once for all the requests it tries.
+type Openings { seats: List<read Seat>, holds: Holds, free_skills: Set<Skill> }
+
+// Returns none if no agent is free.
+fn Room.openings(self, now: Moment) -> Openings? {
+  claim if result is some(openings) {
+    @are_openings(openings, now)
+  } else {
+    every _, seat in @seats { not is_free(seat, now) }
+  }
+
+  seats = @free_seats(now)
+  if seats.is_empty() { return none }
+  holds = @holds(seats, now)
+  free_skills = all_skills(seats)
+  Openings { seats, holds, free_skills }
+}
+
+// The agent who should get the request, if any suits it.
+inline fn Room.seat_for(self, ticket: Ticket, openings: Openings, now: Moment) -> read Seat? {
+  proved require @are_openings(openings, now)
+  claim if result is some(seat) {
+    identical(@seats.get(seat.agent.id), some(seat)) and @is_best_for(seat, ticket, now)
+  } else {
+    not @can_serve(ticket, now)
+  }
+
+  proof holds_decide(self, openings.holds, ticket, now)
+
+  // A backlog is usually for a skill that no free agent has, so this saves trying each of them.
+  if not ticket.is_satisfied_by(openings.free_skills, now) { return none }
+  best_seat(openings.seats, openings.holds, ticket, now)
 }
 
 fn Room.free_seats(self, now: Moment) -> List<read Seat> {

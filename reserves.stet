@@ -41,6 +41,8 @@ type Groups = Map<Str, List<read Seat>>
 // cheaper than grouping them all. Once the search has cost two passes, each further reserve only
 // looks at the agents who have its rarest skill, so that many reserves don't mean many passes.
 fn Room.holds(self, free_seats: [read Seat], now: Moment) -> Holds {
+  from self
+
   proved require every reserve, _ in @reserves { @are_candidates(free_seats, reserve, now) }
   claim @are_holds(result, now)
 
