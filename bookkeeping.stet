@@ -74,6 +74,13 @@ proof fn holds_decide(room: Room, holds: Holds, ticket: Ticket, now: Moment) {
   }
 }
 
+// The parts of a rank that comes_before speaks of are the agent's.
+spec fn is_rank_of(rank: Rank, agent: Agent, ticket: Ticket) -> Bool {
+  rank.has_passed == ticket.passes.has(agent.id)
+    and rank.last_pass == (ticket.passes.get(agent.id) else Moment.epoch())
+    and rank.versatility == agent.skills.size
+}
+
 // ---- The agents that a reserve has to look at ----
 
 // These are free agents, once each, and include all that count toward the reserve.

@@ -183,46 +183,66 @@ fn best_seat(free_seats: [read Seat], holds: Holds, ticket: Ticket, now: Moment)
   }
 
   waits = ticket.request.waits()
-  var best: read Seat? = none, has_best_passed = false
+  var best: (read Seat, Rank)? = none
   for at, seat in free_seats {
-    invariant if best is some(chosen) {
-      may_go_to(ticket, chosen, holds, now)
-        and has_best_passed == ticket.passes.has(chosen.agent.id)
+    invariant if best is some((chosen, rank)) {
+      may_go_to(ticket, chosen, holds, now) and is_rank_of(rank, chosen.agent, ticket)
     }
 
     invariant every done in free_seats[..at] {
       if may_go_to(ticket, done, holds, now) {
-        best is some(chosen) and not comes_before(done.agent, chosen.agent, ticket)
+        best is some((chosen, _)) and not comes_before(done.agent, chosen.agent, ticket)
       }
     }
 
+    // Testing and ranking an agent cost far more than this, which rules out most of them.
     skills = seat.agent.skills
-    if best is some(rival) and not has_best_passed and rival.agent.skills.size < skills.size {
-      continue
-    }
+    if best is some((_, best_rank)) and best_rank.beats_everyone_with(skills.size) { continue }
 
     if not ticket.is_satisfied_by(skills, now) { continue }
     if ticket.is_kept_from(seat.agent, holds, now) { continue }
     if ticket.passed_until(seat.agent.id, now) is not none { continue }
-    if best is some(rival) and ticket.rank(rival, waits) <= ticket.rank(seat, waits) { continue }
-    best = seat
-    has_best_passed = ticket.last_pass(seat.agent.id) is not none
+    rank = ticket.rank(seat, waits)
+    if best is some((_, best_rank)) and best_rank <= rank { continue }
+    best = (seat, rank)
   }
 
-  best
+  best?.0
 }
 
-// Lower is better. An agent who hasn't passed comes first, and then the one who did so longest ago,
-// so that absent agents can't keep a request among themselves. Next comes the least versatile. A
-// preference that has been dropped still settles a tie, and the last two parts spread the work.
-fn Ticket.rank(
-  self,
-  seat: Seat,
-  preferred: Map<Skill, Wait>,
-) -> ((Bool, Moment), Int, Int, Int, Int) {
-  pass = if @last_pass(seat.agent.id) is some(time) { (true, time) } else { (false, @since) }
-  unmet = preferred.count((skill, _) => not seat.agent.skills.has(skill))
-  (pass, seat.agent.skills.size, unmet, seat.load, seat.last_given_event)
+// How well an agent fits a request that it suits. Lower is better, and the first field that differs
+// decides.
+type Rank {
+  // Passes come first, so that absent agents can't keep a request among themselves. Agents who
+  // haven't passed all have the same last_pass, so that it settles nothing between them.
+  has_passed: Bool,
+  last_pass: Moment,
+
+  versatility: Size,
+  unmet_preferences: Int,  // Even one that has been dropped settles a tie.
+
+  // These spread the work.
+  load: Size,
+  last_given_event: EventNumber,
+}
+
+Rank is Ordered
+
+fn Ticket.rank(self, seat: Seat, preferred: Map<Skill, Wait>) -> Rank {
+  last_pass = @last_pass(seat.agent.id)
+  Rank {
+    has_passed: last_pass is not none,
+    last_pass: last_pass else Moment.epoch(),
+    versatility: seat.agent.skills.size,
+    unmet_preferences: preferred.count((skill, _) => not seat.agent.skills.has(skill)),
+    load: seat.load,
+    last_given_event: seat.last_given_event,
+  }
+}
+
+// Only a pass could put an agent behind one who has more skills.
+fn Rank.beats_everyone_with(self, skill_count: Size) -> Bool {
+  not @has_passed and @versatility < skill_count
 }
 
 // This is the only place where a request leaves the line for an agent, so its conditions are the
