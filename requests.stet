@@ -77,7 +77,7 @@ fn Ticket.missing_skills(self, skills: Set<Skill>) -> List<Skill> {
 }
 
 // Whether these skills include all that the request still insists on.
-fn Ticket.is_satisfied_by(self, skills: Set<Skill>, now: Moment) -> Bool {
+inline fn Ticket.is_satisfied_by(self, skills: Set<Skill>, now: Moment) -> Bool {
   @is_qualified(skills)
     and @request.preferred.all(wish => @has_waited(wish.drop_after, now) or skills.has(wish.skill))
 }
