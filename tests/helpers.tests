@@ -1,5 +1,6 @@
 import waitingroom { Agent, Preference, Request, Room, Wait }
 
+// Every other helper takes its time as a Moment, as the room does.
 pub fn at(seconds: Int) -> Moment { Moment.from_seconds(seconds) }
 
 // The skills are separated by spaces.
@@ -26,8 +27,8 @@ pub fn assigned(edit room: Room, now: Moment = at(0)) -> Text {
 }
 
 // Takes back the lapsed offers, and describes them in the same way.
-pub fn taken_back(edit room: Room, second: Int) -> Text {
-  room.take_back(at(second)).map(offer => "{offer.request}:{offer.agent}").join(" ")
+pub fn taken_back(edit room: Room, now: Moment) -> Text {
+  room.take_back(now).map(offer => "{offer.request}:{offer.agent}").join(" ")
 }
 
 pub fn why(room: Room, id: Str, now: Moment = at(0)) -> Text {
@@ -35,23 +36,23 @@ pub fn why(room: Room, id: Str, now: Moment = at(0)) -> Text {
 }
 
 // Adds a request for billing.
-pub fn ask(edit room: Room, id: Str, second: Int) {
-  room.add_request(Request { id, required: ["billing"] }, at(second))
+pub fn ask(edit room: Room, id: Str, since: Moment) {
+  room.add_request(Request { id, required: ["billing"] }, since)
 }
 
 // These return "ok", or the words of the refusal.
-pub fn accept(edit room: Room, request_id: Str, agent_id: Str, second: Int) -> Text {
-  room.accept(request_id, agent_id, at(second)) catch refusal { return "{refusal}" }
+pub fn accept(edit room: Room, request_id: Str, agent_id: Str, now: Moment) -> Text {
+  room.accept(request_id, agent_id, now) catch refusal { return "{refusal}" }
   "ok"
 }
 
-pub fn decline(edit room: Room, request_id: Str, agent_id: Str, second: Int) -> Text {
-  room.decline(request_id, agent_id, at(second)) catch refusal { return "{refusal}" }
+pub fn decline(edit room: Room, request_id: Str, agent_id: Str, now: Moment) -> Text {
+  room.decline(request_id, agent_id, now) catch refusal { return "{refusal}" }
   "ok"
 }
 
-pub fn finish(edit room: Room, request_id: Str, agent_id: Str, second: Int) -> Text {
-  _ = room.finish(request_id, agent_id, at(second)) catch refusal { return "{refusal}" }
+pub fn finish(edit room: Room, request_id: Str, agent_id: Str, now: Moment) -> Text {
+  _ = room.finish(request_id, agent_id, now) catch refusal { return "{refusal}" }
   "ok"
 }
 
@@ -60,9 +61,8 @@ pub fn transfer(
   request_id: Str,
   agent_id: Str,
   colleague_id: Str,
-  second: Int,
+  now: Moment,
 ) -> Text {
-  room.transfer(request_id, agent_id, colleague_id, at(second)) catch refusal { return "{refusal}" }
-
+  room.transfer(request_id, agent_id, colleague_id, now) catch refusal { return "{refusal}" }
   "ok"
 }

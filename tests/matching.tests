@@ -78,5 +78,5 @@ test "ids and skills are compared exactly" {
   room.add_request(Request { id: "R1", required: ["French"] }, at(0))
   expect assigned(edit room) == "R1:Ann"
   expect why(room, "r1") == "no agent has french"
-  expect finish(edit room, "R1", "ann", 0) == "request R1 isn't with agent ann"
+  expect finish(edit room, "R1", "ann", at(0)) == "request R1 isn't with agent ann"
 }

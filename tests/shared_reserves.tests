@@ -50,7 +50,7 @@ test "an agent with only some of a reserve's skills is neither counted nor held 
 
 test "a reserve stops keeping an agent who loses one of its skills" {
   var room = language_desk()
-  ask(edit room, "r1", 0)
+  ask(edit room, "r1", at(0))
   expect assigned(edit room) == ""
   room.set_agent(agent("Ann", "billing French"))
   expect room.next_deadline(at(5)) == at(5)
