@@ -1,4 +1,4 @@
-import waitingroom { Agent, Holdup, Request }
+import waitingroom { Holdup, Request }
 import ./helpers { agent, assigned, at, room_of, why, wish }
 
 test "only a waiting request has an explanation" {
@@ -33,7 +33,7 @@ test "an empty room is the reason for a request that requires nothing" {
 }
 
 test "every obstacle of every qualified agent is given" {
-  var room = room_of([Agent { ..agent("cy", "tax french"), rest: 60s }])
+  var room = room_of([agent("cy", "tax french", rest: 60s)])
   room.add_request(Request { id: "earlier" }, at(0))
   expect assigned(edit room) == "earlier:cy"
   _ = room.finish("earlier", "cy", at(0))

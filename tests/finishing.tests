@@ -1,9 +1,9 @@
-import waitingroom { Agent, Holdup, Request, Room }
+import waitingroom { Holdup, Request, Room }
 import ./helpers { agent, ask, assigned, at, finish, room_of }
 
 // Ann is carrying r1, and Bo is free. Each rests for 20 s.
 fn billing_desk() -> Room {
-  var room = room_of(["Ann", "Bo"].map(id => Agent { ..agent(id, "billing"), rest: 20s }))
+  var room = room_of(["Ann", "Bo"].map(id => agent(id, "billing", rest: 20s)))
   room.add_request(Request { id: "r1", required: ["billing"] }, at(0))
   expect assigned(edit room) == "r1:Ann"
   room

@@ -1,16 +1,19 @@
-import waitingroom { Agent, Preference, Request, Room, Wait }
+import waitingroom { Agent, AnswerTime, MissLimit, Preference, Request, Room, Wait }
 
 // Every other helper takes its time as a Moment, as the room does.
 pub fn at(seconds: Int) -> Moment { Moment.from_seconds(seconds) }
 
 // The skills are separated by spaces.
-pub fn agent(id: Str, skills: Str, capacity: Size = 1) -> Agent {
-  Agent { id, skills: Set.of(skills.words().map(skill => Text(skill))), capacity }
-}
-
-// An agent who has 20 s to answer each offer.
-pub fn billing_agent(id: Str, other_skills: Str = "") -> Agent {
-  Agent { ..agent(id, "billing {other_skills}"), answer_within: 20s }
+pub fn agent(
+  id: Str,
+  skills: Str,
+  capacity: Size = 1,
+  rest: Wait = 0s,
+  answer_within: AnswerTime? = none,
+  miss_limit: MissLimit? = none,
+) -> Agent {
+  skill_set = Set.of(skills.words().map(skill => Text(skill)))
+  Agent { id, skills: skill_set, capacity, rest, answer_within, miss_limit }
 }
 
 pub fn wish(skill: Str, drop_after: Wait) -> Preference { Preference { skill, drop_after } }

@@ -1,11 +1,10 @@
 import waitingroom { Agent, Holdup, MissLimit, Room }
 import ./helpers {
-  accept, agent, ask, assigned, at, billing_agent, decline, finish, room_of, taken_back, transfer,
-  why,
+  accept, agent, ask, assigned, at, decline, finish, room_of, taken_back, transfer, why,
 }
 
 fn ann(miss_limit: MissLimit?, capacity: Size = 1) -> Agent {
-  Agent { ..billing_agent("Ann"), miss_limit, capacity }
+  agent("Ann", "billing", capacity, answer_within: 20s, miss_limit: miss_limit)
 }
 
 fn state(room: Room) -> Text {
@@ -166,7 +165,7 @@ test "finishing a request excuses no offer" {
 }
 
 test "accepting an earlier offer excuses one that came by a transfer" {
-  bo = Agent { ..billing_agent("Bo", "tech"), capacity: 2, miss_limit: 1 }
+  bo = agent("Bo", "billing tech", capacity: 2, answer_within: 20s, miss_limit: 1)
   var room = room_of([agent("Ann", "billing"), bo])
   for id in ["r1", "r2"] { ask(edit room, id, at(0)) }
   expect assigned(edit room) == "r1:Ann r2:Bo"

@@ -1,11 +1,14 @@
-import waitingroom { Agent, AnswerTime, Request, Room }
+import waitingroom { AnswerTime, Request, Room }
 import ./helpers {
-  accept, agent, ask, assigned, at, billing_agent, decline, finish, room_of, taken_back, why, wish,
+  accept, agent, ask, assigned, at, decline, finish, room_of, taken_back, why, wish,
 }
 
 // Bo is more versatile, so r1 is offered to Ann, until 20 s.
 fn ringing_desk() -> Room {
-  var room = room_of([billing_agent("Ann"), billing_agent("Bo", "tech")])
+  var room = room_of([
+    agent("Ann", "billing", answer_within: 20s),
+    agent("Bo", "billing tech", answer_within: 20s),
+  ])
   ask(edit room, "r1", at(0))
   expect assigned(edit room) == "r1:Ann"
   room
@@ -44,7 +47,7 @@ test "an offer lapses on the very moment, and keeps its place until it's taken b
 }
 
 test "offers are taken back in the order of the line, and retry waits count from then" {
-  var room = room_of([Agent { ..billing_agent("Ann"), capacity: 4, rest: 99s }])
+  var room = room_of([agent("Ann", "billing", capacity: 4, rest: 99s, answer_within: 20s)])
   for (id, since, offered) in [("c", 2, 5), ("a", 0, 6), ("b", 1, 7), ("d", 0, 20)] {
     ask(edit room, id, at(since))
     expect assigned(edit room, at(offered)) == "{id}:Ann"
@@ -70,14 +73,14 @@ test "an agent with no answer time has accepted at once" {
   var room = room_of([agent("Ann", "billing")])
   ask(edit room, "r1", at(0))
   expect assigned(edit room) == "r1:Ann"
-  room.set_agent(billing_agent("Ann"))
+  room.set_agent(agent("Ann", "billing", answer_within: 20s))
   expect room.ticket("r1")?.lapses_at is none
   expect accept(edit room, "r1", "Ann", at(99)) == "ok"
   expect finish(edit room, "r1", "Ann", at(99)) == "ok"
 }
 
 test "a rest, a pause or an update leaves an offer standing" {
-  var room = room_of([Agent { ..billing_agent("Ann"), capacity: 2, rest: 60s }])
+  var room = room_of([agent("Ann", "billing", capacity: 2, rest: 60s, answer_within: 20s)])
   for id in ["r1", "r2", "r3"] { ask(edit room, id, at(0)) }
   expect assigned(edit room) == "r1:Ann r2:Ann"
   expect why(room, "r3") == "Ann is full"
@@ -91,32 +94,32 @@ test "a rest, a pause or an update leaves an offer standing" {
 }
 
 test "accepting an offer needs the required skills, and nothing else is judged again" {
-  var room = room_of([billing_agent("Ann", "French")])
+  var room = room_of([agent("Ann", "billing French", answer_within: 20s)])
   room.add_request(Request { id: "r1", required: ["French"] }, at(0))
   expect assigned(edit room) == "r1:Ann"
-  room.set_agent(billing_agent("Ann"))
+  room.set_agent(agent("Ann", "billing", answer_within: 20s))
   expect accept(edit room, "r1", "Ann", at(5))
     == "agent Ann can't take request r1: Ann lacks French"
   expect room.ticket("r1")?.lapses_at == at(20)
 
-  room.set_agent(Agent { ..billing_agent("Ann", "French"), capacity: 0 })
+  room.set_agent(agent("Ann", "billing French", capacity: 0, answer_within: 20s))
   expect accept(edit room, "r1", "Ann", at(10)) == "ok"
-  room.set_agent(billing_agent("Ann"))
+  room.set_agent(agent("Ann", "billing", answer_within: 20s))
   expect accept(edit room, "r1", "Ann", at(15)) == "ok"
   expect finish(edit room, "r1", "Ann", at(15)) == "ok"
 }
 
 test "a refused accept names each missing required skill once, unless the offer has lapsed" {
-  var room = room_of([billing_agent("Ann", "French tech senior")])
+  var room = room_of([agent("Ann", "billing French tech senior", answer_within: 20s)])
   required: List<Text> = ["tech", "billing", "French", "tech"]
   room.add_request(Request { id: "r1", required, preferred: [wish("senior", 45s)] }, at(0))
   expect assigned(edit room) == "r1:Ann"
-  room.set_agent(billing_agent("Ann"))
+  room.set_agent(agent("Ann", "billing", answer_within: 20s))
   expect accept(edit room, "r1", "Ann", at(20)) == "the offer of request r1 has lapsed"
   expect accept(edit room, "r1", "Ann", at(19))
     == "agent Ann can't take request r1: Ann lacks tech and French"
 
-  room.set_agent(billing_agent("Ann", "French tech"))
+  room.set_agent(agent("Ann", "billing French tech", answer_within: 20s))
   expect accept(edit room, "r1", "Ann", at(19)) == "ok"
 }
 

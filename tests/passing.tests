@@ -1,7 +1,5 @@
 import waitingroom { Agent, Holdup, Request, Room, Wait }
-import ./helpers {
-  accept, agent, ask, assigned, at, billing_agent, decline, finish, room_of, taken_back, why,
-}
+import ./helpers { accept, agent, ask, assigned, at, decline, finish, room_of, taken_back, why }
 
 // Ann is offered r1 at 0 s.
 fn desk(agents: [Agent], retry_after: Wait) -> Room {
@@ -12,7 +10,7 @@ fn desk(agents: [Agent], retry_after: Wait) -> Room {
 }
 
 test "a declined request keeps its place, and waits for its agent even if she's added again" {
-  var room = desk([billing_agent("Ann")], 30s)
+  var room = desk([agent("Ann", "billing", answer_within: 20s)], 30s)
   ask(edit room, "r2", at(1))
   expect decline(edit room, "r1", "Ann", at(5)) == "ok"
   expect room.waiting() == ["r1", "r2"]
@@ -23,7 +21,7 @@ test "a declined request keeps its place, and waits for its agent even if she's 
   expect finish(edit room, "r2", "Ann", at(10)) == "ok"
   expect room.remove_agent("Ann") == []
   expect room.next_deadline(at(10)) == at(35)
-  room.set_agent(billing_agent("Ann"))
+  room.set_agent(agent("Ann", "billing", answer_within: 20s))
   expect room.next_deadline(at(10)) == at(35)
   expect assigned(edit room, at(34)) == ""
   expect assigned(edit room, at(35)) == "r1:Ann"
@@ -31,8 +29,8 @@ test "a declined request keeps its place, and waits for its agent even if she's 
 }
 
 test "handing a request back starts no rest, and a pass outlasts the overflow time" {
-  ann = Agent { ..agent("Ann", "billing"), rest: 20s }
-  var room = room_of([ann, billing_agent("Bo", "French")])
+  ann = agent("Ann", "billing", rest: 20s)
+  var room = room_of([ann, agent("Bo", "billing French", answer_within: 20s)])
   room.set_reserve(["French"], 1)
   room.add_request(Request { id: "r1", required: ["billing"], overflow_after: 40s }, at(0))
   expect assigned(edit room) == "r1:Ann"
@@ -51,7 +49,7 @@ test "handing a request back starts no rest, and a pass outlasts the overflow ti
 }
 
 test "a decline is refused as an accept is" {
-  var room = desk([billing_agent("Ann")], 60s)
+  var room = desk([agent("Ann", "billing", answer_within: 20s)], 60s)
   ask(edit room, "r2", at(0))
   expect decline(edit room, "r3", "Ann", at(20)) == "there is no request r3"
   expect decline(edit room, "r2", "Ann", at(20)) == "request r2 hasn't been given to an agent"
@@ -60,7 +58,7 @@ test "a decline is refused as an accept is" {
 }
 
 test "each agent who has passed has its own retry wait" {
-  var room = desk([billing_agent("Ann"), billing_agent("Bo")], 60s)
+  var room = desk(["Ann", "Bo"].map(id => agent(id, "billing", answer_within: 20s)), 60s)
   expect decline(edit room, "r1", "Ann", at(5)) == "ok"
   expect assigned(edit room, at(5)) == "r1:Bo"
   expect accept(edit room, "r1", "Bo", at(6)) == "ok"
@@ -73,7 +71,7 @@ test "each agent who has passed has its own retry wait" {
 }
 
 test "an agent who has passed still counts toward a reserve, and its pass is explained last" {
-  var room = desk([billing_agent("Ann", "French"), billing_agent("Bo", "French")], 60s)
+  var room = desk(["Ann", "Bo"].map(id => agent(id, "billing French", answer_within: 20s)), 60s)
   expect decline(edit room, "r1", "Ann", at(0)) == "ok"
   room.set_reserve(["French"], 2)
   expect room.explain("r1", at(0)) == :held_up([
@@ -86,7 +84,7 @@ test "an agent who has passed still counts toward a reserve, and its pass is exp
 }
 
 test "a pass is forgotten when its request leaves" {
-  var room = desk([billing_agent("Ann")], 60s)
+  var room = desk([agent("Ann", "billing", answer_within: 20s)], 60s)
   expect decline(edit room, "r1", "Ann", at(5)) == "ok"
   _ = room.cancel("r1")
   ask(edit room, "r1", at(5))
@@ -94,7 +92,7 @@ test "a pass is forgotten when its request leaves" {
 }
 
 test "with no retry wait, a request goes straight back" {
-  var room = desk([billing_agent("Ann")], 0s)
+  var room = desk([agent("Ann", "billing", answer_within: 20s)], 0s)
   expect decline(edit room, "r1", "Ann", at(5)) == "ok"
   expect assigned(edit room, at(5)) == "r1:Ann"
 }
@@ -109,7 +107,7 @@ test "a second pass after the clock is set back doesn't cut the first one's wait
 
 test "a retry wait that outlasts the last Moment is never over" {
   last = at(0) + Duration.from_ms(Int.max_value())
-  var room = desk([billing_agent("Ann")], Duration.from_ms(Int.max_value()))
+  var room = desk([agent("Ann", "billing", answer_within: 20s)], Duration.from_ms(Int.max_value()))
   expect decline(edit room, "r1", "Ann", at(5)) == "ok"
   expect room.next_deadline(at(5)) == last
   expect assigned(edit room, last) == ""
@@ -117,7 +115,7 @@ test "a retry wait that outlasts the last Moment is never over" {
 }
 
 test "an agent who has never passed comes first, however versatile" {
-  absent = ["Ann", "Bo", "Cy", "Di"].map(id => billing_agent(id))
+  absent = ["Ann", "Bo", "Cy", "Di"].map(id => agent(id, "billing", answer_within: 20s))
   var room = desk(absent + [agent("Eve", "billing tech")], 60s)
   for (second, previous, next) in [(20, "Ann", "Bo"), (40, "Bo", "Cy"), (60, "Cy", "Di")] {
     expect taken_back(edit room, at(second)) == "r1:{previous}"

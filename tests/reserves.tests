@@ -1,4 +1,4 @@
-import waitingroom { Agent, Request }
+import waitingroom { Request }
 import ./helpers { agent, assigned, at, room_of, wish }
 
 test "other work takes only the places beyond the reserve" {
@@ -45,7 +45,7 @@ test "a request that prefers the skill may use its reserve, before and after its
 }
 
 test "the places of a resting or paused agent don't fill a reserve" {
-  var room = room_of([Agent { ..agent("ann", "french"), rest: 60s }])
+  var room = room_of([agent("ann", "french", rest: 60s)])
   room.add_request(Request { id: "a" }, at(0))
   expect assigned(edit room) == "a:ann"
   _ = room.finish("a", "ann", at(0))
@@ -74,7 +74,7 @@ test "huge capacities are added up exactly" {
 }
 
 test "a rest after other work can leave a reserve empty" {
-  var room = room_of([Agent { ..agent("ann", "french", 2), rest: 60s }])
+  var room = room_of([agent("ann", "french", capacity: 2, rest: 60s)])
   room.set_reserve(["french"], 1)
   room.add_request(Request { id: "other" }, at(0))
   expect assigned(edit room) == "other:ann"

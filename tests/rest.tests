@@ -1,9 +1,9 @@
-import waitingroom { Agent, Request, Room }
+import waitingroom { Request, Room }
 import ./helpers { agent, assigned, at, room_of }
 
 // Ann is carrying a and b, has a third place free, and rests for a minute after each request.
 fn busy_room() -> Room {
-  var room = room_of([Agent { ..agent("ann", "", 3), rest: 60s }])
+  var room = room_of([agent("ann", "", capacity: 3, rest: 60s)])
   for id in ["a", "b"] { room.add_request(Request { id }, at(0)) }
   _ = room.assign(at(0))
   room.add_request(Request { id: "c" }, at(0))
@@ -27,7 +27,7 @@ test "each finished request starts the rest again" {
 test "nothing cuts a rest short" {
   var room = busy_room()
   _ = room.finish("a", "ann", at(10))
-  room.set_agent(Agent { ..agent("ann", "", 3), rest: 1s })
+  room.set_agent(agent("ann", "", capacity: 3, rest: 1s))
   _ = room.finish("b", "ann", at(20))
   room.resume("ann")
   expect assigned(edit room, at(69)) == ""

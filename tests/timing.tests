@@ -1,8 +1,8 @@
-import waitingroom { Agent, Request }
+import waitingroom { Request }
 import ./helpers { agent, assigned, at, room_of, wish }
 
 test "the deadlines come in order, and then run out" {
-  var room = room_of([Agent { ..agent("ann", ""), rest: 25s }])
+  var room = room_of([agent("ann", "", rest: 25s)])
   room.add_request(Request { id: "earlier" }, at(0))
   expect assigned(edit room) == "earlier:ann"
   _ = room.finish("earlier", "ann", at(0))

@@ -1,7 +1,6 @@
 import waitingroom { Agent, Request, Room }
 import ./helpers {
-  accept, agent, ask, assigned, at, billing_agent, decline, finish, room_of, taken_back, transfer,
-  why, wish,
+  accept, agent, ask, assigned, at, decline, finish, room_of, taken_back, transfer, why, wish,
 }
 
 // r1 goes to Ann at 0 s.
@@ -18,7 +17,7 @@ fn refused(colleague_id: Str, reason: Str) -> Text {
 }
 
 test "a transfer goes to the chosen colleague, and starts no rest" {
-  ann = Agent { ..agent("Ann", "billing"), rest: 20s }
+  ann = agent("Ann", "billing", rest: 20s)
   var room = desk_of([ann, agent("Bo", "billing tech"), agent("Cy", "billing")])
   expect transfer(edit room, "r1", "Ann", "Bo", at(10)) == "ok"
   expect room.carried_by("Bo") == ["r1"]
@@ -43,7 +42,7 @@ test "a transfer goes ahead of the line, and frees the first agent's place at on
 }
 
 test "a transfer to a colleague who has an answer time is an offer like any other" {
-  var room = desk_of([agent("Ann", "billing"), billing_agent("Bo", "tech")])
+  var room = desk_of([agent("Ann", "billing"), agent("Bo", "billing tech", answer_within: 20s)])
   expect transfer(edit room, "r1", "Ann", "Bo", at(10)) == "ok"
   expect room.next_deadline(at(10)) == at(30)
   expect transfer(edit room, "r1", "Bo", "Ann", at(15)) == "request r1 hasn't been accepted"
@@ -68,13 +67,13 @@ test "a transfer is refused as a finish would be, and then for its colleague" {
 }
 
 test "an offer can't be transferred to anyone, whether or not it has lapsed" {
-  var room = desk_of([billing_agent("Ann"), agent("Bo", "billing")])
+  var room = desk_of([agent("Ann", "billing", answer_within: 20s), agent("Bo", "billing")])
   expect transfer(edit room, "r1", "Ann", each("Ann", "Bo", "Cy"), at(each(19, 20)))
     == "request r1 hasn't been accepted"
 }
 
 test "the colleague needs the required skills and a free place" {
-  bo = Agent { ..agent("Bo", "billing"), rest: 20s }
+  bo = agent("Bo", "billing", rest: 20s)
   var room = room_of([agent("Ann", "billing"), bo, agent("Cy", "tech"), agent("Di", "billing")])
   room.pause("Di")
   for id in ["r1", "r2"] { ask(edit room, id, at(0)) }
@@ -109,7 +108,7 @@ test "the colleague counts as just given a request in later ties" {
 }
 
 test "a transfer changes nobody's count of misses" {
-  var room = room_of([billing_agent("Ann"), billing_agent("Bo")])
+  var room = room_of(["Ann", "Bo"].map(id => agent(id, "billing", answer_within: 20s)))
   for id in ["m1", "m2"] { ask(edit room, id, at(0)) }
   expect assigned(edit room) == "m1:Ann m2:Bo"
   expect taken_back(edit room, at(20)) == "m1:Ann m2:Bo"
@@ -158,7 +157,7 @@ test "a transfer may take a place that a reserve can spare, or one that's kept f
 
 // Ann carries r1 and r2, and Bo has the only free place among the French speakers.
 fn french_desk(reserved_places: Size) -> Room {
-  var room = desk_of([Agent { ..agent("Ann", "billing French", capacity: 2), rest: 20s }])
+  var room = desk_of([agent("Ann", "billing French", capacity: 2, rest: 20s)])
   ask(edit room, "r2", at(0))
   expect assigned(edit room) == "r2:Ann"
   room.set_agent(agent("Bo", "billing French German"))
