@@ -1,16 +1,11 @@
-import waitingroom { Holdup, Request, Room }
-import ./helpers { agent, ask, assigned, at, finish, room_of }
+import waitingroom { Holdup, Request }
+import ./helpers { agent, ask, assigned, at, desk, finish, room_of }
 
-// Ann is carrying r1, and Bo is free. Each rests for 20 s.
-fn billing_desk() -> Room {
-  var room = room_of(["Ann", "Bo"].map(id => agent(id, "billing", rest: 20s)))
-  room.add_request(Request { id: "r1", required: ["billing"] }, at(0))
-  expect assigned(edit room) == "r1:Ann"
-  room
-}
+const ann = agent("Ann", "billing", rest: 20s)
+const bo = agent("Bo", "billing", rest: 20s)
 
 test "a removed agent's late report doesn't finish another agent's work" {
-  var room = billing_desk()
+  var room = desk([ann, bo])
   expect room.remove_agent("Ann") == ["r1"]
   expect finish(edit room, "r1", "Ann", at(5)) == "request r1 hasn't been given to an agent"
   expect assigned(edit room, at(10)) == "r1:Bo"
@@ -29,7 +24,7 @@ test "a removed agent's late report doesn't finish another agent's work" {
 }
 
 test "an agent in the room can't finish another's request, and doesn't rest for trying" {
-  var room = billing_desk()
+  var room = desk([ann, bo])
   expect finish(edit room, "r1", "Bo", at(5)) == "request r1 isn't with agent Bo"
   expect room.carried_by("Ann") == ["r1"]
   room.add_request(Request { id: "r2", required: ["billing"] }, at(5))

@@ -24,6 +24,14 @@ pub fn room_of(agents: [Agent]) -> Room {
   room
 }
 
+// A room of these agents, in which r1 requires billing and has gone to Ann at 0 s.
+pub fn desk(agents: [Agent], retry_after: Wait = 60s) -> Room {
+  var room = room_of(agents)
+  room.add_request(Request { id: "r1", required: ["billing"], retry_after }, at(0))
+  expect assigned(edit room) == "r1:Ann"
+  room
+}
+
 // Assigns what it can, and describes the result as in "r1:ann r2:bo".
 pub fn assigned(edit room: Room, now: Moment = at(0)) -> Text {
   room.assign(now).map(made => "{made.request}:{made.agent}").join(" ")

@@ -1,6 +1,6 @@
 import waitingroom { Agent, Holdup, MissLimit, Room }
 import ./helpers {
-  accept, agent, ask, assigned, at, decline, finish, room_of, taken_back, transfer, why,
+  accept, agent, ask, assigned, at, decline, desk, finish, room_of, taken_back, transfer, why,
 }
 
 fn ann(miss_limit: MissLimit?, capacity: Size = 1) -> Agent {
@@ -51,9 +51,7 @@ test "declining sets the count to zero" {
 }
 
 test "canceling a request or removing its agent is neither a pass nor a miss" {
-  var room = room_of([ann(1)])
-  ask(edit room, "r1", at(0))
-  expect assigned(edit room) == "r1:Ann"
+  var room = desk([ann(1)])
   _ = room.cancel("r1")
   expect taken_back(edit room, at(20)) == ""
   expect state(room) == "0 missed"
@@ -119,9 +117,7 @@ test "an agent who accepts one of several offers doesn't miss the others" {
 
 // Ann has accepted r1, and was then offered r2, all at 0 s.
 fn busy_desk() -> Room {
-  var room = room_of([ann(1, capacity: 3)])
-  ask(edit room, "r1", at(0))
-  expect assigned(edit room) == "r1:Ann"
+  var room = desk([ann(1, capacity: 3)])
   expect accept(edit room, "r1", "Ann", at(0)) == "ok"
   ask(edit room, "r2", at(0))
   expect assigned(edit room) == "r2:Ann"
@@ -180,9 +176,7 @@ test "accepting an earlier offer excuses one that came by a transfer" {
 
 test "an agent who is added again has no rest, pause or misses, but keeps its passes" {
   tired = Agent { ..ann(1, capacity: 2), rest: 60s }
-  var room = room_of([tired])
-  ask(edit room, "r1", at(0))
-  expect assigned(edit room) == "r1:Ann"
+  var room = desk([tired])
   expect accept(edit room, "r1", "Ann", at(0)) == "ok"
   ask(edit room, "r2", at(0))
   expect assigned(edit room) == "r2:Ann"

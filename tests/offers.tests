@@ -1,21 +1,14 @@
-import waitingroom { AnswerTime, Request, Room }
+import waitingroom { AnswerTime, Request }
 import ./helpers {
-  accept, agent, ask, assigned, at, decline, finish, room_of, taken_back, why, wish,
+  accept, agent, ask, assigned, at, decline, desk, finish, room_of, taken_back, why, wish,
 }
 
-// Bo is more versatile, so r1 is offered to Ann, until 20 s.
-fn ringing_desk() -> Room {
-  var room = room_of([
-    agent("Ann", "billing", answer_within: 20s),
-    agent("Bo", "billing tech", answer_within: 20s),
-  ])
-  ask(edit room, "r1", at(0))
-  expect assigned(edit room) == "r1:Ann"
-  room
-}
+// Bo is more versatile, so at their desk r1 is offered to Ann, until 20 s.
+const ann = agent("Ann", "billing", answer_within: 20s)
+const bo = agent("Bo", "billing tech", answer_within: 20s)
 
 test "an offer has to be accepted, by its own agent, before it can be finished" {
-  var room = ringing_desk()
+  var room = desk([ann, bo])
   expect room.ticket("r1")?.lapses_at == at(20)
   expect room.next_deadline(at(0)) == at(20)
   expect finish(edit room, "r1", "Ann", at(5)) == "request r1 hasn't been accepted"
@@ -31,7 +24,7 @@ test "an offer has to be accepted, by its own agent, before it can be finished" 
 }
 
 test "an offer lapses on the very moment, and keeps its place until it's taken back" {
-  var room = ringing_desk()
+  var room = desk([ann, bo])
   expect room.next_deadline(at(20) - 1us) == at(20)
   expect accept(edit room, "r1", "Ann", at(20)) == "the offer of request r1 has lapsed"
   expect decline(edit room, "r1", "Ann", at(20)) == "the offer of request r1 has lapsed"
@@ -60,7 +53,7 @@ test "offers are taken back in the order of the line, and retry waits count from
 }
 
 test "a lapse comes last among the reasons for a refusal" {
-  var room = ringing_desk()
+  var room = desk([ann, bo])
   ask(edit room, "r2", at(0))
   expect accept(edit room, "r3", "Ann", at(30)) == "there is no request r3"
   expect accept(edit room, "r2", "Ann", at(30)) == "request r2 hasn't been given to an agent"
@@ -70,10 +63,8 @@ test "a lapse comes last among the reasons for a refusal" {
 }
 
 test "an agent with no answer time has accepted at once" {
-  var room = room_of([agent("Ann", "billing")])
-  ask(edit room, "r1", at(0))
-  expect assigned(edit room) == "r1:Ann"
-  room.set_agent(agent("Ann", "billing", answer_within: 20s))
+  var room = desk([agent("Ann", "billing")])
+  room.set_agent(ann)
   expect room.ticket("r1")?.lapses_at is none
   expect accept(edit room, "r1", "Ann", at(99)) == "ok"
   expect finish(edit room, "r1", "Ann", at(99)) == "ok"
@@ -97,14 +88,14 @@ test "accepting an offer needs the required skills, and nothing else is judged a
   var room = room_of([agent("Ann", "billing French", answer_within: 20s)])
   room.add_request(Request { id: "r1", required: ["French"] }, at(0))
   expect assigned(edit room) == "r1:Ann"
-  room.set_agent(agent("Ann", "billing", answer_within: 20s))
+  room.set_agent(ann)
   expect accept(edit room, "r1", "Ann", at(5))
     == "agent Ann can't take request r1: Ann lacks French"
   expect room.ticket("r1")?.lapses_at == at(20)
 
   room.set_agent(agent("Ann", "billing French", capacity: 0, answer_within: 20s))
   expect accept(edit room, "r1", "Ann", at(10)) == "ok"
-  room.set_agent(agent("Ann", "billing", answer_within: 20s))
+  room.set_agent(ann)
   expect accept(edit room, "r1", "Ann", at(15)) == "ok"
   expect finish(edit room, "r1", "Ann", at(15)) == "ok"
 }
@@ -114,7 +105,7 @@ test "a refused accept names each missing required skill once, unless the offer 
   required: List<Text> = ["tech", "billing", "French", "tech"]
   room.add_request(Request { id: "r1", required, preferred: [wish("senior", 45s)] }, at(0))
   expect assigned(edit room) == "r1:Ann"
-  room.set_agent(agent("Ann", "billing", answer_within: 20s))
+  room.set_agent(ann)
   expect accept(edit room, "r1", "Ann", at(20)) == "the offer of request r1 has lapsed"
   expect accept(edit room, "r1", "Ann", at(19))
     == "agent Ann can't take request r1: Ann lacks tech and French"
@@ -124,13 +115,13 @@ test "a refused accept names each missing required skill once, unless the offer 
 }
 
 test "an agent who has lost a required skill can still decline" {
-  var room = ringing_desk()
+  var room = desk([ann, bo])
   room.set_agent(agent("Ann", "tech"))
   expect decline(edit room, "r1", "Ann", at(5)) == "ok"
 }
 
 test "removing an agent ends its offer" {
-  var room = ringing_desk()
+  var room = desk([ann, bo])
   room.pause("Bo")
   expect room.remove_agent("Ann") == ["r1"]
   expect room.ticket("r1")?.lapses_at is none

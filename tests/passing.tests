@@ -1,16 +1,10 @@
-import waitingroom { Agent, Holdup, Request, Room, Wait }
-import ./helpers { accept, agent, ask, assigned, at, decline, finish, room_of, taken_back, why }
-
-// Ann is offered r1 at 0 s.
-fn desk(agents: [Agent], retry_after: Wait) -> Room {
-  var room = room_of(agents)
-  room.add_request(Request { id: "r1", required: ["billing"], retry_after }, at(0))
-  expect assigned(edit room) == "r1:Ann"
-  room
+import waitingroom { Holdup, Request }
+import ./helpers {
+  accept, agent, ask, assigned, at, decline, desk, finish, room_of, taken_back, why,
 }
 
 test "a declined request keeps its place, and waits for its agent even if she's added again" {
-  var room = desk([agent("Ann", "billing", answer_within: 20s)], 30s)
+  var room = desk([agent("Ann", "billing", answer_within: 20s)], retry_after: 30s)
   ask(edit room, "r2", at(1))
   expect decline(edit room, "r1", "Ann", at(5)) == "ok"
   expect room.waiting() == ["r1", "r2"]
@@ -49,7 +43,7 @@ test "handing a request back starts no rest, and a pass outlasts the overflow ti
 }
 
 test "a decline is refused as an accept is" {
-  var room = desk([agent("Ann", "billing", answer_within: 20s)], 60s)
+  var room = desk([agent("Ann", "billing", answer_within: 20s)])
   ask(edit room, "r2", at(0))
   expect decline(edit room, "r3", "Ann", at(20)) == "there is no request r3"
   expect decline(edit room, "r2", "Ann", at(20)) == "request r2 hasn't been given to an agent"
@@ -58,7 +52,7 @@ test "a decline is refused as an accept is" {
 }
 
 test "each agent who has passed has its own retry wait" {
-  var room = desk(["Ann", "Bo"].map(id => agent(id, "billing", answer_within: 20s)), 60s)
+  var room = desk(["Ann", "Bo"].map(id => agent(id, "billing", answer_within: 20s)))
   expect decline(edit room, "r1", "Ann", at(5)) == "ok"
   expect assigned(edit room, at(5)) == "r1:Bo"
   expect accept(edit room, "r1", "Bo", at(6)) == "ok"
@@ -71,7 +65,7 @@ test "each agent who has passed has its own retry wait" {
 }
 
 test "an agent who has passed still counts toward a reserve, and its pass is explained last" {
-  var room = desk(["Ann", "Bo"].map(id => agent(id, "billing French", answer_within: 20s)), 60s)
+  var room = desk(["Ann", "Bo"].map(id => agent(id, "billing French", answer_within: 20s)))
   expect decline(edit room, "r1", "Ann", at(0)) == "ok"
   room.set_reserve(["French"], 2)
   expect room.explain("r1", at(0)) == :held_up([
@@ -84,7 +78,7 @@ test "an agent who has passed still counts toward a reserve, and its pass is exp
 }
 
 test "a pass is forgotten when its request leaves" {
-  var room = desk([agent("Ann", "billing", answer_within: 20s)], 60s)
+  var room = desk([agent("Ann", "billing", answer_within: 20s)])
   expect decline(edit room, "r1", "Ann", at(5)) == "ok"
   _ = room.cancel("r1")
   ask(edit room, "r1", at(5))
@@ -92,13 +86,13 @@ test "a pass is forgotten when its request leaves" {
 }
 
 test "with no retry wait, a request goes straight back" {
-  var room = desk([agent("Ann", "billing", answer_within: 20s)], 0s)
+  var room = desk([agent("Ann", "billing", answer_within: 20s)], retry_after: 0s)
   expect decline(edit room, "r1", "Ann", at(5)) == "ok"
   expect assigned(edit room, at(5)) == "r1:Ann"
 }
 
 test "a second pass after the clock is set back doesn't cut the first one's wait short" {
-  var room = desk([agent("Ann", "billing")], 60s)
+  var room = desk([agent("Ann", "billing")])
   expect decline(edit room, "r1", "Ann", at(100)) == "ok"
   expect assigned(edit room, at(160)) == "r1:Ann"
   expect decline(edit room, "r1", "Ann", at(50)) == "ok"
@@ -106,8 +100,9 @@ test "a second pass after the clock is set back doesn't cut the first one's wait
 }
 
 test "a retry wait that outlasts the last Moment is never over" {
-  last = at(0) + Duration.from_ms(Int.max_value())
-  var room = desk([agent("Ann", "billing", answer_within: 20s)], Duration.from_ms(Int.max_value()))
+  forever = Duration.from_ms(Int.max_value())
+  last = at(0) + forever
+  var room = desk([agent("Ann", "billing", answer_within: 20s)], retry_after: forever)
   expect decline(edit room, "r1", "Ann", at(5)) == "ok"
   expect room.next_deadline(at(5)) == last
   expect assigned(edit room, last) == ""
@@ -116,7 +111,7 @@ test "a retry wait that outlasts the last Moment is never over" {
 
 test "an agent who has never passed comes first, however versatile" {
   absent = ["Ann", "Bo", "Cy", "Di"].map(id => agent(id, "billing", answer_within: 20s))
-  var room = desk(absent + [agent("Eve", "billing tech")], 60s)
+  var room = desk(absent + [agent("Eve", "billing tech")])
   for (second, previous, next) in [(20, "Ann", "Bo"), (40, "Bo", "Cy"), (60, "Cy", "Di")] {
     expect taken_back(edit room, at(second)) == "r1:{previous}"
     expect assigned(edit room, at(second)) == "r1:{next}"
@@ -127,7 +122,7 @@ test "an agent who has never passed comes first, however versatile" {
 }
 
 test "once all have passed, the agent whose latest retry wait ended first comes first" {
-  var room = desk([agent("Ann", "billing"), agent("Bo", "billing tech")], 0s)
+  var room = desk([agent("Ann", "billing"), agent("Bo", "billing tech")], retry_after: 0s)
   for (second, previous, next) in [(1, "Ann", "Bo"), (2, "Bo", "Ann"), (3, "Ann", "Bo")] {
     expect decline(edit room, "r1", previous, at(second)) == "ok"
     expect assigned(edit room, at(second)) == "r1:{next}"
@@ -139,7 +134,7 @@ test "once all have passed, the agent whose latest retry wait ended first comes 
 }
 
 test "versatility decides between agents whose retry waits ended together" {
-  var room = desk([agent("Ann", "billing tech")], 60s)
+  var room = desk([agent("Ann", "billing tech")])
   room.set_agent(agent("Bo", "billing"))
   expect decline(edit room, "r1", "Ann", at(5)) == "ok"
   expect assigned(edit room, at(5)) == "r1:Bo"
@@ -159,7 +154,8 @@ test "an agent who is reserved doesn't come first for never having passed" {
 }
 
 test "a pass counts against its agent for that request alone, even if she's added again" {
-  var room = desk([agent("Ann", "billing"), agent("Bo", "billing tech", capacity: 2)], 0s)
+  var room =
+    desk([agent("Ann", "billing"), agent("Bo", "billing tech", capacity: 2)], retry_after: 0s)
   expect decline(edit room, "r1", "Ann", at(5)) == "ok"
   expect room.remove_agent("Ann") == []
   room.set_agent(agent("Ann", "billing"))

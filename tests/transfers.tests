@@ -1,14 +1,6 @@
-import waitingroom { Agent, Request, Room }
+import waitingroom { Request, Room }
 import ./helpers {
-  accept, agent, ask, assigned, at, decline, finish, room_of, taken_back, transfer, why, wish,
-}
-
-// r1 goes to Ann at 0 s.
-fn desk_of(agents: [Agent]) -> Room {
-  var room = room_of(agents)
-  ask(edit room, "r1", at(0))
-  expect assigned(edit room) == "r1:Ann"
-  room
+  accept, agent, ask, assigned, at, decline, desk, finish, room_of, taken_back, transfer, why, wish,
 }
 
 // The words that refuse a transfer of r1.
@@ -18,7 +10,7 @@ fn refused(colleague_id: Str, reason: Str) -> Text {
 
 test "a transfer goes to the chosen colleague, and starts no rest" {
   ann = agent("Ann", "billing", rest: 20s)
-  var room = desk_of([ann, agent("Bo", "billing tech"), agent("Cy", "billing")])
+  var room = desk([ann, agent("Bo", "billing tech"), agent("Cy", "billing")])
   expect transfer(edit room, "r1", "Ann", "Bo", at(10)) == "ok"
   expect room.carried_by("Bo") == ["r1"]
   expect room.carried_by("Ann") == []
@@ -42,7 +34,7 @@ test "a transfer goes ahead of the line, and frees the first agent's place at on
 }
 
 test "a transfer to a colleague who has an answer time is an offer like any other" {
-  var room = desk_of([agent("Ann", "billing"), agent("Bo", "billing tech", answer_within: 20s)])
+  var room = desk([agent("Ann", "billing"), agent("Bo", "billing tech", answer_within: 20s)])
   expect transfer(edit room, "r1", "Ann", "Bo", at(10)) == "ok"
   expect room.next_deadline(at(10)) == at(30)
   expect transfer(edit room, "r1", "Bo", "Ann", at(15)) == "request r1 hasn't been accepted"
@@ -56,7 +48,7 @@ test "a transfer to a colleague who has an answer time is an offer like any othe
 }
 
 test "a transfer is refused as a finish would be, and then for its colleague" {
-  var room = desk_of([agent("Ann", "billing", capacity: 2)])
+  var room = desk([agent("Ann", "billing", capacity: 2)])
   room.add_request(Request { id: "r2", required: ["tech"] }, at(0))
   expect transfer(edit room, "r9", "Ann", "Cy", at(5)) == "there is no request r9"
   expect transfer(edit room, "r2", "Ann", "Cy", at(5)) == "request r2 hasn't been given to an agent"
@@ -67,7 +59,7 @@ test "a transfer is refused as a finish would be, and then for its colleague" {
 }
 
 test "an offer can't be transferred to anyone, whether or not it has lapsed" {
-  var room = desk_of([agent("Ann", "billing", answer_within: 20s), agent("Bo", "billing")])
+  var room = desk([agent("Ann", "billing", answer_within: 20s), agent("Bo", "billing")])
   expect transfer(edit room, "r1", "Ann", each("Ann", "Bo", "Cy"), at(each(19, 20)))
     == "request r1 hasn't been accepted"
 }
@@ -100,7 +92,7 @@ test "the colleague needs a preferred skill until its wait is over" {
 }
 
 test "the colleague counts as just given a request in later ties" {
-  var room = desk_of([agent("Ann", "billing"), agent("Bo", "billing"), agent("Cy", "billing")])
+  var room = desk([agent("Ann", "billing"), agent("Bo", "billing"), agent("Cy", "billing")])
   expect transfer(edit room, "r1", "Ann", "Bo", at(5)) == "ok"
   expect finish(edit room, "r1", "Bo", at(10)) == "ok"
   for id in ["r2", "r3", "r4"] { ask(edit room, id, at(10)) }
@@ -125,7 +117,7 @@ test "a transfer changes nobody's count of misses" {
 }
 
 test "a transfer doesn't go back to an agent who declined until that retry wait is over" {
-  var room = desk_of([agent("Ann", "billing"), agent("Bo", "billing")])
+  var room = desk([agent("Ann", "billing"), agent("Bo", "billing")])
   expect decline(edit room, "r1", "Ann", at(10)) == "ok"
   expect assigned(edit room, at(10)) == "r1:Bo"
   expect transfer(edit room, "r1", "Bo", "Ann", at(69))
@@ -144,7 +136,7 @@ test "a transfer takes a reserve's last place only once the request overflows" {
 }
 
 test "a transfer may take a place that a reserve can spare, or one that's kept for the request" {
-  var room = desk_of([agent("Ann", "billing", capacity: 3), agent("Bo", "billing French", 2)])
+  var room = desk([agent("Ann", "billing", capacity: 3), agent("Bo", "billing French", 2)])
   room.set_reserve(["French"], 1)
   ask(edit room, "r2", at(0))
   room.add_request(Request { id: "r3", preferred: [wish("French", 0s)] }, at(0))
@@ -157,7 +149,7 @@ test "a transfer may take a place that a reserve can spare, or one that's kept f
 
 // Ann carries r1 and r2, and Bo has the only free place among the French speakers.
 fn french_desk(reserved_places: Size) -> Room {
-  var room = desk_of([agent("Ann", "billing French", capacity: 2, rest: 20s)])
+  var room = desk([agent("Ann", "billing French", capacity: 2, rest: 20s)])
   ask(edit room, "r2", at(0))
   expect assigned(edit room) == "r2:Ann"
   room.set_agent(agent("Bo", "billing French German"))
@@ -248,7 +240,7 @@ test "a refused transfer names no reserve for a full colleague, and nothing at a
 }
 
 test "a calling program can match on the reason" {
-  var room = desk_of([agent("Ann", "billing"), agent("Bo", "billing French"), agent("Cy", "tech")])
+  var room = desk([agent("Ann", "billing"), agent("Bo", "billing French"), agent("Cy", "tech")])
   room.set_reserve(["French"], 1)
   expect room.transfer("r1", "Ann", "Ann", at(5)) fails :cannot_take("r1", "Ann", :same_agent)
   expect room.transfer("r1", "Ann", "Bo", at(5)) fails :cannot_take("r1", "Bo", :held_up([
