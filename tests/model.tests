@@ -226,8 +226,54 @@ fn Model.reporter(self, job_id: Int, named: Small?) -> Int {
   named else @job(job_id)?.worker else 0
 }
 
-fn Model.may_answer(self, job_id: Int, named: Small?) -> Bool {
-  @job(job_id) is some(job) and job.worker == @reporter(job_id, named) and not @has_lapsed(job)
+// A step that the model refuses fails with the words that the room should give.
+data Refused { words: Text }
+
+fn Model.known_worker(self, id: Int) -> Worker {
+  @worker(id) else fail Refused { words: "there is no agent {id}" }
+}
+
+fn Model.known_job(self, id: Int) -> Job {
+  @job(id) else fail Refused { words: "there is no request {id}" }
+}
+
+// The job that a report is about, which has to be with the reporter.
+fn Model.carried_job(self, id: Int, named: Small?) -> Job {
+  job = @known_job(id)
+  carrier = job.worker else fail Refused { words: "request {id} hasn't been given to an agent" }
+  reporter = @reporter(id, named)
+  if carrier != reporter {
+    fail Refused { words: "request {id} isn't with agent {reporter}" }
+  }
+
+  job
+}
+
+fn Model.accepted_job(self, id: Int, named: Small?) -> Job {
+  job = @carried_job(id, named)
+  if job.lapses_at is not none { fail Refused { words: "request {id} hasn't been accepted" } }
+  job
+}
+
+fn Model.answerable_job(self, id: Int, named: Small?) -> Job {
+  job = @carried_job(id, named)
+  if @has_lapsed(job) {
+    fail Refused { words: "the offer of request {id} has lapsed" }
+  }
+
+  job
+}
+
+fn cannot_take(worker: Worker, job: Job, reason: Str? = none) -> Refused {
+  words = "agent {worker.plan.id} can't take request {job.plan.id}"
+  Refused { words: if reason is some(why) { "{words}: {worker.plan.id} {why}" } else { words } }
+}
+
+fn check_skills(worker: Worker, job: Job) {
+  missing = Set.of(job.plan.required).keys().filter(skill => not worker.plan.skills.has(skill))
+  if not missing.is_empty() {
+    fail cannot_take(worker, job, "lacks {names(missing).join(" and ")}")
+  }
 }
 
 // The job's worker accepts it as an offer, or declines it.
@@ -239,40 +285,20 @@ fn Model.answer(edit self, job_id: Int) {
   }
 }
 
-fn Model.transfer(edit self, job_id: Int, worker_id: Int, colleague_id: Int) -> Bool {
-  job = @job(job_id) else return false
-  if job.worker != worker_id or job.lapses_at is not none { return false }
-  colleague = @worker(colleague_id) else return false
-  if colleague_id == worker_id or not @can_carry(colleague, job) { return false }
-  if not @reserves_broken(colleague, job).is_empty() { return false }
-  @give(job_id, colleague)
-  true
-}
-
-// The words for a refused step, if it's refused because an agent can't take the job.
-fn Model.cannot_take(self, step: Step) -> Text? {
-  match step {
-    :accept(id, named) if @may_answer(id, named) => @why_not(@carrier(id), try @job(id))
-    :transfer(id, named, colleague_id) => {
-      job = try @job(id)
-      if job.worker != @reporter(id, named) or job.lapses_at is not none { return none }
-      if job.worker == colleague_id { return "agent {colleague_id} can't take request {id}" }
-      @why_not(try @worker(colleague_id), job)
-    }
-    else => none
+fn Model.transfer(edit self, job: Job, colleague: Worker) {
+  if job.worker == colleague.plan.id { fail cannot_take(colleague, job) }
+  check_skills(colleague, job)
+  broken = @reserves_broken(colleague, job)
+  if not @can_carry(colleague, job) or not broken.is_empty() {
+    reasons = @obstacles(colleague, job, broken).map(obstacle => "{obstacle}")
+    fail cannot_take(colleague, job, reasons.join(" and "))
   }
+
+  @give(job.plan.id, colleague)
 }
 
-fn Model.why_not(self, worker: Worker, job: Job) -> Text {
-  start = "agent {worker.plan.id} can't take request {job.plan.id}: {worker.plan.id}"
-  missing = Set.of(job.plan.required).keys().filter(skill => not worker.plan.skills.has(skill))
-  if not missing.is_empty() { return "{start} lacks {names(missing).join(" and ")}" }
-  obstacles = @obstacles(worker, job, @reserves_broken(worker, job))
-  "{start} {obstacles.map(obstacle => "{obstacle}").join(" and ")}"
-}
-
-// Takes a step other than assigning, and returns whether it was allowed.
-fn Model.apply(edit self, step: Step) -> Bool {
+// Takes a step other than assigning, or fails if it's refused.
+fn Model.apply(edit self, step: Step) {
   match step {
     :set_agent(plan) => {
       if edit @worker(plan.id) is some(worker) {
@@ -282,14 +308,14 @@ fn Model.apply(edit self, step: Step) -> Bool {
       }
     }
     :remove_agent(id) => {
-      if @worker(id) is none { return false }
+      _ = @known_worker(id)
       @workers.retain(worker => worker.plan.id != id)
       for edit job in @jobs {
         if job.worker == id { job = Job { ..job, worker: none, lapses_at: none } }
       }
     }
     :set_paused(id, is_paused) => {
-      edit worker = @worker(id) else return false
+      edit worker = @worker(id) else fail Refused { words: "there is no agent {id}" }
       worker.is_paused = is_paused
       if not is_paused { worker.misses = 0 }
     }
@@ -298,35 +324,35 @@ fn Model.apply(edit self, step: Step) -> Bool {
       @reserves.push(Kept { skills: Set.of(skills), places })
     }
     :add_request(plan, waited) => {
-      if @job(plan.id) is not none { return false }
+      if @job(plan.id) is not none {
+        fail Refused { words: "request {plan.id} is already in the room" }
+      }
+
       @jobs.push(Job { plan, since: @now - waited })
     }
     :finish(id, named) => {
+      _ = @accepted_job(id, named)
       now = @now
-      worker_id = @reporter(id, named)
-      if @job(id)?.worker != worker_id or @job(id)?.lapses_at is not none { return false }
-      edit worker = @worker(worker_id) else panic("a job's worker is in the model")
+      edit worker = @carrier(id)
       if worker.plan.rest > 0 { worker.rest_ends.push(now + worker.plan.rest) }
       @jobs.retain(job => job.plan.id != id)
     }
     :accept(id, named) => {
-      if not @may_answer(id, named) { return false }
-      if @job(id) is some(offer) and offer.lapses_at is not none {
-        if not @carrier(id).has_all(Set.of(offer.plan.required)) { return false }
-        @answer(id)
-      }
-
+      offer = @answerable_job(id, named)
+      if offer.lapses_at is none { return }
+      check_skills(@carrier(id), offer)
+      @answer(id)
       edit job = @job(id) else panic("it has a worker")
       job.lapses_at = none
     }
     :decline(id, named) => {
-      if not @may_answer(id, named) { return false }
+      _ = @answerable_job(id, named)
       @answer(id)
       now = @now
       edit job = @job(id) else panic("it has a worker")
       job.pass(now)
     }
-    :transfer(id, named, colleague) => return @transfer(id, @reporter(id, named), colleague)
+    :transfer(id, named, colleague) => @transfer(@accepted_job(id, named), @known_worker(colleague))
     :take_back => {
       now = @now
       for offer in @lapsed_offers() {
@@ -336,15 +362,13 @@ fn Model.apply(edit self, step: Step) -> Bool {
       }
     }
     :cancel(id) => {
-      if @job(id) is none { return false }
+      _ = @known_job(id)
       @jobs.retain(job => job.plan.id != id)
     }
     :advance(seconds) => @now += seconds
     :set_clock_back => @now -= 1
     :assign => {}
   }
-
-  true
 }
 
 fn names(talents: [Talent]) -> List<Text> { talents.map(talent => Text(talent.name)) }
@@ -461,10 +485,10 @@ fn expect_same_requests(room: Room, model: Model) {
 fn expect_agreement(steps: [Step]) {
   var room = Room.new(), model = Model {}
   for step in steps {
-    var refusal: Text? = none
+    var refusal: Text? = none, expected_refusal: Text? = none
     apply_to_room(edit room, step, model) catch e { refusal = "{e}" }
-    expect (refusal is none) == model.apply(step)
-    if refusal is not none and model.cannot_take(step) is some(words) { expect refusal == words }
+    model.apply(step) catch e { expected_refusal = e.words }
+    expect refusal == expected_refusal
     if step is :assign {
       expect assigned(edit room, at(model.now)) == model.assign()
       has_lapsed_offer = model.jobs.any(job => model.has_lapsed(job))
