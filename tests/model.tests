@@ -1,17 +1,16 @@
-// Compares a Room with a slow model that is written from the spec and NOTES.md. The model counts
-// whole seconds, keeps no loads or totals, and starts its search afresh after each assignment.
-import random
-import waitingroom { Agent, Holdup, Obstacle, Request, Room }
-import ./helpers { assigned, at, wish }
+// A slow model of a Room, written from the spec and NOTES.md. It counts whole seconds, keeps no
+// loads or totals, and starts its search afresh after each assignment.
+import waitingroom { Obstacle }
+import ./helpers { at }
 
 // Few values, so that steps often name the same agent, request or skill.
-type Small = Int where 0 <= it <= 3
-type Positive = Int where 1 <= it <= 3
-type RequestId = Int where 0 <= it <= 7
-type Talent = red | green | blue
-type Talents = List<Talent> where not it.is_empty()
+pub type Small = Int where 0 <= it <= 3
+pub type Positive = Int where 1 <= it <= 3
+pub type RequestId = Int where 0 <= it <= 7
+pub type Talent = red | green | blue
+pub type Talents = List<Talent> where not it.is_empty()
 
-data AgentPlan {
+pub data AgentPlan {
   id: Small,
   skills: List<Talent>,
   capacity: Small,
@@ -20,7 +19,7 @@ data AgentPlan {
   miss_limit: Positive? = none,
 }
 
-data RequestPlan {
+pub data RequestPlan {
   id: RequestId,
   required: List<Talent>,
   preferred: List<(Talent, Small)>,
@@ -28,7 +27,7 @@ data RequestPlan {
   retry_after: Small = 3,
 }
 
-type Step =
+pub type Step =
   | set_agent(AgentPlan)
   | remove_agent(Small)
   | set_paused(Small, Bool)
@@ -44,9 +43,14 @@ type Step =
   | set_clock_back
   | assign
 
-data Worker { plan: AgentPlan, is_paused: Bool = false, rest_ends: List<Int> = [], misses: Int = 0 }
+pub data Worker {
+  plan: AgentPlan,
+  is_paused: Bool = false,
+  rest_ends: List<Int> = [],
+  misses: Int = 0,
+}
 
-data Job {
+pub data Job {
   plan: RequestPlan,
   since: Int,
   worker: Small? = none,
@@ -55,17 +59,17 @@ data Job {
   retries: List<(Small, Int)> = [],  // Every pass, with its worker and the end of its wait.
 }
 
-data Kept { skills: Set<Talent>, places: Int }
+pub data Kept { skills: Set<Talent>, places: Int }
 
 // The jobs are in the order that they were added. A worker moves to the end when it's given a job.
-data Model {
+pub data Model {
   now: Int = 0,
   workers: List<Worker> = [],
   jobs: List<Job> = [],
   reserves: List<Kept> = [],
 }
 
-fn Model.load(self, worker: Worker) -> Int { @jobs.count(job => job.worker == worker.plan.id) }
+pub fn Model.load(self, worker: Worker) -> Int { @jobs.count(job => job.worker == worker.plan.id) }
 
 fn Model.places(self, worker: Worker) -> Int {
   if worker.is_paused or worker.rest_ends.any(end => @now < end) { return 0 }
@@ -113,12 +117,12 @@ fn Model.can_carry(self, worker: Worker, job: Job) -> Bool {
   @places(worker) > 0 and needed.all(skill => skills.has(skill))
 }
 
-fn Model.suits(self, worker: Worker, job: Job) -> Bool {
+pub fn Model.suits(self, worker: Worker, job: Job) -> Bool {
   @can_carry(worker, job) and not @reserves.any(kept => @is_reserved(kept, worker, job))
 }
 
 // The reserves that keep a waiting job from one of the worker's free places.
-fn Model.reserves_holding(self, worker: Worker, job: Job) -> List<Kept> {
+pub fn Model.reserves_holding(self, worker: Worker, job: Job) -> List<Kept> {
   @reserves.filter(kept => @places(worker) > 0 and @is_reserved(kept, worker, job))
 }
 
@@ -131,7 +135,7 @@ fn Model.reserves_broken(self, colleague: Worker, job: Job) -> List<Kept> {
   })
 }
 
-fn Model.obstacles(self, worker: Worker, job: Job, in_the_way: [Kept]) -> List<Obstacle> {
+pub fn Model.obstacles(self, worker: Worker, job: Job, in_the_way: [Kept]) -> List<Obstacle> {
   var obstacles = List<Obstacle>()
   if worker.is_paused { obstacles.push(:paused) }
   if @load(worker) >= worker.plan.capacity { obstacles.push(:full) }
@@ -156,7 +160,7 @@ fn Model.obstacles(self, worker: Worker, job: Job, in_the_way: [Kept]) -> List<O
   obstacles
 }
 
-fn Model.line(self) -> List<Job> {
+pub fn Model.line(self) -> List<Job> {
   @jobs.filter(job => job.worker is none).sorted_by(j => j.since)
 }
 
@@ -170,7 +174,7 @@ fn Model.give(edit self, job_id: Int, worker: Worker) {
   @workers.push(worker)
 }
 
-fn Model.assign(edit self) -> Text {
+pub fn Model.assign(edit self) -> Text {
   var made = List<Text>()
   loop {
     line = @line()
@@ -190,13 +194,13 @@ fn Model.assign(edit self) -> Text {
   made.join(" ")
 }
 
-fn Model.has_lapsed(self, job: Job) -> Bool { job.lapses_at is some(end) and @now >= end }
+pub fn Model.has_lapsed(self, job: Job) -> Bool { job.lapses_at is some(end) and @now >= end }
 
-fn Model.lapsed_offers(self) -> List<Job> {
+pub fn Model.lapsed_offers(self) -> List<Job> {
   @jobs.filter(job => @has_lapsed(job)).sorted_by(job => job.since)
 }
 
-fn Model.next_deadline(self) -> Int? {
+pub fn Model.next_deadline(self) -> Int? {
   if @jobs.any(job => @has_lapsed(job)) { return @now }
   if @line().any(job => @workers.any(worker => @suits(worker, job))) { return @now }
   var ends = @workers.filter_map(worker => worker.rest_ends.max())
@@ -210,24 +214,24 @@ fn Model.next_deadline(self) -> Int? {
   ends.filter(end => end > @now).min()
 }
 
-fn Model.carried_by(self, worker_id: Int) -> List<Text> {
+pub fn Model.carried_by(self, worker_id: Int) -> List<Text> {
   carried = @jobs.filter(job => job.worker == worker_id).sorted_by(job => job.since)
   carried.map(job => "{job.plan.id}")
 }
 
-fn Model.worker(self, id: Int) -> edit Worker? { @workers.first_where(w => w.plan.id == id) }
-fn Model.job(self, id: Int) -> edit Job? { @jobs.first_where(job => job.plan.id == id) }
+pub fn Model.worker(self, id: Int) -> edit Worker? { @workers.first_where(w => w.plan.id == id) }
+pub fn Model.job(self, id: Int) -> edit Job? { @jobs.first_where(job => job.plan.id == id) }
 
 fn Model.carrier(self, job_id: Int) -> edit Worker {
   @worker(@reporter(job_id, none)) else panic("a job's worker is in the model")
 }
 
-fn Model.reporter(self, job_id: Int, named: Small?) -> Int {
+pub fn Model.reporter(self, job_id: Int, named: Small?) -> Int {
   named else @job(job_id)?.worker else 0
 }
 
 // A step that the model refuses fails with the words that the room should give.
-data Refused { words: Text }
+pub data Refused { words: Text }
 
 fn Model.known_worker(self, id: Int) -> Worker {
   @worker(id) else fail Refused { words: "there is no agent {id}" }
@@ -298,7 +302,7 @@ fn Model.transfer(edit self, job: Job, colleague: Worker) {
 }
 
 // Takes a step other than assigning, or fails if it's refused.
-fn Model.apply(edit self, step: Step) {
+pub fn Model.apply(edit self, step: Step) {
   match step {
     :set_agent(plan) => {
       if edit @worker(plan.id) is some(worker) {
@@ -371,228 +375,4 @@ fn Model.apply(edit self, step: Step) {
   }
 }
 
-fn names(talents: [Talent]) -> List<Text> { talents.map(talent => Text(talent.name)) }
-
-fn agent_of(plan: AgentPlan) -> Agent {
-  Agent {
-    id: "{plan.id}",
-    skills: Set.of(names(plan.skills)),
-    capacity: plan.capacity,
-    rest: plan.rest * 1s,
-    answer_within: plan.answer_within.map(seconds => seconds * 1s),
-    miss_limit: plan.miss_limit,
-  }
-}
-
-fn request_of(plan: RequestPlan) -> Request {
-  Request {
-    id: "{plan.id}",
-    required: names(plan.required),
-    preferred: plan.preferred.map(((skill, seconds)) => wish(skill.name, seconds * 1s)),
-    overflow_after: plan.overflow_after.map(seconds => seconds * 1s),
-    retry_after: plan.retry_after * 1s,
-  }
-}
-
-// The model hasn't taken the step yet.
-fn apply_to_room(edit room: Room, step: Step, model: Model) {
-  match step {
-    :set_agent(plan) => room.set_agent(agent_of(plan))
-    :remove_agent(id) => {
-      taken_back = room.remove_agent("{id}")
-      expect taken_back == model.carried_by(id)
-    }
-    :set_paused(id, is_paused) => if is_paused { room.pause("{id}") } else { room.resume("{id}") }
-    :set_reserve(skills, places) => room.set_reserve(names(skills), places)
-    :add_request(plan, waited) => room.add_request(request_of(plan), at(model.now - waited))
-    :finish(id, named) => _ = room.finish("{id}", "{model.reporter(id, named)}", at(model.now))
-    :accept(id, named) => room.accept("{id}", "{model.reporter(id, named)}", at(model.now))
-    :decline(id, named) => room.decline("{id}", "{model.reporter(id, named)}", at(model.now))
-    :transfer(id, named, colleague) =>
-      room.transfer("{id}", "{model.reporter(id, named)}", "{colleague}", at(model.now))
-    :take_back => {
-      offers = room.take_back(at(model.now)).map(offer => (offer.request, some(offer.agent)))
-      expect offers
-        == model.lapsed_offers().map(job => ("{job.plan.id}", job.worker.map(id => "{id}")))
-    }
-    :cancel(id) => _ = room.cancel("{id}")
-    :advance(_) | :set_clock_back | :assign => {}
-  }
-}
-
-fn expect_true_explanation(room: Room, model: Model, job: Job) {
-  qualified = model.workers.filter(w => job.plan.required.all(skill => w.plan.skills.has(skill)))
-  is_ready = model.workers.any(worker => model.suits(worker, job))
-  match room.explain("{job.plan.id}", at(model.now)) else panic("it's waiting") {
-    :ready => expect is_ready
-    :nobody_qualifies(missing) => {
-      absent = job.plan.required.filter(s => not model.workers.any(w => w.plan.skills.has(s)))
-      expect qualified.is_empty() and missing == names(Set.of(absent).keys())
-      expect not job.plan.required.is_empty()
-    }
-    :no_agents => expect model.workers.is_empty() and job.plan.required.is_empty()
-    :held_up(holdups) => {
-      expect not is_ready and not qualified.is_empty()
-      expect holdups == qualified.sorted_by(w => w.plan.id).map(w => {
-        obstacles = model.obstacles(w, job, model.reserves_holding(w, job))
-        Holdup { agent: "{w.plan.id}", obstacles }
-      })
-    }
-  }
-}
-
-// Nothing can be served or lapses before the next deadline, whether or not the caller has just
-// assigned.
-fn expect_quiet_until_deadline(room: Room, model: Model) {
-  var later = copy model
-  end = room.next_deadline(at(model.now))?.seconds() else model.now + 20
-  for now in model.now..end {
-    later.now = now
-    expect later.assign() == "" and not later.jobs.any(job => later.has_lapsed(job))
-  }
-}
-
-fn expect_same_agents(room: Room, model: Model) {
-  for id in 0..=3 {
-    expect room.carried_by("{id}") == model.carried_by(id)
-    seat = room.seat("{id}")
-    if model.worker(id) is some(worker) {
-      expect seat?.agent == agent_of(worker.plan)
-      expect seat?.load == model.load(worker)
-      expect seat?.is_paused == worker.is_paused
-      expect seat?.misses == worker.misses
-      expect seat?.rests_until == worker.rest_ends.max().map(end => at(end))
-    } else {
-      expect seat is none
-    }
-  }
-}
-
-fn expect_same_requests(room: Room, model: Model) {
-  for id in 0..=7 {
-    ticket = room.ticket("{id}")
-    if model.job(id) is some(job) {
-      expect ticket?.request == request_of(job.plan)
-      expect ticket?.since == at(job.since)
-      expect ticket?.agent == job.worker.map(worker_id => "{worker_id}")
-      expect ticket?.lapses_at == job.lapses_at.map(end => at(end))
-    } else {
-      expect ticket is none
-    }
-  }
-}
-
-fn expect_agreement(steps: [Step]) {
-  var room = Room.new(), model = Model {}
-  for step in steps {
-    var refusal: Text? = none, expected_refusal: Text? = none
-    apply_to_room(edit room, step, model) catch e { refusal = "{e}" }
-    model.apply(step) catch e { expected_refusal = e.words }
-    expect refusal == expected_refusal
-    if step is :assign {
-      expect assigned(edit room, at(model.now)) == model.assign()
-      has_lapsed_offer = model.jobs.any(job => model.has_lapsed(job))
-      expect (room.next_deadline(at(model.now)) == at(model.now)) == has_lapsed_offer
-    }
-
-    expect_quiet_until_deadline(room, model)
-    expect room.waiting() == model.line().map(job => "{job.plan.id}")
-    for job in model.line() { expect_true_explanation(room, model, job) }
-    expect room.next_deadline(at(model.now)) == model.next_deadline().map(end => at(end))
-    expect_same_agents(room, model)
-    expect_same_requests(room, model)
-  }
-}
-
-test "a room agrees with the model" (steps: List<Step>) { expect_agreement(steps) }
-
-fn draw_talent(edit rng: random.Rng) -> Talent { Talent.all[rng.below(3)] }
-
-fn draw_talents(edit rng: random.Rng, most: Int) -> List<Talent> {
-  List.filled_by(rng.below(most + 1), _ => draw_talent(edit rng))
-}
-
-fn draw_step(edit rng: random.Rng) -> Step {
-  small = rng.below(4)
-  id = rng.below(8)
-  match rng.below(22) {
-    0 | 1 => {
-      skills = draw_talents(edit rng, 4)
-      :set_agent(AgentPlan { id: small, skills, capacity: rng.below(4), rest: rng.below(4) })
-    }
-    2 => if rng.below(4) == 0 {
-      :remove_agent(small)
-    } else {
-      :set_paused(small, rng.below(3) == 0)
-    }
-    3 => :set_reserve([draw_talent(edit rng)] + draw_talents(edit rng, 2), small)
-    4..=8 => {
-      plan = RequestPlan {
-        id,
-        required: draw_talents(edit rng, 1),
-        preferred: draw_talents(edit rng, 2).map(skill => (skill, rng.below(4))),
-        overflow_after: if small == 0 { none } else { rng.below(4) },
-      }
-
-      :add_request(plan, if rng.below(4) == 0 { rng.below(4) } else { 0 })
-    }
-    9..=12 => :finish(id, none)
-    13 | 14 => :finish(id, small)
-    15 => :cancel(id)
-    16 | 17 => if small == 0 { :set_clock_back } else { :advance(1) }
-    else => :assign
-  }
-}
-
-// Most agents have an answer time on such a day, and many of its steps are about offers.
-fn draw_step_with_offers(edit rng: random.Rng) -> Step {
-  id = rng.below(8)
-  named: Small? = if rng.below(4) == 0 { rng.below(4) } else { none }
-  match rng.below(12) {
-    0 | 1 => :accept(id, named)
-    2 => :decline(id, named)
-    3 => :take_back
-    4 => :advance(1)
-    else => match draw_step(edit rng) {
-      :set_agent(plan) => {
-        answer_within = draw_positive(edit rng)
-        :set_agent(AgentPlan { ..plan, answer_within, miss_limit: draw_positive(edit rng) })
-      }
-      :add_request(plan, waited) =>
-        :add_request(RequestPlan { ..plan, retry_after: rng.below(4) }, waited)
-      step => step
-    }
-  }
-}
-
-// Agents have many skills on such a day, so that reserves often cover both ends of a transfer.
-fn draw_step_with_transfers(edit rng: random.Rng) -> Step {
-  if rng.below(3) == 0 {
-    named: Small? = if rng.below(8) == 0 { rng.below(4) } else { none }
-    return :transfer(rng.below(8), named, rng.below(4))
-  }
-
-  match if rng.below(2) == 0 { draw_step(edit rng) } else { draw_step_with_offers(edit rng) } {
-    :set_agent(plan) =>
-      :set_agent(AgentPlan { ..plan, skills: plan.skills + draw_talents(edit rng, 3) })
-    step => step
-  }
-}
-
-fn draw_positive(edit rng: random.Rng) -> Positive? { Positive.of(rng.below(4)) }
-
-// Generated lists of steps are short, and seldom fill a room.
-test "a room agrees with the model over a long, busy day" (seed: u64) {
-  var rng = random.new(seed)
-  expect_agreement(List.filled_by(300, _ => draw_step(edit rng)))
-}
-
-test "a room agrees with the model over a long day of offers" (seed: u64) {
-  var rng = random.new(seed)
-  expect_agreement(List.filled_by(400, _ => draw_step_with_offers(edit rng)))
-}
-
-test "a room agrees with the model over a long day of transfers" (seed: u64) {
-  var rng = random.new(seed)
-  expect_agreement(List.filled_by(400, _ => draw_step_with_transfers(edit rng)))
-}
+pub fn names(talents: [Talent]) -> List<Text> { talents.map(talent => Text(talent.name)) }
