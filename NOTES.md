@@ -24,7 +24,7 @@ The sections of rules.stet use these numbers.
 These are the ones that neither SPEC.md nor README.md gives.
 
 ### Who may take a request
-- Ids and skills are compared exactly, so "French" isn't "french".
+- Ids and skills are compared exactly, so "French" isn't "french". Adding a request is refused while another with its id is in the room.
 - A skill that is both required and preferred is required, and one that is preferred twice is kept for the longer wait. A skill that is listed twice counts once.
 - A request's waits count from its starting time, including any time with an agent. Each is over at the very moment that it ends, and none is over before the starting time, though a request that needs none to end can be served then.
 - An agent who is updated keeps what it's carrying, its rest, its pause and its misses. One who is removed and added again starts afresh, except that its passes still count.
@@ -35,7 +35,7 @@ These are the ones that neither SPEC.md nor README.md gives.
 - A request may use a reserve for a skill that it prefers, even once the preference is dropped. An overflowing request takes the best agent, even if another would spare a reserve.
 
 ### Assigning
-- Requests that began to wait at the same moment are served in the order that they were added.
+- Requests that began to wait at the same moment are served in the order that they were added. One whose agent is removed returns to its old place in line.
 - If every suitable agent has passed on a request, the one whose latest retry wait ended first gets it.
 - Among equally versatile agents, a request goes to the one that meets most of its preferences (even dropped ones), then to the one that carries the fewest requests, and then to the one that has gone longest without being given one, by assigning or a transfer. For a new agent, that counts from its joining.
 
@@ -64,7 +64,7 @@ These are the ones that neither SPEC.md nor README.md gives.
 - If no agent has all the required skills, a request is told those that nobody has at all. In an empty room, one that requires nothing is told "there are no agents".
 - Otherwise, unless an agent suits it, it's told about each agent who has them, in order of id. An agent's obstacles come in this order: paused, full, resting, missing preferences, reserves, and a pass.
 - Each reserve is one obstacle, with its skills sorted as ids are, as in "reserved for French or German". Those with fewer skills come first, and the order of the agent's skills settles the rest.
-- A refused transfer gives the colleague's obstacles in the same way, but with only the reserves that it would break, and one to oneself gives no reason. A refused transfer or accept lists missing required skills in the request's order.
+- A refused transfer gives the colleague's obstacles in the same way, but with only the reserves that it would break, and one to oneself gives no reason. A refused transfer or accept lists missing required skills in the request's order, joined by "and".
 
 ### Deadlines
 - The next deadline is now if a request can be served or an offer has lapsed. Otherwise it's the next end of a rest, an offer or any wait of a waiting request, even one that changes nothing, such as the retry wait of an agent who has left, or the shorter wait of a skill that's preferred twice.
