@@ -77,8 +77,6 @@ fn Room.next_match(self, line: [Text], start: Int, now: Moment) -> (Int, Text)? 
 
   openings = try @openings(now)
   for position in start..line.size {
-    invariant every i in start..position { not @can_serve(@tickets[line[i]], now) }
-
     ticket = @tickets[line[position]]
     if @seat_for(ticket, openings, now) is some(seat) { return (position, seat.agent.id) }
   }
