@@ -110,6 +110,13 @@ pub fn Room.take_back(edit self, now: Moment) -> List<Assignment> {
         and was_passed_on(was, ticket, offer.agent, now)
     }
 
+    // Left to find this, the prover needs its longer search.
+    invariant every other, seat in @seats {
+      (old @seats).get(other) is some(was)
+        and seat.answered_event == was.answered_event
+        and has_missed(was, seat, (old self).misses_among(taken_back, other))
+    }
+
     agent_id: Text = @tickets[id].agent else panic("an offer has an agent")
     @pass_on(id, agent_id, now)
     edit seat = @seats[agent_id]

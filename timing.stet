@@ -39,6 +39,22 @@ fn Room.next_expiry(self, now: Moment) -> Moment? {
   var next: Moment? = none
   for _, seat in @seats { next = sooner(next, seat.rests_until, now) }
   for _, ticket in @tickets {
+    // Left to find these, the prover needs its longer search.
+    invariant if next is some(time) { time > now and @is_deadline(time) }
+    invariant every _, seat in @seats {
+      if seat.rests_until is some(end) { wakes_in_time(end, next, now) }
+    }
+
+    invariant every id, done in @tickets {
+      if not _rest.has(id) and done.lapses_at is some(end) {
+        end > now and wakes_in_time(end, next, now)
+      }
+    }
+
+    invariant every id, done in @tickets {
+      if not _rest.has(id) and done.agent is none { wakes_for_every_wait(done, next, now) }
+    }
+
     if ticket.has_lapsed(now) { return now }
     expiry = if ticket.agent is none { ticket.next_expiry(now) } else { ticket.lapses_at }
     next = sooner(next, expiry, now)
